@@ -1,0 +1,86 @@
+// Where every scanned page is. A page is unread at first, and then goes to one place for good.
+import ./names { Name }
+
+// Pages are numbered from 0, in the order that they're taken from the scanners.
+pub type PageId = Size
+
+// One edition of a client's form. Each edition has its own type, such as W-2 or W-2c.
+pub data FormId { client: Name, issuer: Name, form_type: Name }
+
+// What a reader says that a page is.
+pub data Label { form: FormId, number: Int }
+
+pub type Place = unread | in_form(Label) | duplicate(Label) | unreadable(reason: Text)
+
+pub type Ledger {
+  pub readonly places: List<Place> = [],
+  pub readonly form_pages: Map<Label, PageId> = Map(),
+  begun: Map<Name, List<FormId>> = Map(),  // The forms that each client has any page of.
+}
+  // A form holds a page exactly when that's the page's place, so no page is in two places.
+  claim every label, page in @form_pages {
+    page < @places.size and @places[page] == :in_form(label)
+  }
+  claim every page, place in @places {
+    if place is :in_form(label) { @form_pages.get(label) == page }
+  }
+
+  // A duplicate always has a twin that's in a form.
+  claim every place in @places {
+    if place is :duplicate(label) { @form_pages.has(label) }
+  }
+
+  claim every label, _ in @form_pages {
+    @begun.get(label.form.client) is some(forms) and forms.has(label.form)
+  }
+  claim every client, forms in @begun {
+    every form in forms { form.client == client }
+  }
+
+pub fn Ledger.new() -> Ledger { Ledger {} }
+
+pub fn Ledger.is_unread(self, page: PageId) -> Bool { @places.get(page) is some(:unread) }
+
+pub fn Ledger.add_page(edit self) -> PageId {
+  claim @places == old @places + [:unread] and result == old @places.size
+
+  @places.push(:unread)
+  @places.size - 1
+}
+
+// Puts a page in its form, or on the duplicate list if the form has that page already.
+pub fn Ledger.file(edit self, page: PageId, label: Label) {
+  require @is_unread(page)
+  claim @places.size == old @places.size
+  claim every other in 0..@places.size { other == page or @places[other] == (old @places)[other] }
+  claim @places[page]
+    == if old @form_pages.has(label) { :duplicate(label) } else { :in_form(label) }
+
+  if @form_pages.has(label) {
+    @places[page] = :duplicate(label)
+  } else {
+    @places[page] = :in_form(label)
+    @form_pages[label] = page
+    @begun.get_or_insert(label.form.client, []).push_unique(label.form)
+  }
+}
+
+pub fn Ledger.reject(edit self, page: PageId, reason: Str) {
+  require @is_unread(page)
+  claim @places.size == old @places.size
+  claim every other in 0..@places.size { other == page or @places[other] == (old @places)[other] }
+  claim @places[page] is :unreadable(_)
+
+  @places[page] = :unreadable(reason)
+}
+
+// Returns the client's forms, whole or not, in the order that they were begun.
+pub fn Ledger.forms_of(self, client: Name) -> List<FormId> {
+  claim every label, _ in @form_pages {
+    if label.form.client == client { result.has(label.form) }
+  }
+
+  claim every form in result { form.client == client }
+
+  copy @begun.get(client) else []
+}

@@ -1,0 +1,25 @@
+fn label(form_type: Str, number: Int) -> Label {
+  Label {
+    form: FormId { client: Name("Ann"), issuer: Name("Acme"), form_type: Name(form_type) },
+    number,
+  }
+}
+
+test "a second scan of a page is a duplicate, and the same page of a correction isn't" {
+  var ledger = Ledger()
+  for _ in 0..5 { _ = ledger.add_page() }
+  ledger.file(1, label("W-2", 1))
+  ledger.file(0, label("w-2", 1))
+  ledger.file(2, label("W-2c", 1))
+  ledger.reject(4, "blank")
+
+  expect ledger.places == [
+    :duplicate(label("W-2", 1)),
+    :in_form(label("W-2", 1)),
+    :in_form(label("W-2c", 1)),
+    :unread,
+    :unreadable("blank"),
+  ]
+  expect ledger.forms_of(Name("Ann")) == [label("W-2", 1).form, label("W-2c", 1).form]
+  expect ledger.forms_of(Name("Bo")).is_empty()
+}
