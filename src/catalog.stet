@@ -2,10 +2,11 @@
 import csv
 import ./names { Name, Spelling, Spellings }
 
-pub type PageNumber = Int where it >= 1
+// A form has a slot for each of its pages, so a mistyped length mustn't use up the memory.
+pub type PageCount = Int where 1 <= it <= 10_000
 
 pub data FormType {
-  pages: PageNumber,
+  pages: PageCount,
   original: Name,     // The type that this is an edition of, which may be itself.
   corrections: Size,  // 0 for an original, 1 for its correction, 2 for a correction of that…
   implies: List<Implication>,
@@ -19,7 +20,7 @@ pub type Catalog = Map<Name, FormType>
 // Something in one of the operator's lists that has to be mended.
 pub data Mistake { message: Text }
 
-data Row { form: Spelling, pages: PageNumber, corrects: Spelling?, implies: Text = "" }
+data Row { form: Spelling, pages: PageCount, corrects: Spelling?, implies: Text = "" }
 Row is csv.Csv
 
 pub fn parse(text: Str, edit spellings: Spellings) -> Catalog {

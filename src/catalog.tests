@@ -24,5 +24,5 @@ test "a catalog that leaves a form in doubt is refused" {
   expect parse_rows("A,1,B,\nB,1,A,") fails Mistake { message: "A corrects itself" }
   expect parse_rows("A,1,B,") fails Mistake { message: "B has no row of its own" }
   expect parse_rows("A,1,,B") fails Mistake { message: "B has no row of its own" }
-  expect parse_rows(each("A,0,,", "A,many,,", " ,1,,")) fails Mistake { .. }
+  expect parse_rows(each("A,0,,", "A,10001,,", "A,many,,", " ,1,,")) fails Mistake { .. }
 }

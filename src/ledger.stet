@@ -41,6 +41,8 @@ pub fn Ledger.new() -> Ledger { Ledger {} }
 
 pub fn Ledger.is_unread(self, page: PageId) -> Bool { @places.get(page) is some(:unread) }
 
+pub fn Ledger.find(self, label: Label) -> PageId? { @form_pages.get(label) }
+
 pub fn Ledger.add_page(edit self) -> PageId {
   claim @places == old @places + [:unread] and result == old @places.size
 
