@@ -1,9 +1,11 @@
 // The names of clients, issuers, form types and preparers. Readers and people spell one name in
 // several ways, so the rules compare a `Name`, and a spelling is only for showing.
+import json { Json }
 import unicode
 
 // A name without its case or its extra spaces.
 pub type Name { pub readonly key: Text }
+pub Name is Json
 
 pub fn Name.new(spelling: Str) -> Name { Name { key: unicode.name_key(tidy(spelling)) } }
 

@@ -1,0 +1,94 @@
+// Everything that has happened this season. The books hold only facts, and no conclusions, so the
+// practice can change its lists at any time.
+import json { Json }
+import ./checklist { Need }
+import ./ledger { FormId, Label, Ledger, PageId }
+import ./names { Name, Spelling, Spellings }
+
+// `source` is the file's path below scanners/. `follows` is the page before it in its stack of
+// paper.
+pub data Scan { source: Text, scanned_at: Moment, taken_at: Moment, follows: PageId? }
+
+// A reader's answer.
+pub data Reading { client: Spelling, issuer: Spelling, form: Spelling, page: Int }
+pub Reading is Json
+
+// Something that's missing. `begun` is the type of the edition that has only some of its pages.
+pub data Gap { need: Need, begun: Name? }
+
+pub data Handover { preparer: Name, pages: List<PageId> }
+
+pub type Event =
+  | scanned(Scan)
+  | identified(page: PageId, reading: Reading)
+  | rejected(page: PageId, reason: Text)
+  | waived(client: Name, need: Need)
+  | awaited(client: Name, preparer: Spelling)
+  | released(client: Name, handover: Handover)
+  | requested(client: Name, gaps: List<Gap>)
+  | delivered(destination: Text)
+
+pub Event is Json { is_saved = true }
+
+// What has happened to one client.
+pub data Account {
+  pages: List<PageId> = [],  // In forms or duplicates.
+  waived: List<Need> = [],
+  last_handover: Handover? = none,
+  requested: List<Gap> = [],
+}
+
+pub type Books {
+  pub readonly ledger: Ledger,
+  pub readonly scans: List<Scan> = [],
+  pub readonly accounts: Map<Name, Account> = Map(),
+  pub readonly awaited_by: Map<Name, Name> = Map(),  // From a client to a preparer.
+  pub readonly deliveries: List<Text> = [],
+  pub readonly spellings: Spellings,
+}
+  // Every scanned page has a place in the ledger.
+  claim @scans.size == @ledger.places.size
+
+// The event is about a page that isn't waiting to be read.
+pub data OutOfTurn { page: PageId }
+
+pub fn Books.new() -> Books { Books { ledger: Ledger(), spellings: Spellings() } }
+
+pub fn Books.account(self, client: Name) -> Account { @accounts.get(client) else Account {} }
+
+pub fn Books.apply(edit self, event: Event) {
+  // No page is forgotten, and one that has its place stays there.
+  claim @ledger.places.size >= old @ledger.places.size
+  claim every page, place in old @ledger.places {
+    place is :unread or @ledger.places[page] == place
+  }
+
+  match event {
+    :scanned(scan) => {
+      _ = @ledger.add_page()
+      @scans.push(scan)
+    }
+    :identified(page, reading) => {
+      if not @ledger.is_unread(page) { fail OutOfTurn { page } }
+      client = @spellings.learn(reading.client)
+      form = FormId {
+        client,
+        issuer: @spellings.learn(reading.issuer),
+        form_type: @spellings.learn(reading.form),
+      }
+
+      @ledger.file(page, Label { form, number: reading.page })
+      @accounts.get_or_insert(client, Account {}).pages.push(page)
+    }
+    :rejected(page, reason) => {
+      if not @ledger.is_unread(page) { fail OutOfTurn { page } }
+      @ledger.reject(page, reason)
+    }
+    :waived(client, need) => @accounts.get_or_insert(client, Account {}).waived.push(need)
+    :awaited(client, preparer) => @awaited_by[client] = @spellings.learn(preparer)
+    :released(client, handover) =>
+      @accounts.get_or_insert(client, Account {}).last_handover = handover
+    :requested(client, gaps) => @accounts.get_or_insert(client, Account {}).requested.extend(gaps)
+    :delivered(destination) => @deliveries.push(destination)
+  }
+}

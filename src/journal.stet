@@ -1,0 +1,95 @@
+// Keeps the books on disk, where the worker and the other commands take turns to add to them.
+//
+// Each line is a checksum and a JSON list of events, which are saved together or not at all.
+import crc
+import io
+import json
+import ./books { Books, Event }
+
+// `end` is where the last whole line ends. Don't use a Journal again after one of its calls fails.
+pub type Journal {
+  path: Path,
+  pub readonly books: Books,
+  end: Size = 0,
+  bookmark: io.Bookmark? = none,
+}
+
+pub type Damage = bad_line(offset: Size) | replaced
+
+Damage is Shown {
+  fn text(self) -> LogLine {
+    match self {
+      :bad_line(offset) => "the journal is damaged at byte {offset}"
+      :replaced => "the journal was changed by another program"
+    }
+  }
+}
+
+pub fn Journal.open(path: Path) -> Journal {
+  var journal = Journal { path, books: Books() }
+  journal.catch_up()
+  journal
+}
+
+// Reads what other commands have added.
+pub fn Journal.catch_up(edit self) { @record([]) }
+
+pub fn Journal.record(edit self, events: [Event]) { @decide(_ => copy events) }
+
+// Saves the events that `choose` returns. Nobody else can change the books in between.
+pub fn Journal.decide<E>(edit self, choose: fn(Books) -> List<Event> fails E) {
+  var log = io.open_appender(@path, @bookmark.take())
+  if log.change is not :same {
+    known_end = @end
+    if log.change is :other { (@books, @end) = (Books(), 0) }
+    @read_on(log.file)
+    if @end < known_end { fail Damage.replaced }
+    log.cut_to(@end)
+
+    // A writer may have been killed before its sync, and we're about to act on what it wrote.
+    log.sync()
+  }
+
+  events = choose(@books)
+  if not events.is_empty() {
+    for event in events {
+      @books.apply(event) catch e { panic("page {e.page} was given to two readers") }
+    }
+
+    body = json.encode(events)
+    log.add("{checksum(body)} {body}\n")
+    log.sync()
+    @end = log.size
+  }
+
+  @bookmark = log.into_bookmark()
+}
+
+// A crash can spoil only the last line. So a bad line that has a good one after it is damage.
+fn Journal.read_on(edit self, file: io.File) {
+  var lines = file.reader(at: @end), is_torn = false
+  size = file.size()
+  while lines.read_until('\n') is some(line) {
+    body = checked_body(line) else {
+      is_torn = true
+      continue
+    }
+
+    if is_torn { fail Damage.bad_line(@end) }
+    if line.size >= size - @end { break }  // Its newline wasn't written.
+    {
+      for event in json.decode_saved<List<Event>>(body) { @books.apply(event) }
+    } catch _ {
+      fail Damage.bad_line(@end)
+    }
+
+    @end += line.size + 1
+  }
+}
+
+fn checked_body(line: [u8]) -> [u8]? {
+  (sum, some(body)) = line.cut(' ') else return none
+  if sum == checksum(body).bytes { body } else { none }
+}
+
+fn checksum(body: [u8]) -> Text { crc.crc32(0, body).hex(8) }
