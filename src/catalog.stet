@@ -1,5 +1,6 @@
 // The form types that the practice knows, from forms.csv.
 import csv
+import system
 import ./names { Name, Spelling, Spellings }
 
 // A form has a slot for each of its pages, so a mistyped length mustn't use up the memory.
@@ -17,8 +18,16 @@ pub data Implication { original: Name, from_anyone: Bool }
 
 pub type Catalog = Map<Name, FormType>
 
+pub fn has_page(types: Catalog, name: Name, number: Int) -> Bool {
+  types.get(name) is some(form_type) and 1 <= number <= form_type.pages
+}
+
 // Something in one of the operator's lists that has to be mended.
 pub data Mistake { message: Text }
+
+Mistake is Shown {
+  fn text(self) -> LogLine { system.unquoted_line(@message) }
+}
 
 data Row { form: Spelling, pages: PageCount, corrects: Spelling?, implies: Text = "" }
 Row is csv.Csv

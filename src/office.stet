@@ -1,0 +1,21 @@
+// The folder that holds a season's paper and books.
+import io
+import ./journal { Journal }
+import ./lists { Lists }
+import ./practice { Practice }
+
+pub data Office { top: Path }
+
+pub fn Office.file(self, name: Str) -> Path { "{@top}/{name}" }
+
+pub fn Office.read_lists(self) -> Lists {
+  lists.parse(io.read_text(@file(lists.forms_file)), io.read_text(@file(lists.last_year_file)))
+}
+
+// The lists are read first, so that a mistyped folder doesn't get a journal.
+pub fn Office.open(self) -> (Lists, Journal) {
+  current = @read_lists()
+  log = Journal.open(@file("journal"))
+  Practice { lists: current, books: log.books }.check_catalog()
+  (current, log)
+}

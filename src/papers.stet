@@ -1,0 +1,62 @@
+// The reports and letters that people read.
+import unicode
+import ./books { Gap }
+import ./checklist { Checklist, Need }
+import ./ledger { FormId }
+import ./practice { Practice }
+
+pub fn status(practice: Practice) -> Text {
+  var rows: List<List<Text>> = [["CLIENT", "PREPARER", "FILE"]]
+  for client, _ in practice.lists.clients {
+    standing = practice.standing(client)
+    var preparer = practice.spell(practice.preparer(client))
+    if practice.books.awaited_by.has(client) and standing is not :handed_over(_) {
+      preparer += " (waiting)"
+    }
+
+    state: Text = match standing {
+      :incomplete(checked) => "missing {missing_items(practice, checked).join("; ")}"
+      :due(_, _) => "complete"
+      :handed_over(_) => "handed over"
+    }
+
+    rows.push([practice.spell(client), preparer, state])
+  }
+
+  for client, account in practice.books.accounts {
+    if not practice.lists.clients.has(client) and not account.pages.is_empty() {
+      rows.push([practice.spell(client), "-", "held: not in last-year.csv"])
+    }
+  }
+
+  places = practice.books.ledger.places
+  counts = [
+    "{places.count(place => place is :in_form(_))} in forms",
+    "{places.count(place => place is :duplicate(_))} duplicate",
+    "{places.count(place => place is :unreadable(_))} unreadable",
+    "{places.count(place => place is :unread)} unread",
+  ]
+  "{unicode.format_table(rows, [])}\n{places.size.with_noun("page", "pages")}: {counts.join(", ")}\n"
+}
+
+fn missing_items(practice: Practice, checked: Checklist) -> List<Text> {
+  practice.gaps(checked).map(gap => describe_gap(practice, checked, gap))
+}
+
+fn describe_gap(practice: Practice, checked: Checklist, gap: Gap) -> Text {
+  form = checked.forms.first_where(
+    form => gap.begun == form.id.form_type and gap.need.issuer == form.id.issuer
+  ) else return describe_need(practice, gap.need)
+  numbers = form.missing_numbers().map(number => "{number}")
+  noun = if numbers.size == 1 { "page" } else { "pages" }
+  "{noun} {numbers.join(", ")} of {describe_form(practice, form.id)}"
+}
+
+fn describe_need(practice: Practice, need: Need) -> Text {
+  form = practice.spell(need.original)
+  if need.issuer is some(issuer) { "{form} from {practice.spell(issuer)}" } else { form }
+}
+
+fn describe_form(practice: Practice, id: FormId) -> Text {
+  "{practice.spell(id.form_type)} from {practice.spell(id.issuer)}"
+}
