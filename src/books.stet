@@ -5,9 +5,8 @@ import ./checklist { Need }
 import ./ledger { FormId, Label, Ledger, PageId }
 import ./names { Name, Spelling, Spellings }
 
-// `source` is the file's path below scanners/. `follows` is the page before it in its stack of
-// paper.
-pub data Scan { source: Text, scanned_at: Moment, taken_at: Moment, follows: PageId? }
+// `source` is the file's path below scanners/. `scanned_at` is by the scanner's clock.
+pub data Scan { source: Text, scanned_at: Moment, taken_at: Moment }
 
 // A reader's answer.
 pub data Reading { client: Spelling, issuer: Spelling, form: Spelling, page: Int }

@@ -6,6 +6,15 @@ import ./practice { Practice }
 
 pub data Office { top: Path }
 
+// The office's subfolders.
+pub type Room = scanners | pages | unreadable
+
+pub fn Office.room(self, room: Room) -> Path { @file(room.name) }
+
+pub fn Office.make_rooms(self) {
+  for room in Room.all { io.make_folders(@room(room)) }
+}
+
 pub fn Office.file(self, name: Str) -> Path { "{@top}/{name}" }
 
 pub fn Office.read_lists(self) -> Lists {

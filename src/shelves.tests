@@ -1,0 +1,60 @@
+import system { Disks, FakeDisk }
+import ./office { Room }
+
+with Fs, Disk, Disks, FileInfo, FileControl = FakeDisk.new()
+
+fn office_with(sources: [Str]) -> (Office, List<Sheet>) {
+  folder = Office { top: "o" }
+  folder.make_rooms()
+  for source in sources { io.save("o/scanners/{source}", source) }
+  (
+    folder,
+    io.list("o/scanners")
+      .map(file => Sheet { source: file.name, scanned_at: file.stat.modified.moment() }),
+  )
+}
+
+fn contents(folder: Office, room: Room) -> List<Text> {
+  io.list_names(folder.room(room)).map(name => io.read_text("{folder.room(room)}/{name}"))
+}
+
+test "wherever the power fails, each file ends up where the books say" {
+  (folder, sheets) = office_with(["a.png", "b"])
+  Disk.power_loss_after = each(0..30)
+  {
+    var cut_off = Journal.open("o/journal")
+    take_in(folder, edit cut_off, sheets)
+    reject(folder, edit cut_off, 1, "blank")
+  } catch _ {}
+
+  Disk.restart(each(0..4))
+
+  var log = Journal.open("o/journal")
+  recover(folder, edit log)
+  found = (
+    contents(folder, :scanners).join(" "),
+    contents(folder, :pages).join(" "),
+    contents(folder, :unreadable).join(" "),
+  )
+  match log.books.ledger.places {
+    [] => expect found == ("a.png b", "", "")
+    [:unread, :unread] => expect found == ("", "a.png b", "")
+    places => expect places == [:unread, :unreadable("blank")] and found == ("", "a.png", "b")
+  }
+}
+
+test "a page whose file disappears is counted as unreadable" {
+  (folder, sheets) = office_with(["a.png", "b.png"])
+  io.remove("o/scanners/a.png")
+  var log = Journal.open("o/journal")
+  take_in(folder, edit log, sheets)
+  expect log.books.ledger.places == [:unreadable("someone removed its file"), :unread]
+  expect io.list_names("o/pages") == ["000001.png"]
+}
+
+test "a stored page that the journal doesn't know stops the work" {
+  (folder, _) = office_with([])
+  io.save("o/pages/000000.png", "old")
+  var log = Journal.open("o/journal")
+  expect recover(folder, edit log) fails error.Error(_)
+}
