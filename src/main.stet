@@ -1,25 +1,62 @@
 // The command line. README.md describes the office folder that every command takes.
 import cli
 import io
+import sockets
+import tasks
 import ./names { Name, Spelling }
 import ./office { Office }
 import ./papers
 import ./practice { Practice }
+import ./reader { Reader }
+import ./worker
 
 // Turns scanned pages into clients' tax files.
 type Intake =
-  | status(office: cli.File)  // show how each client's file stands
+  | run(office: cli.File, Run)  // read the scanners' pages, until stopped
+  | status(office: cli.File)    // show how each client's file stands
   // say that a preparer is waiting for a file
   | wait(office: cli.File, client: Spelling, preparer: Spelling)
   // let a file go without a form
   | waive(office: cli.File, client: Spelling, form: Spelling, Waiver)
+
+data Run {
+  reader: cli.Setting,    // the helper, which is given one page's path
+  readers: Readers = 4,   // how many pages to read at once
+  timeout: Timeout = 1m,  // how long a helper gets for one page
+  tries: Tries = 3,       // how often a page is tried before it's unreadable
+  once: Bool,             // stop when the scanners are empty and all is done
+}
+
+// Each reader has a task, which is started up front.
+type Readers = Int where 1 <= it <= 1000
+type Timeout = Duration where it > 0s
+type Tries = Int where it >= 1
 
 data Waiver {
   issuer: Spelling?,  // whose form, if several of that type are missing
 }
 
 Intake is cli.Cli
+Run is cli.Cli { reader as "--reader PROGRAM" }
 Waiver is cli.Cli { issuer as "--issuer NAME" }
+
+fn work(folder: Office, run: Run) {
+  options = worker.Options {
+    reader: Reader { program: run.reader.setting(), timeout: run.timeout },
+    readers: run.readers,
+    tries: run.tries,
+    once: run.once,
+  }
+
+  (_, received) = sockets.until_signal([:int, :term, :hup], 10s, () => {
+    // A signal makes whatever is in progress fail. The next run takes that up again.
+    worker.run(folder, options) catch e {
+      if not tasks.is_canceled() { fail e }
+    }
+  })
+
+  if received is some(signal) { Signals.exit_with_signal(signal) }
+}
 
 fn show_status(folder: Office) {
   (lists, journal) = folder.open()
@@ -41,6 +78,7 @@ fn waive(folder: Office, client: Str, form: Str, waiver: Waiver) {
 
 fn carry_out(command: Intake) {
   match command {
+    :run(top, run) => work(Office { top: top.path() }, run)
     :status(top) => show_status(Office { top: top.path() })
     :wait(top, client, preparer) => note_wait(Office { top: top.path() }, client, preparer)
     :waive(top, client, form, waiver) => waive(Office { top: top.path() }, client, form, waiver)

@@ -1,25 +1,6 @@
 // These tests run the real main on a simulated machine.
 import server/scenarios { CommandResult, check_all_or_nothing, check_concurrent, run_command }
-import ./samples
-
-const last_year = """
-  client,preparer,issuer,form
-  Ann,Pat,Acme,W-2
-  Ann,Pat,Oak,K-1
-  Bo,Sam,Acme,W-2
-  Bo,Sam,Elm,W-2
-  """
-
-fn in_office(scene: fn()) {
-  scenarios.run(
-    main,
-    autostart: false,
-    files: [("o/forms.csv", samples.forms_csv), ("o/last-year.csv", last_year)],
-    scene,
-  )
-}
-
-fn status() -> Text { run_command("status o").stdout }
+import ./scene { in_office, status }
 
 fn refusal(message: Str) -> CommandResult {
   CommandResult { exit_code: 1, stderr: "intake: {message}\n" }

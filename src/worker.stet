@@ -1,0 +1,157 @@
+// The worker. One task, the desk, owns the books and makes every decision. Each reader has a task
+// of its own, and is given a page only when it's free, so that the choice is made as late as it can
+// be.
+import error
+import io
+import queue
+import tasks
+import ./backlog { Backlog }
+import ./catalog
+import ./journal { Journal }
+import ./ledger { PageId }
+import ./lists { Lists }
+import ./names { Name }
+import ./office { Office }
+import ./reader { Outcome, Reader }
+import ./scanners { Scanners }
+import ./shelves
+
+const round_interval = 1s
+
+// A large pile is taken in over several rounds, so that the readers aren't left idle meanwhile.
+const pages_per_round = 200
+
+pub data Options { reader: Reader, readers: Size, tries: Int, once: Bool }
+
+data Job { page: PageId, file: Path }
+data Answer { page: PageId, outcome: Outcome }
+
+// Works until the task is canceled, or with `once` until there's nothing left to do.
+pub fn run(folder: Office, options: Options) {
+  var (current, log) = folder.open()
+  _lock = io.lock(folder.file("lock"), 0s) catch io.Error { reason: :busy, .. } {
+    fail error.other("another worker is running in this office")
+  }
+
+  log.catch_up()  // The last worker may have stopped only just now.
+  var desk = Desk {
+    folder,
+    options,
+    lists: current,
+    log,
+    scanners: Scanners(folder.room(:scanners)),
+  }
+
+  desk.recover()
+  with Jobs = queue.Queue<Job>.new(options.readers),
+      Answers = queue.Queue<Answer>.new(options.readers) {
+    _ = tasks.all(
+      () => desk.work(),
+      () => tasks.each_index(options.readers, _ => read_pages(options.reader)),
+    )
+  }
+}
+
+// Each queue has room for every reader, so a put fails only when the worker is being stopped. The
+// page then stays unread in the books, for the next run.
+shared port Jobs = queue.Queue<Job> { handle }
+shared port Answers = queue.Queue<Answer> { handle }
+
+fn jobs(take request: queue.Request<Job>) -> queue.Response<Job> { Jobs.handle(request) }
+
+fn answers(take request: queue.Request<Answer>) -> queue.Response<Answer> {
+  Answers.handle(request)
+}
+
+fn read_pages(helper: Reader) {
+  while queue.pop(jobs) is :ok(job) {
+    if not queue.put(answers, Answer { page: job.page, outcome: helper.read_page(job.file) }) {
+      return
+    }
+  }
+}
+
+type Desk {
+  folder: Office,
+  options: Options,
+  lists: Lists,
+  log: Journal,
+  scanners: Scanners,
+  backlog: Backlog = Backlog(),
+  busy_readers: Size = 0,
+}
+
+fn Desk.recover(edit self) {
+  @folder.make_rooms()
+  shelves.recover(@folder, edit @log)
+  @queue_pages_from(0)
+}
+
+fn Desk.work(edit self) {
+  var next_round = Clock.monotonic()
+  while not tasks.is_canceled() {
+    if Clock.monotonic() >= next_round {
+      has_more = @do_round()
+      if @options.once and @has_read_everything() { break }
+      next_round = Clock.monotonic() + if has_more { 0s } else { round_interval }
+    }
+
+    @start_readers()
+    _ = tasks.limit_waits(next_round - Clock.monotonic(), () => queue.wait_for_item(answers))
+    for answer in queue.drain(answers) { @record(answer) }
+  }
+
+  queue.close(jobs)
+}
+
+// Returns whether the scanners may have more finished pages.
+fn Desk.do_round(edit self) -> Bool {
+  first = @log.books.scans.size
+  sheets = @scanners.poll(pages_per_round)
+  shelves.take_in(@folder, edit @log, sheets)  // This also hears of new waits and waivers.
+  @queue_pages_from(first)
+  sheets.size == pages_per_round
+}
+
+fn Desk.queue_pages_from(edit self, first: PageId) {
+  for page in first..@log.books.scans.size {
+    if @log.books.ledger.is_unread(page) { @backlog.add(page) }
+  }
+}
+
+fn Desk.has_read_everything(self) -> Bool {
+  @scanners.are_empty() and @backlog.is_empty() and @busy_readers == 0
+}
+
+fn Desk.start_readers(edit self) {
+  while @busy_readers < @options.readers {
+    page = @backlog.next(Clock.monotonic()) else return
+    if not queue.put(jobs, Job { page, file: shelves.page_path(@folder, @log.books, page) }) {
+      return
+    }
+
+    @busy_readers += 1
+  }
+}
+
+fn Desk.record(edit self, answer: Answer) {
+  @busy_readers -= 1
+  page = answer.page
+  match answer.outcome {
+    :answered(reading) if catalog.has_page(@lists.types, Name(reading.form), reading.page) => {
+      @log.record([:identified(page, reading)])
+    }
+    :answered(reading) =>
+      @reject(page, "forms.csv has no page {reading.page} of {names.tidy(reading.form)}")
+    :illegible(reason) => @reject(page, reason)
+    :failed(reason) => if @backlog.retry(page, @options.tries, Clock.monotonic()) {
+      Log.line("page {page} will be tried again: {reason}")
+    } else {
+      @reject(page, reason)
+    }
+  }
+}
+
+fn Desk.reject(edit self, page: PageId, reason: Str) {
+  shelves.reject(@folder, edit @log, page, reason)
+}
