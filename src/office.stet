@@ -6,8 +6,8 @@ import ./practice { Practice }
 
 pub data Office { top: Path }
 
-// The office's subfolders.
-pub type Room = scanners | pages | unreadable
+// The subfolders that the worker keeps for its own work.
+pub type Room = scanners | pages | unreadable | staging
 
 pub fn Office.room(self, room: Room) -> Path { @file(room.name) }
 
@@ -16,6 +16,10 @@ pub fn Office.make_rooms(self) {
 }
 
 pub fn Office.file(self, name: Str) -> Path { "{@top}/{name}" }
+
+pub fn Office.below(self, names: Str) -> Path {
+  @top.inside(names) else panic("the worker builds its paths from whole names")
+}
 
 pub fn Office.read_lists(self) -> Lists {
   lists.parse(io.read_text(@file(lists.forms_file)), io.read_text(@file(lists.last_year_file)))

@@ -1,9 +1,10 @@
 // The reports and letters that people read.
 import unicode
 import ./books { Gap }
-import ./checklist { Checklist, Need }
+import ./checklist { Checklist, CompleteFile, Need }
 import ./ledger { FormId }
 import ./practice { Practice }
+import ./shelves
 
 pub fn status(practice: Practice) -> Text {
   var rows: List<List<Text>> = [["CLIENT", "PREPARER", "FILE"]]
@@ -37,6 +38,36 @@ pub fn status(practice: Practice) -> Text {
     "{places.count(place => place is :unread)} unread",
   ]
   "{unicode.format_table(rows, [])}\n{places.size.with_noun("page", "pages")}: {counts.join(", ")}\n"
+}
+
+pub fn cover(practice: Practice, file: CompleteFile) -> Text {
+  client = file.checklist.client
+  account = practice.books.account(client)
+  var text =
+    "Tax file of {practice.spell(client)}, for {practice.spell(practice.preparer(client))}\n"
+  if account.last_handover is not none {
+    text += "This replaces the file that was handed over before.\n"
+  }
+
+  // What looks like a second scan may be a second form, which only a person can tell.
+  var duplicates = List<Text>()
+  for page in account.pages {
+    if practice.books.ledger.places[page] is :duplicate(label) {
+      duplicates.push(
+        "page {label.number} of {describe_form(practice, label.form)} (pages/{shelves.file_name(practice.books, page)})"
+      )
+    }
+  }
+
+  text
+    + section("Forms:", file.forms().map(form => describe_form(practice, form.id)))
+    + section("Waived:", file.checklist.excused.map(need => describe_need(practice, need)))
+    + section("Set aside as duplicates:", duplicates)
+}
+
+fn section(heading: Str, items: [Text]) -> Text {
+  if items.is_empty() { return "" }
+  "\n{heading}\n{items.map(item => "  - {item}\n").join("")}"
 }
 
 fn missing_items(practice: Practice, checked: Checklist) -> List<Text> {

@@ -11,19 +11,16 @@ import ./ledger { PageId }
 import ./office { Office }
 import ./scanners { Sheet }
 
-// Scanners use names again, so a page is kept under its number. Its extension tells a reader its
-// format.
+// Scanners use names again, so a page is kept under its number.
 pub fn file_name(records: Books, page: PageId) -> Text {
-  (_, suffix) = records.scans[page].source.cut_last('.')
-  if suffix is some(extension) and is_extension(extension) {
-    "{page.zero_pad(6)}.{extension}"
-  } else {
-    page.zero_pad(6)
-  }
+  "{page.zero_pad(6)}{extension(records.scans[page])}"
 }
 
-fn is_extension(text: Str) -> Bool {
-  1 <= text.size <= 8 and text.bytes.all(byte => byte.is_letter() or byte.is_digit())
+// Returns an ending such as ".png", which tells other programs a page's format, or "".
+pub fn extension(scan: Scan) -> Text {
+  (_, some(suffix)) = scan.source.cut_last('.') else return ""
+  is_plain = 1 <= suffix.size <= 8 and suffix.bytes.all(byte => byte.is_letter() or byte.is_digit())
+  if is_plain { ".{suffix}" } else { "" }
 }
 
 pub fn page_path(folder: Office, records: Books, page: PageId) -> Path {

@@ -7,11 +7,13 @@ import queue
 import tasks
 import ./backlog { Backlog }
 import ./catalog
+import ./delivery
 import ./journal { Journal }
 import ./ledger { PageId }
 import ./lists { Lists }
 import ./names { Name }
 import ./office { Office }
+import ./practice { Practice }
 import ./reader { Outcome, Reader }
 import ./scanners { Scanners }
 import ./shelves
@@ -84,6 +86,7 @@ type Desk {
 fn Desk.recover(edit self) {
   @folder.make_rooms()
   shelves.recover(@folder, edit @log)
+  delivery.recover(@folder, @log.books)
   @queue_pages_from(0)
 }
 
@@ -110,7 +113,16 @@ fn Desk.do_round(edit self) -> Bool {
   sheets = @scanners.poll(pages_per_round)
   shelves.take_in(@folder, edit @log, sheets)  // This also hears of new waits and waivers.
   @queue_pages_from(first)
+  for client in @lists.clients.keys() { @review(client) }
   sheets.size == pages_per_round
+}
+
+fn Desk.practice(self) -> Practice { Practice { lists: @lists, books: @log.books } }
+
+fn Desk.review(edit self, client: Name) {
+  if @practice().standing(client) is :due(file, handover) {
+    delivery.hand_over(@folder, @lists, edit @log, file, handover)
+  }
 }
 
 fn Desk.queue_pages_from(edit self, first: PageId) {

@@ -1,0 +1,59 @@
+// Puts files and letters where people pick them up, exactly once, even if they're taken at once.
+//
+// A delivery is made whole in staging/, then recorded in the journal, and then renamed into place.
+// So after a crash, one that's recorded and still staged has to be moved, and any other is dropped.
+import io
+import ./books { Books, Event, Handover }
+import ./checklist { CompleteFile }
+import ./journal { Journal }
+import ./lists { Lists }
+import ./office { Office }
+import ./papers
+import ./practice { Practice }
+import ./shelves
+
+pub fn hand_over(
+  folder: Office,
+  lists: Lists,
+  edit log: Journal,
+  file: CompleteFile,
+  handover: Handover,
+) {
+  number = log.books.deliveries.size + 1
+  staged = staged_path(folder, number)
+  io.make_folders(staged)
+  io.save("{staged}/cover.txt", papers.cover(Practice { lists, books: log.books }, file))
+  for form_index, form in file.forms() {
+    title = "{(form_index + 1).zero_pad(2)}-{form.id.form_type.slug()}-{form.id.issuer.slug()}"
+    for page_index, slot in form.pages {
+      page = slot else panic("a complete file has only whole forms")
+      name = "{title}-p{(page_index + 1).zero_pad(2)}{shelves.extension(log.books.scans[page])}"
+      io.copy_file(shelves.page_path(folder, log.books, page), "{staged}/{name}")
+    }
+  }
+
+  client = file.checklist.client
+  destination = "ready/{handover.preparer.slug()}/{number.zero_pad(4)}-{client.slug()}"
+  commit(folder, edit log, :released(client, handover), destination)
+}
+
+pub fn recover(folder: Office, records: Books) {
+  if io.exists(staged_path(folder, records.deliveries.size)) { publish_last(folder, records) }
+  io.remove_tree(staged_path(folder, records.deliveries.size + 1))
+}
+
+fn staged_path(folder: Office, number: Int) -> Path { "{folder.room(:staging)}/{number}" }
+
+fn commit(folder: Office, edit log: Journal, event: Event, destination: Str) {
+  claim before publish_last(_, _) { Journal.record returned _ }
+
+  log.record([event, :delivered(destination)])
+  publish_last(folder, log.books)
+}
+
+fn publish_last(folder: Office, records: Books) {
+  destination = records.deliveries.last() else return
+  io.make_folders(folder.below(destination.cut_last('/').0))
+  io.rename(staged_path(folder, records.deliveries.size), folder.below(destination))
+  Log.line("delivered {destination}")
+}

@@ -1,0 +1,72 @@
+// How complete files reach their preparers.
+import server/scenarios { becomes_true, read_file, run_command, start_command, wait }
+import ./scene { files_in, in_office, run, run_once, scan, status }
+
+with scenarios
+
+const anns_paper: [Str] = ["Ann/Acme/W-2/1", "Ann/Oak/K-1/2", "Ann/Oak/K-1/1"]
+
+fn pages_in(handover: Str) -> List<Text> {
+  names = files_in("ready/{handover}").filter(name => name != "cover.txt")
+  names.filter_map(name => read_file("o/ready/{handover}/{name}"))
+}
+
+test "a complete file is handed over once, with its corrections" {
+  in_office(() => {
+    scan("front", anns_paper + ["Ann/Acme/W-2c/1", "Ann/Oak/K-1/1", "Bo/Elm/W-2/1", "Cy/Elm/W-2/1"])
+    run_once("--readers 7")
+    run_once()
+    expect files_in("ready") == [
+      "pat/0001-ann/01-k-1-oak-p01.png",
+      "pat/0001-ann/01-k-1-oak-p02.png",
+      "pat/0001-ann/02-w-2c-acme-p01.png",
+      "pat/0001-ann/cover.txt",
+    ]
+    expect pages_in("pat/0001-ann") == ["Ann/Oak/K-1/1", "Ann/Oak/K-1/2", "Ann/Acme/W-2c/1"]
+    expect read_file("o/ready/pat/0001-ann/cover.txt") == """
+      Tax file of Ann, for Pat
+
+      Forms:
+        - K-1 from Oak
+        - W-2c from Acme
+
+      Set aside as duplicates:
+        - page 1 of K-1 from Oak (pages/000004.png)
+
+      """
+  })
+}
+
+test "a late correction reopens a file, which goes out again when that's whole" {
+  in_office(() => {
+    scan("front", anns_paper)
+    run_once()
+    scan("back", ["Ann/Oak/K-1 amended/2"])
+    run_once()
+    expect status().contains("missing page 1 of K-1 amended from Oak")
+      and files_in("ready").size == 4
+
+    scan("front", ["Ann/Oak/K-1 amended/1"])
+    run_once()
+    expect pages_in("pat/0002-ann")
+      == ["Ann/Acme/W-2/1", "Ann/Oak/K-1 amended/1", "Ann/Oak/K-1 amended/2"]
+    expect read_file("o/ready/pat/0002-ann/cover.txt") is some(cover)
+      and cover.contains("This replaces")
+  })
+}
+
+test "a running worker hears of a waiver, and hands the file to whoever is waiting" {
+  in_office(() => {
+    _ = start_command(run)
+    scan("front", ["Bo/Elm/W-2/1"])
+    expect run_command("wait o Bo Kim").exit_code == 0
+    wait(1m)
+    expect files_in("ready").is_empty()
+
+    expect run_command("waive o Bo W-2").exit_code == 0
+    expect becomes_true(3s, () => pages_in("kim/0001-bo") == ["Bo/Elm/W-2/1"])
+    expect read_file("o/ready/kim/0001-bo/cover.txt") is some(cover)
+      and cover.ends_with("Waived:\n  - W-2 from Acme\n")
+    expect not status().contains("waiting")
+  })
+}
