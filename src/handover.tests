@@ -7,7 +7,7 @@ with scenarios
 const anns_paper: [Str] = ["Ann/Acme/W-2/1", "Ann/Oak/K-1/2", "Ann/Oak/K-1/1"]
 
 fn pages_in(handover: Str) -> List<Text> {
-  names = files_in("ready/{handover}").filter(name => name != "cover.txt")
+  names = files_in("ready/{handover}").filter(name => not name.ends_with("cover.txt"))
   names.filter_map(name => read_file("o/ready/{handover}/{name}"))
 }
 
@@ -68,5 +68,33 @@ test "a running worker hears of a waiver, and hands the file to whoever is waiti
     expect read_file("o/ready/kim/0001-bo/cover.txt") is some(cover)
       and cover.ends_with("Waived:\n  - W-2 from Acme\n")
     expect not status().contains("waiting")
+  })
+}
+
+test "a file waits for the rest of its stack to be read" {
+  in_office(() => {
+    scan("front", anns_paper + ["blank", "Ann/Acme/W-2c/1"])
+    run_once("--readers 1 --tries 1")
+    expect pages_in("pat") == ["Ann/Oak/K-1/1", "Ann/Oak/K-1/2", "Ann/Acme/W-2c/1"]
+  })
+}
+
+test "a file waits for a scanner that's slower than the readers" {
+  in_office(() => {
+    _ = start_command(run)
+    scan("front", anns_paper)
+    wait(12s)
+    scan("front", ["Ann/Acme/W-2c/1"])
+    wait(20s)
+    expect pages_in("pat") == ["Ann/Oak/K-1/1", "Ann/Oak/K-1/2", "Ann/Acme/W-2c/1"]
+  })
+}
+
+test "a file doesn't wait for other clients' pages" {
+  in_office(() => {
+    scan("front", anns_paper + ["Bo/Elm/W-2/1", "smudged"])
+    scan("back", ["smudged"])
+    _ = start_command(run)
+    expect becomes_true(15s, () => pages_in("pat").size == 3)
   })
 }

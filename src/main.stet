@@ -24,6 +24,7 @@ data Run {
   readers: Readers = 4,   // how many pages to read at once
   timeout: Timeout = 1m,  // how long a helper gets for one page
   tries: Tries = 3,       // how often a page is tried before it's unreadable
+  pause: Duration = 15s,  // how long a scanner is idle between two stacks
   once: Bool,             // stop when the scanners are empty and all is done
 }
 
@@ -45,6 +46,7 @@ fn work(folder: Office, run: Run) {
     reader: Reader { program: run.reader.setting(), timeout: run.timeout },
     readers: run.readers,
     tries: run.tries,
+    pause: run.pause,
     once: run.once,
   }
 

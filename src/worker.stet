@@ -17,13 +17,14 @@ import ./practice { Practice }
 import ./reader { Outcome, Reader }
 import ./scanners { Scanners }
 import ./shelves
+import ./stacks { Stacks }
 
 const round_interval = 1s
 
 // A large pile is taken in over several rounds, so that the readers aren't left idle meanwhile.
 const pages_per_round = 200
 
-pub data Options { reader: Reader, readers: Size, tries: Int, once: Bool }
+pub data Options { reader: Reader, readers: Size, tries: Int, pause: Duration, once: Bool }
 
 data Job { page: PageId, file: Path }
 data Answer { page: PageId, outcome: Outcome }
@@ -42,6 +43,7 @@ pub fn run(folder: Office, options: Options) {
     lists: current,
     log,
     scanners: Scanners(folder.room(:scanners)),
+    stacks: Stacks(options.pause),
   }
 
   desk.recover()
@@ -79,6 +81,7 @@ type Desk {
   lists: Lists,
   log: Journal,
   scanners: Scanners,
+  stacks: Stacks,
   backlog: Backlog = Backlog(),
   busy_readers: Size = 0,
 }
@@ -120,13 +123,34 @@ fn Desk.do_round(edit self) -> Bool {
 fn Desk.practice(self) -> Practice { Practice { lists: @lists, books: @log.books } }
 
 fn Desk.review(edit self, client: Name) {
-  if @practice().standing(client) is :due(file, handover) {
+  if @practice().standing(client) is :due(file, handover) and not @may_have_more(client) {
     delivery.hand_over(@folder, @lists, edit @log, file, handover)
   }
 }
 
+// Returns whether the client's run of pages may not have ended. The next could be a correction.
+fn Desk.may_have_more(self, client: Name) -> Bool {
+  pages = @log.books.ledger
+  @log.books.account(client).pages.any(page => {
+    if @stacks.neighbor(pages, page, :before) is :unread(_) { return true }
+    match @stacks.neighbor(pages, page, :after) {
+      :client(_) => false
+      :unread(_) => true
+      :edge(last) => @may_be_feeding(last)
+    }
+  })
+}
+
+fn Desk.may_be_feeding(self, last: PageId) -> Bool {
+  if @options.once { return not @scanners.are_empty() }
+
+  // The age is negative if the clock has been set back.
+  0s <= Clock.now() - @log.books.scans[last].taken_at < @options.pause
+}
+
 fn Desk.queue_pages_from(edit self, first: PageId) {
   for page in first..@log.books.scans.size {
+    @stacks.add(page, @log.books.scans[page])
     if @log.books.ledger.is_unread(page) { @backlog.add(page) }
   }
 }
