@@ -71,6 +71,17 @@ pub fn Practice.gaps(self, checked: Checklist) -> List<Gap> {
   gaps
 }
 
+pub fn Practice.pages_missing(self, checked: Checklist) -> Int {
+  @gaps(checked).sum(gap => {
+    begun = checked.forms.first_where(form => gap.need.is_for(@lists.types, form.id))
+    if begun is some(form) {
+      form.missing_numbers().size
+    } else {
+      @lists.types[gap.need.original].pages
+    }
+  })
+}
+
 // Returns the events that waive one missing form. The issuer is needed only to choose among
 // several.
 pub fn Practice.waive(self, client: Name, form: Str, issuer: Name?) -> List<Event> {

@@ -18,6 +18,7 @@ import ./reader { Outcome, Reader }
 import ./scanners { Scanners }
 import ./shelves
 import ./stacks { Stacks }
+import ./urgency { Awaited }
 
 const round_interval = 1s
 
@@ -83,6 +84,7 @@ type Desk {
   scanners: Scanners,
   stacks: Stacks,
   backlog: Backlog = Backlog(),
+  awaited: Awaited = Map(),
   busy_readers: Size = 0,
 }
 
@@ -116,6 +118,7 @@ fn Desk.do_round(edit self) -> Bool {
   sheets = @scanners.poll(pages_per_round)
   shelves.take_in(@folder, edit @log, sheets)  // This also hears of new waits and waivers.
   @queue_pages_from(first)
+  @awaited.clear()
   for client in @lists.clients.keys() { @review(client) }
   sheets.size == pages_per_round
 }
@@ -123,8 +126,14 @@ fn Desk.do_round(edit self) -> Bool {
 fn Desk.practice(self) -> Practice { Practice { lists: @lists, books: @log.books } }
 
 fn Desk.review(edit self, client: Name) {
-  if @practice().standing(client) is :due(file, handover) and not @may_have_more(client) {
-    delivery.hand_over(@folder, @lists, edit @log, file, handover)
+  is_awaited = @log.books.awaited_by.has(client)
+  match @practice().standing(client) {
+    :incomplete(checked) => {
+      if is_awaited { @awaited[client] = @practice().pages_missing(checked) }
+    }
+    :due(_, _) if @may_have_more(client) => if is_awaited { @awaited[client] = 0 }
+    :due(file, handover) => delivery.hand_over(@folder, @lists, edit @log, file, handover)
+    :handed_over(_) => {}
   }
 }
 
@@ -151,7 +160,7 @@ fn Desk.may_be_feeding(self, last: PageId) -> Bool {
 fn Desk.queue_pages_from(edit self, first: PageId) {
   for page in first..@log.books.scans.size {
     @stacks.add(page, @log.books.scans[page])
-    if @log.books.ledger.is_unread(page) { @backlog.add(page) }
+    if @log.books.ledger.is_unread(page) { @backlog.add(@stacks.stack_of(page), page) }
   }
 }
 
@@ -161,7 +170,10 @@ fn Desk.has_read_everything(self) -> Bool {
 
 fn Desk.start_readers(edit self) {
   while @busy_readers < @options.readers {
-    page = @backlog.next(Clock.monotonic()) else return
+    page = @backlog.next(
+      Clock.monotonic(),
+      top => urgency.of(top, @stacks, @log.books.ledger, @awaited),
+    ) else return
     if not queue.put(jobs, Job { page, file: shelves.page_path(@folder, @log.books, page) }) {
       return
     }
@@ -180,10 +192,12 @@ fn Desk.record(edit self, answer: Answer) {
     :answered(reading) =>
       @reject(page, "forms.csv has no page {reading.page} of {names.tidy(reading.form)}")
     :illegible(reason) => @reject(page, reason)
-    :failed(reason) => if @backlog.retry(page, @options.tries, Clock.monotonic()) {
-      Log.line("page {page} will be tried again: {reason}")
-    } else {
-      @reject(page, reason)
+    :failed(reason) => {
+      if @backlog.retry(@stacks.stack_of(page), page, @options.tries, Clock.monotonic()) {
+        Log.line("page {page} will be tried again: {reason}")
+      } else {
+        @reject(page, reason)
+      }
     }
   }
 }
