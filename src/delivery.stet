@@ -4,7 +4,7 @@
 // So after a crash, one that's recorded and still staged has to be moved, and any other is dropped.
 import io
 import ./books { Books, Event, Handover }
-import ./checklist { CompleteFile }
+import ./checklist { Checklist, CompleteFile }
 import ./journal { Journal }
 import ./lists { Lists }
 import ./office { Office }
@@ -35,6 +35,14 @@ pub fn hand_over(
   client = file.checklist.client
   destination = "ready/{handover.preparer.slug()}/{number.zero_pad(4)}-{client.slug()}"
   commit(folder, edit log, :released(client, handover), destination)
+}
+
+pub fn send_request(folder: Office, lists: Lists, edit log: Journal, checked: Checklist) {
+  number = log.books.deliveries.size + 1
+  view = Practice { lists, books: log.books }
+  io.save(staged_path(folder, number), papers.request(view, checked))
+  event = Event.requested(checked.client, view.gaps(checked))
+  commit(folder, edit log, event, "requests/{number.zero_pad(4)}-{checked.client.slug()}.txt")
 }
 
 pub fn recover(folder: Office, records: Books) {

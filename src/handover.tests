@@ -48,9 +48,9 @@ test "a late correction reopens a file, which goes out again when that's whole" 
 
     scan("front", ["Ann/Oak/K-1 amended/1"])
     run_once()
-    expect pages_in("pat/0002-ann")
+    expect pages_in("pat/0004-ann")
       == ["Ann/Acme/W-2/1", "Ann/Oak/K-1 amended/1", "Ann/Oak/K-1 amended/2"]
-    expect read_file("o/ready/pat/0002-ann/cover.txt") is some(cover)
+    expect read_file("o/ready/pat/0004-ann/cover.txt") is some(cover)
       and cover.contains("This replaces")
   })
 }

@@ -25,6 +25,7 @@ data Run {
   timeout: Timeout = 1m,  // how long a helper gets for one page
   tries: Tries = 3,       // how often a page is tried before it's unreadable
   pause: Duration = 15s,  // how long a scanner is idle between two stacks
+  ask_after: Duration?,   // how long to wait for more of a client's paper (4h, or 0s with --once)
   once: Bool,             // stop when the scanners are empty and all is done
 }
 
@@ -47,6 +48,7 @@ fn work(folder: Office, run: Run) {
     readers: run.readers,
     tries: run.tries,
     pause: run.pause,
+    ask_after: run.ask_after else if run.once { 0s } else { 4h },
     once: run.once,
   }
 

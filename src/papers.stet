@@ -65,6 +65,13 @@ pub fn cover(practice: Practice, file: CompleteFile) -> Text {
     + section("Set aside as duplicates:", duplicates)
 }
 
+pub fn request(practice: Practice, checked: Checklist) -> Text {
+  "Dear {practice.spell(checked.client)},\n"
+    + section("To prepare your tax return, we still need:", missing_items(practice, checked))
+    + "\nPlease send what you have, and tell us if anything here doesn't apply this year.\n"
+    + "\n{practice.spell(practice.preparer(checked.client))}\n"
+}
+
 fn section(heading: Str, items: [Text]) -> Text {
   if items.is_empty() { return "" }
   "\n{heading}\n{items.map(item => "  - {item}\n").join("")}"

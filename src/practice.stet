@@ -71,6 +71,12 @@ pub fn Practice.gaps(self, checked: Checklist) -> List<Gap> {
   gaps
 }
 
+// Returns whether anything is missing that the client hasn't been asked for.
+pub fn Practice.has_new_gap(self, checked: Checklist) -> Bool {
+  requested = @books.account(checked.client).requested
+  @gaps(checked).any(gap => not requested.has(gap))
+}
+
 pub fn Practice.pages_missing(self, checked: Checklist) -> Int {
   @gaps(checked).sum(gap => {
     begun = checked.forms.first_where(form => gap.need.is_for(@lists.types, form.id))

@@ -25,7 +25,14 @@ const round_interval = 1s
 // A large pile is taken in over several rounds, so that the readers aren't left idle meanwhile.
 const pages_per_round = 200
 
-pub data Options { reader: Reader, readers: Size, tries: Int, pause: Duration, once: Bool }
+pub data Options {
+  reader: Reader,
+  readers: Size,
+  tries: Int,
+  pause: Duration,
+  ask_after: Duration,
+  once: Bool,
+}
 
 data Job { page: PageId, file: Path }
 data Answer { page: PageId, outcome: Outcome }
@@ -42,6 +49,7 @@ pub fn run(folder: Office, options: Options) {
     folder,
     options,
     lists: current,
+    lists_read_at: Clock.now(),
     log,
     scanners: Scanners(folder.room(:scanners)),
     stacks: Stacks(options.pause),
@@ -80,6 +88,7 @@ type Desk {
   folder: Office,
   options: Options,
   lists: Lists,
+  lists_read_at: Moment,
   log: Journal,
   scanners: Scanners,
   stacks: Stacks,
@@ -130,6 +139,9 @@ fn Desk.review(edit self, client: Name) {
   match @practice().standing(client) {
     :incomplete(checked) => {
       if is_awaited { @awaited[client] = @practice().pages_missing(checked) }
+      if @has_read_everything() and @has_gone_quiet(client) and @practice().has_new_gap(checked) {
+        delivery.send_request(@folder, @lists, edit @log, checked)
+      }
     }
     :due(_, _) if @may_have_more(client) => if is_awaited { @awaited[client] = 0 }
     :due(file, handover) => delivery.hand_over(@folder, @lists, edit @log, file, handover)
@@ -155,6 +167,13 @@ fn Desk.may_be_feeding(self, last: PageId) -> Bool {
 
   // The age is negative if the clock has been set back.
   0s <= Clock.now() - @log.books.scans[last].taken_at < @options.pause
+}
+
+fn Desk.has_gone_quiet(self, client: Name) -> Bool {
+  if @options.ask_after == 0s { return true }
+  last_page = @log.books.account(client).pages.max()
+  since = last_page.map(page => @log.books.scans[page].taken_at) else @lists_read_at
+  Clock.now() - since >= @options.ask_after
 }
 
 fn Desk.queue_pages_from(edit self, first: PageId) {

@@ -1,0 +1,79 @@
+// When the running worker asks clients for what's missing.
+import server/scenarios { move_clock, read_file, remove_file, start_command, wait }
+import ./scene { files_in, in_office, run, run_once, scan }
+
+with scenarios
+
+test "each remaining client gets one letter, with all that's missing" {
+  in_office(() => {
+    scan("front", ["Ann/Oak/K-1/1", "Ann/Bank/1099-SA/1", "Ann/Bank/1098/1"])
+    run_once()
+    expect files_in("requests") == ["0001-ann.txt", "0002-bo.txt"]
+    expect read_file("o/requests/0001-ann.txt") == """
+      Dear Ann,
+
+      To prepare your tax return, we still need:
+        - W-2 from Acme
+        - page 2 of K-1 from Oak
+        - 5498-SA from Bank
+        - Tax bill
+
+      Please send what you have, and tell us if anything here doesn't apply this year.
+
+      Pat
+
+      """
+  })
+}
+
+test "a client is asked again only if something new is missing" {
+  in_office(() => {
+    run_once()
+    for letter in files_in("requests") { remove_file("o/requests/{letter}") }
+    scan("front", ["Ann/Acme/W-2/1", "Bo/Bank/1099-SA/1"])
+    run_once()
+    run_once()
+    expect files_in("requests") == ["0003-bo.txt"]
+    expect read_file("o/requests/0003-bo.txt") is some(letter)
+      and letter.contains("  - W-2 from Acme\n  - W-2 from Elm\n  - 5498-SA from Bank\n")
+  })
+}
+
+test "a form that may come from anyone isn't asked for twice" {
+  in_office(() => {
+    scan("front", ["Ann/Bank/1098/1", "Ann/Town/Tax bill/1"])
+    run_once()
+    expect read_file("o/requests/0001-ann.txt") is some(letter) and letter.count("Tax bill") == 1
+    expect scenarios.run_command("waive o Ann 'Tax bill'").exit_code == 0
+    expect not scene.status().contains("Tax bill")
+  })
+}
+
+test "nobody is asked while any page is unread" {
+  in_office(() => {
+    scan("front", ["smudged", "Bo/Acme/W-2/1", "Bo/Elm/W-2/1"])
+    _ = start_command("{run} --readers 1 --tries 1 --ask-after 0s")
+    wait(70s)
+    expect files_in("requests").is_empty()
+    wait(10s)
+    expect files_in("requests") == ["0001-ann.txt"]
+  })
+}
+
+test "a client is asked four hours after their last page" {
+  in_office(() => {
+    _ = start_command(run)
+    wait(5s)
+    move_clock(3h)
+    scan("front", ["Ann/Acme/W-2/1"])
+    wait(10s)
+    expect files_in("requests").is_empty()
+
+    move_clock(3h)
+    wait(5s)
+    expect files_in("requests") == ["0001-bo.txt"]
+    move_clock(1h)
+    wait(5s)
+    expect files_in("requests") == ["0001-bo.txt", "0002-ann.txt"]
+  })
+}
