@@ -10,7 +10,7 @@ import ./catalog
 import ./delivery
 import ./journal { Journal }
 import ./ledger { PageId }
-import ./lists { Lists }
+import ./live_lists { LiveLists }
 import ./names { Name }
 import ./office { Office }
 import ./practice { Practice }
@@ -39,7 +39,7 @@ data Answer { page: PageId, outcome: Outcome }
 
 // Works until the task is canceled, or with `once` until there's nothing left to do.
 pub fn run(folder: Office, options: Options) {
-  var (current, log) = folder.open()
+  var (_, log) = folder.open()
   _lock = io.lock(folder.file("lock"), 0s) catch io.Error { reason: :busy, .. } {
     fail error.other("another worker is running in this office")
   }
@@ -48,8 +48,7 @@ pub fn run(folder: Office, options: Options) {
   var desk = Desk {
     folder,
     options,
-    lists: current,
-    lists_read_at: Clock.now(),
+    live: LiveLists.load(folder, log.books),
     log,
     scanners: Scanners(folder.room(:scanners)),
     stacks: Stacks(options.pause),
@@ -87,8 +86,7 @@ fn read_pages(helper: Reader) {
 type Desk {
   folder: Office,
   options: Options,
-  lists: Lists,
-  lists_read_at: Moment,
+  live: LiveLists,
   log: Journal,
   scanners: Scanners,
   stacks: Stacks,
@@ -109,7 +107,7 @@ fn Desk.work(edit self) {
   while not tasks.is_canceled() {
     if Clock.monotonic() >= next_round {
       has_more = @do_round()
-      if @options.once and @has_read_everything() { break }
+      if @options.once and @has_read_everything() and @live.is_current() { break }
       next_round = Clock.monotonic() + if has_more { 0s } else { round_interval }
     }
 
@@ -127,12 +125,21 @@ fn Desk.do_round(edit self) -> Bool {
   sheets = @scanners.poll(pages_per_round)
   shelves.take_in(@folder, edit @log, sheets)  // This also hears of new waits and waivers.
   @queue_pages_from(first)
-  @awaited.clear()
-  for client in @lists.clients.keys() { @review(client) }
+
+  @live.refresh(@folder, @log.books) catch e {
+    if @options.once { fail e }
+    Log.line("nothing will go out until this is mended: {e}")
+  }
+
+  if @live.is_current() {
+    @awaited.clear()
+    for client in @live.lists.clients.keys() { @review(client) }
+  }
+
   sheets.size == pages_per_round
 }
 
-fn Desk.practice(self) -> Practice { Practice { lists: @lists, books: @log.books } }
+fn Desk.practice(self) -> Practice { Practice { lists: @live.lists, books: @log.books } }
 
 fn Desk.review(edit self, client: Name) {
   is_awaited = @log.books.awaited_by.has(client)
@@ -140,11 +147,11 @@ fn Desk.review(edit self, client: Name) {
     :incomplete(checked) => {
       if is_awaited { @awaited[client] = @practice().pages_missing(checked) }
       if @has_read_everything() and @has_gone_quiet(client) and @practice().has_new_gap(checked) {
-        delivery.send_request(@folder, @lists, edit @log, checked)
+        delivery.send_request(@folder, @live.lists, edit @log, checked)
       }
     }
     :due(_, _) if @may_have_more(client) => if is_awaited { @awaited[client] = 0 }
-    :due(file, handover) => delivery.hand_over(@folder, @lists, edit @log, file, handover)
+    :due(file, handover) => delivery.hand_over(@folder, @live.lists, edit @log, file, handover)
     :handed_over(_) => {}
   }
 }
@@ -172,7 +179,7 @@ fn Desk.may_be_feeding(self, last: PageId) -> Bool {
 fn Desk.has_gone_quiet(self, client: Name) -> Bool {
   if @options.ask_after == 0s { return true }
   last_page = @log.books.account(client).pages.max()
-  since = last_page.map(page => @log.books.scans[page].taken_at) else @lists_read_at
+  since = last_page.map(page => @log.books.scans[page].taken_at) else @live.read_at
   Clock.now() - since >= @options.ask_after
 }
 
@@ -205,7 +212,7 @@ fn Desk.record(edit self, answer: Answer) {
   @busy_readers -= 1
   page = answer.page
   match answer.outcome {
-    :answered(reading) if catalog.has_page(@lists.types, Name(reading.form), reading.page) => {
+    :answered(reading) if catalog.has_page(@live.lists.types, Name(reading.form), reading.page) => {
       @log.record([:identified(page, reading)])
     }
     :answered(reading) =>

@@ -1,0 +1,48 @@
+// What happens when the lists change in the middle of a season.
+import server/scenarios { run_command, start_command, wait, write_file }
+import ./samples
+import ./scene { files_in, in_office, last_year, run, run_once, scan }
+
+with scenarios
+
+test "a form that's added to the list holds a file, until it's taken off again" {
+  in_office(() => {
+    _ = start_command(run)
+    scan("front", ["Bo/Acme/W-2/1", "Bo/Elm/W-2/1"])
+    wait(5s)
+    write_file("o/last-year.csv", "{last_year}\nBo,Sam,Oak,K-1")
+    wait(30s)
+    expect files_in("ready").is_empty()
+
+    write_file("o/last-year.csv", last_year)
+    wait(5s)
+    expect files_in("ready/sam").size == 3
+  })
+}
+
+test "a mistake in a list is logged once, and holds back deliveries but not reading" {
+  in_office(() => {
+    worker = start_command(run)
+    wait(1s)
+    write_file("o/last-year.csv", "{last_year}\nCy,Sam,Oak,W2")
+    scan("front", ["Bo/Acme/W-2/1", "Bo/Elm/W-2/1", "Cy/Oak/W-2/1"])
+    wait(30s)
+    expect files_in("ready").is_empty() and Exec.calls.count(call => call[0] == "ocr") == 3
+    expect worker.stderr()
+      == "nothing will go out until this is mended: last-year.csv: W2 isn't in forms.csv\n"
+
+    write_file("o/last-year.csv", "{last_year}\nCy,Sam,Oak,W-2")
+    wait(5s)
+    expect files_in("ready/sam/0001-bo").size == 3 and files_in("ready/sam/0002-cy").size == 2
+  })
+}
+
+test "the catalog can't drop a page that has been filed" {
+  in_office(() => {
+    scan("front", ["Ann/Oak/K-1/2"])
+    run_once()
+    write_file("o/forms.csv", samples.forms_csv.replace("\nK-1,2", "\nK-1,1"))
+    expect run_command(run).stderr
+      == "intake: forms.csv: it has no page 2 of K-1, but one has been filed\n"
+  })
+}
