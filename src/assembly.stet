@@ -47,7 +47,7 @@ fn assemble(pages: Ledger, types: Catalog, id: FormId) -> Form {
   Form { id, pages: slots }
 }
 
-fn replaces(types: Catalog, later: FormId, earlier: FormId) -> Bool {
+pub fn replaces(types: Catalog, later: FormId, earlier: FormId) -> Bool {
   claim result == corrects(types, later, earlier)
 
   later_type = types[later.form_type]

@@ -12,8 +12,12 @@ import ./worker
 
 // Turns scanned pages into clients' tax files.
 type Intake =
-  | run(office: cli.File, Run)  // read the scanners' pages, until stopped
-  | status(office: cli.File)    // show how each client's file stands
+  // read the scanners' pages, until stopped
+  | run(office: cli.File, Run)
+  // show how each client's file stands
+  | status(office: cli.File)
+  // show where each page went
+  | pages(office: cli.File, Listing)
   // say that a preparer is waiting for a file
   | wait(office: cli.File, client: Spelling, preparer: Spelling)
   // let a file go without a form
@@ -34,12 +38,17 @@ type Readers = Int where 1 <= it <= 1000
 type Timeout = Duration where it > 0s
 type Tries = Int where it >= 1
 
+data Listing {
+  only: papers.Pile?,  // list just the pages in this place
+}
+
 data Waiver {
   issuer: Spelling?,  // whose form, if several of that type are missing
 }
 
 Intake is cli.Cli
 Run is cli.Cli { reader as "--reader PROGRAM" }
+Listing is cli.Cli { only as "--only" }
 Waiver is cli.Cli { issuer as "--issuer NAME" }
 
 fn work(folder: Office, run: Run) {
@@ -67,6 +76,11 @@ fn show_status(folder: Office) {
   io.write_stdout(papers.status(Practice { lists, books: journal.books }))
 }
 
+fn show_pages(folder: Office, listing: Listing) {
+  (lists, journal) = folder.open()
+  io.write_stdout(papers.pages(Practice { lists, books: journal.books }, listing.only))
+}
+
 fn note_wait(folder: Office, client: Str, preparer: Spelling) {
   var (lists, journal) = folder.open()
   journal.decide(books => [:awaited(Practice { lists, books }.find_client(client), preparer)])
@@ -84,6 +98,7 @@ fn carry_out(command: Intake) {
   match command {
     :run(top, run) => work(Office { top: top.path() }, run)
     :status(top) => show_status(Office { top: top.path() })
+    :pages(top, listing) => show_pages(Office { top: top.path() }, listing)
     :wait(top, client, preparer) => note_wait(Office { top: top.path() }, client, preparer)
     :waive(top, client, form, waiver) => waive(Office { top: top.path() }, client, form, waiver)
   }

@@ -1,8 +1,9 @@
 // The reports and letters that people read.
 import unicode
+import ./assembly
 import ./books { Gap }
 import ./checklist { Checklist, CompleteFile, Need }
-import ./ledger { FormId }
+import ./ledger { FormId, Label }
 import ./practice { Practice }
 import ./shelves
 
@@ -40,6 +41,39 @@ pub fn status(practice: Practice) -> Text {
   "{unicode.format_table(rows, [])}\n{places.size.with_noun("page", "pages")}: {counts.join(", ")}\n"
 }
 
+pub type Pile = form | duplicate | unreadable | unread
+
+// Lists every page with its place, or only those in one pile.
+pub fn pages(practice: Practice, only: Pile?) -> Text {
+  var rows: List<List<Text>> = [["PAGE", "SCANNED AS", "PLACE", "WHAT"]]
+  for page, place in practice.books.ledger.places {
+    (pile, what) = match place {
+      :in_form(label) if is_replaced(practice, label.form) =>
+        (Pile.form, "{describe_owned_page(practice, label)} (replaced)")
+      :in_form(label) => (Pile.form, describe_owned_page(practice, label))
+      :duplicate(label) => (Pile.duplicate, describe_owned_page(practice, label))
+      :unreadable(reason) => (Pile.unreadable, copy reason)
+      :unread => (Pile.unread, Text())
+    }
+
+    if only is none or only == pile {
+      rows.push([
+        shelves.file_name(practice.books, page),
+        practice.books.scans[page].source,
+        pile.name,
+        what,
+      ])
+    }
+  }
+
+  unicode.format_table(rows, [])
+}
+
+fn is_replaced(practice: Practice, form: FormId) -> Bool {
+  begun = practice.books.ledger.forms_of(form.client)
+  begun.any(other => assembly.replaces(practice.lists.types, other, form))
+}
+
 pub fn cover(practice: Practice, file: CompleteFile) -> Text {
   client = file.checklist.client
   account = practice.books.account(client)
@@ -54,7 +88,7 @@ pub fn cover(practice: Practice, file: CompleteFile) -> Text {
   for page in account.pages {
     if practice.books.ledger.places[page] is :duplicate(label) {
       duplicates.push(
-        "page {label.number} of {describe_form(practice, label.form)} (pages/{shelves.file_name(practice.books, page)})"
+        "{describe_page(practice, label)} (pages/{shelves.file_name(practice.books, page)})"
       )
     }
   }
@@ -97,4 +131,12 @@ fn describe_need(practice: Practice, need: Need) -> Text {
 
 fn describe_form(practice: Practice, id: FormId) -> Text {
   "{practice.spell(id.form_type)} from {practice.spell(id.issuer)}"
+}
+
+fn describe_page(practice: Practice, label: Label) -> Text {
+  "page {label.number} of {describe_form(practice, label.form)}"
+}
+
+fn describe_owned_page(practice: Practice, label: Label) -> Text {
+  "{practice.spell(label.form.client)}: {describe_page(practice, label)}"
 }

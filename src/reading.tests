@@ -71,3 +71,20 @@ test "a second worker refuses to start" {
     expect run_command(run).stderr == "intake: another worker is running in this office\n"
   })
 }
+
+test "the listing says where each page went" {
+  in_office(() => {
+    scan("front", ["Bo/Elm/W-2/1", "Bo/Elm/W-2c/1", "bo/elm/w-2c/1", "Bo/Elm/W-9/1"])
+    run_once("--readers 1")
+    expect run_command("pages o").stdout == """
+      PAGE        SCANNED AS     PLACE       WHAT
+      000000.png  front/000.png  form        Bo: page 1 of W-2 from Elm (replaced)
+      000001.png  front/001.png  form        Bo: page 1 of W-2c from Elm
+      000002.png  front/002.png  duplicate   Bo: page 1 of W-2c from Elm
+      000003.png  front/003.png  unreadable  forms.csv has no page 1 of W-9
+
+      """
+    duplicates = run_command("pages o --only duplicate").stdout
+    expect duplicates.lines() is [_, row] and row.starts_with("000002.png")
+  })
+}
