@@ -90,8 +90,21 @@ test "a file waits for a scanner that's slower than the readers" {
   })
 }
 
-test "a file doesn't wait for other clients' pages" {
+test "a file that's in no hurry waits for the pages that were there, but not for later ones" {
   in_office(() => {
+    scan("front", anns_paper + ["Bo/Elm/W-2/1"])
+    scan("back", ["Cy/Elm/W-2/1", "Ann/Acme/W-2c/1", "Cy/Oak/W-2/1"])
+    _ = start_command("{run} --readers 1")
+    wait(25s)
+    scan("side", ["smudged"])
+    wait(20s)
+    expect pages_in("pat") == ["Ann/Oak/K-1/1", "Ann/Oak/K-1/2", "Ann/Acme/W-2c/1"]
+  })
+}
+
+test "an awaited file doesn't wait for other clients' pages" {
+  in_office(() => {
+    expect run_command("wait o Ann Pat").exit_code == 0
     scan("front", anns_paper + ["Bo/Elm/W-2/1", "smudged"])
     scan("back", ["smudged"])
     _ = start_command(run)

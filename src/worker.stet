@@ -92,11 +92,16 @@ type Desk {
   stacks: Stacks,
   backlog: Backlog = Backlog(),
   awaited: Awaited = Map(),
+  complete_at: Map<Name, Size> = Map(),  // How many pages had been scanned when a file came due.
   busy_readers: Size = 0,
 }
 
 fn Desk.recover(edit self) {
   @folder.make_rooms()
+
+  // The last worker may have stopped between a move and its sync. A power cut mustn't undo that
+  // move after this one has built on it.
+  io.sync_tree(@folder.top)
   shelves.recover(@folder, edit @log)
   delivery.recover(@folder, @log.books)
   @queue_pages_from(0)
@@ -143,6 +148,7 @@ fn Desk.practice(self) -> Practice { Practice { lists: @live.lists, books: @log.
 
 fn Desk.review(edit self, client: Name) {
   is_awaited = @log.books.awaited_by.has(client)
+  complete_at = @complete_at.swap_remove(client) else @log.books.scans.size
   match @practice().standing(client) {
     :incomplete(checked) => {
       if is_awaited { @awaited[client] = @practice().pages_missing(checked) }
@@ -150,8 +156,18 @@ fn Desk.review(edit self, client: Name) {
         delivery.send_request(@folder, @live.lists, edit @log, checked)
       }
     }
-    :due(_, _) if @may_have_more(client) => if is_awaited { @awaited[client] = 0 }
-    :due(file, handover) => delivery.hand_over(@folder, @live.lists, edit @log, file, handover)
+    :due(file, handover) => {
+      // Any unread page may be this client's. If there's no hurry, wait for those that are here,
+      // but not for later ones, which may never end.
+      is_held = @may_have_more(client)
+        or (not is_awaited and @log.books.ledger.places[..complete_at].has(:unread))
+      if not is_held {
+        return delivery.hand_over(@folder, @live.lists, edit @log, file, handover)
+      }
+
+      @complete_at[client] = complete_at
+      if is_awaited { @awaited[client] = 0 }
+    }
     :handed_over(_) => {}
   }
 }

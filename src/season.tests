@@ -1,0 +1,103 @@
+// Whole seasons: against a plain model, and with crashes and a failing disk.
+import tasks
+import server/scenarios { read_file, run_command }
+import ./scene { files_in, in_office, run, run_once, scan, status }
+
+with scenarios
+
+// Ann's list has the families "W-2" and "K-1".
+table Paper      | family: Str | edition: Int | text: Str {
+  w2             | "W-2"       | 0            | "Ann/Acme/W-2/1"
+  w2c            | "W-2"       | 1            | "Ann/Acme/W-2c/1"
+  k1_first       | "K-1"       | 0            | "Ann/Oak/K-1/1"
+  k1_second      | "K-1"       | 0            | "Ann/Oak/K-1/2"
+  amended_first  | "K-1"       | 1            | "Ann/Oak/K-1 amended/1"
+  amended_second | "K-1"       | 1            | "Ann/Oak/K-1 amended/2"
+  payout         | "1099-SA"   | 0            | "Ann/Bank/1099-SA/1"
+  deposits       | "5498-SA"   | 0            | "Ann/Bank/5498-SA/1"
+  menu           | ""          | 0            | "a lunch menu"
+}
+
+// Returns the families of forms that Ann still owes, and the pages that her file should have.
+fn model(scanned: [Paper], is_k1_waived: Bool) -> (List<Text>, List<Text>) {
+  var owed = List<Text>(), file = List<Text>()
+  for family in ["W-2", "K-1", "1099-SA", "5498-SA"] {
+    latest = scanned.filter(paper => paper.family == family).map(paper => paper.edition).max()
+    wanted = Paper.all.filter(paper => paper.family == family and paper.edition == latest)
+    is_expected = family is "W-2" | "K-1"
+      or latest is not none
+      or (family == "5498-SA" and scanned.has(:payout))
+    if latest is not none and wanted.all(paper => scanned.has(paper)) {
+      for paper in wanted { file.push(paper.text) }
+    } else if is_expected and not (family == "K-1" and is_k1_waived) {
+      owed.push(family)
+    }
+  }
+
+  (owed, file.sorted())
+}
+
+fn texts_in(folder: Str) -> List<Text> {
+  names = files_in(folder).filter(name => not name.ends_with("cover.txt"))
+  names.filter_map(name => read_file("o/{folder}/{name}")).sorted()
+}
+
+type Stack = List<Paper> where it.size <= 6
+
+test "the worker agrees with a plain model" (front: Stack, back: Stack, is_k1_waived: Bool) {
+  scanned = front + back
+  (owed, file) = model(scanned, is_k1_waived)
+  unreadable = scanned.count(paper => paper is :menu)
+  filed = Paper.all.count(paper => paper is not :menu and scanned.has(paper))
+  duplicates = scanned.size - filed - unreadable
+
+  in_office(() => {
+    if is_k1_waived { expect run_command("waive o Ann K-1").exit_code == 0 }
+    scan("front", front.map(paper => paper.text))
+    scan("back", back.map(paper => paper.text))
+    run_once("--tries 1")
+
+    expect status()
+      .ends_with(": {filed} in forms, {duplicates} duplicate, {unreadable} unreadable, 0 unread\n")
+    expect texts_in("ready") == if owed.is_empty() { file } else { [] }
+    letters = texts_in("requests").filter(letter => letter.starts_with("Dear Ann"))
+    expect letters.size == if owed.is_empty() { 0 } else { 1 }
+    for letter in letters {
+      expect letter.count("  - ") == owed.size and owed.all(family => letter.contains(family))
+    }
+  })
+}
+
+test "whatever fails, no page is lost, and each file and letter goes out once" {
+  in_office(() => {
+    paper: List<Text> = ["Bo/Acme/W-2/1", "Bo/Elm/W-2/1", "Bo/Elm/W-2/1", "Bo/Elm/W-9/1"]
+    scan("front", paper.map(text => text[..]))
+
+    // The faults can kill a page's helper several times running, which mustn't use up its tries.
+    _ = simulate(() => run_command("{run} --once --tries 100"))
+    run_once()
+
+    expect status().ends_with("4 pages: 2 in forms, 1 duplicate, 1 unreadable, 0 unread\n")
+    expect texts_in("pages") == paper[..3] and texts_in("unreadable") == paper[3..]
+    expect texts_in("ready") == paper[..2] and files_in("ready").size == 3
+    expect texts_in("requests") is [letter] and letter.starts_with("Dear Ann")
+    expect files_in("scanners").is_empty() and files_in("staging").is_empty()
+  })
+}
+
+test "people can wait and waive while the worker runs" {
+  in_office(() => {
+    scan("front", ["Bo/Acme/W-2/1", "Ann/Acme/W-2/1"])
+    commands: List<Text> = [
+      "{run} --once",
+      "wait o Bo Sam",
+      "waive o Ann K-1",
+      "waive o Bo W-2 --issuer Elm",
+    ]
+    results = simulate(only: [], () => tasks.map(commands, command => run_command(command)))
+    expect results.all(result => result.exit_code == 0)
+    run_once()
+    expect texts_in("ready/pat") == ["Ann/Acme/W-2/1"]
+      and texts_in("ready/sam") == ["Bo/Acme/W-2/1"]
+  })
+}
