@@ -1,6 +1,7 @@
 // Keeps the books on disk, where the worker and the other commands take turns to add to them.
 //
-// Each line is a checksum and a JSON list of events, which are saved together or not at all.
+// Each line is a checksum, the line's own offset, and a JSON list of events, which are saved
+// together or not at all. The offset shows whether a line before it has been dropped or repeated.
 import crc
 import io
 import json
@@ -40,10 +41,8 @@ pub fn Journal.record(edit self, events: [Event]) { @decide(_ => copy events) }
 pub fn Journal.decide<E>(edit self, choose: fn(Books) -> List<Event> fails E) {
   var log = io.open_appender(@path, @bookmark.take())
   if log.change is not :same {
-    known_end = @end
-    if log.change is :other { (@books, @end) = (Books(), 0) }
+    if log.change is :other and @end > 0 { fail Damage.replaced }
     @read_on(log.file)
-    if @end < known_end { fail Damage.replaced }
     log.cut_to(@end)
 
     // A writer may have been killed before its sync, and we're about to act on what it wrote.
@@ -56,7 +55,7 @@ pub fn Journal.decide<E>(edit self, choose: fn(Books) -> List<Event> fails E) {
       @books.apply(event) catch e { panic("page {e.page} was given to two readers") }
     }
 
-    body = json.encode(events)
+    body = "{@end} {json.encode(events)}"
     log.add("{checksum(body)} {body}\n")
     log.sync()
     @end = log.size
@@ -75,10 +74,11 @@ fn Journal.read_on(edit self, file: io.File) {
       continue
     }
 
-    if is_torn { fail Damage.bad_line(@end) }
+    (offset, some(events)) = body.cut(' ') else fail Damage.bad_line(@end)
+    if is_torn or offset.to_int() != @end { fail Damage.bad_line(@end) }
     if line.size >= size - @end { break }  // Its newline wasn't written.
     {
-      for event in json.decode_saved<List<Event>>(body) { @books.apply(event) }
+      for event in json.decode_saved<List<Event>>(events) { @books.apply(event) }
     } catch _ {
       fail Damage.bad_line(@end)
     }

@@ -43,8 +43,15 @@ test "damage before the last line is refused, and the file is left alone" {
   expect io.read("journal") == damaged
 }
 
+test "a dropped or repeated line is refused" {
+  write_two_lines()
+  text = io.read_text("journal")
+  io.save("journal", each(text + text, "{text.lines()[1]}\n"))
+  expect saved_clients() fails Damage(:bad_line(_))
+}
+
 test "a journal that reads a page that was never scanned is refused" {
-  body = `[{"rejected":[0,"blank"]}]`
+  body = `0 [{"rejected":[0,"blank"]}]`
   io.save("journal", "{checksum(body)} {body}\n")
   expect saved_clients() fails Damage(:bad_line(0))
 }
