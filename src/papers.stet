@@ -33,10 +33,10 @@ pub fn status(practice: Practice) -> Text {
 
   places = practice.books.ledger.places
   counts = [
-    "{places.count(place => place is :in_form(_))} in forms",
-    "{places.count(place => place is :duplicate(_))} duplicate",
-    "{places.count(place => place is :unreadable(_))} unreadable",
-    "{places.count(place => place is :unread)} unread",
+    "{places.count(place => place is :in_form(_)).with_commas()} in forms",
+    "{places.count(place => place is :duplicate(_)).with_commas()} duplicate",
+    "{places.count(place => place is :unreadable(_)).with_commas()} unreadable",
+    "{places.count(place => place is :unread).with_commas()} unread",
   ]
   "{unicode.format_table(rows, [])}\n{places.size.with_noun("page", "pages")}: {counts.join(", ")}\n"
 }

@@ -1,0 +1,1 @@
+Ann Lee/Oak Brokers/1099-B/2

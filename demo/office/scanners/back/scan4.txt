@@ -1,0 +1,1 @@
+ANN LEE/Oak Brokers/1099-B/1

@@ -1,0 +1,1 @@
+Ann Lee/Acme/W-2c/1

@@ -1,0 +1,1 @@
+Bo Chan/Acme/W-2/1

@@ -1,0 +1,1 @@
+Bo Chan/Elm Bank/1099-SA/1

@@ -1,0 +1,1 @@
+Bo Chan/Oak Brokers/1099-B/1

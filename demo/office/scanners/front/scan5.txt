@@ -1,0 +1,1 @@
+Cy Diaz/Acme/W-2/1
