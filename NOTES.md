@@ -10,5 +10,21 @@
 1. No page is lost or counted twice. Each ends up in exactly one form, the duplicate list or the unreadable tray, even if the worker is killed or the power fails.
 2. A form never mixes pages of its original and corrected editions, and a preparer is never handed an edition that's known to be corrected.
 3. A file is released only when every expected form is present or waived.
-4. A client gets one request, which lists all that's missing and nothing that they've handed in.
-5. A page that could complete a file that a preparer is waiting for is read before the others.
+4. A client gets one request, which lists all that's missing and nothing that has been read or is waiting to be.
+5. A page that could complete a file that a preparer is waiting for is read before the others, as far as the pages beside it can tell.
+
+## Other rules
+- Names match whatever their case and spacing, and in no looser way.
+- The first page of a correction replaces the edition before it, so the file waits for the rest. The replaced pages stay in their own form, which isn't handed over.
+- A form that isn't on the list is expected once any page of it is read. That's also when it implies others.
+- Of two scans of a page, the one that's read second is the duplicate.
+- A client who isn't in last-year.csv has their pages filed, but gets no handover or letter until they're added.
+- A complete file is held while a page beside one of its own is unread, or its scanner may still be feeding. If nobody is waiting for it, it's also held until the pages that were already taken in are read.
+- A file whose pages or preparer change after a handover is handed over again, in a new folder.
+- The preparer who last waited for a file keeps it for the season.
+- Only a missing form can be waived, and a waiver can't be undone. If the form comes whole after all, it's handed over.
+- A letter goes out only when no page is unread, and `--ask-after` has passed since the client's last page. For a client with no pages, that counts from the worker's start or the last edit of a list.
+- A scanner's file is taken once it has been unchanged for 2 s and, where the system can tell, is closed. Links, hidden files and names that end in ~, .tmp or .part are left alone.
+- A page rests for 20 s between tries, and its tries start over at a restart. A helper that can't be started stops the worker.
+- While an edited list has a mistake, a running worker goes on reading, but sends nothing out.
+- A form has at most 10,000 pages, and forms.csv can't drop a page that has been filed.
