@@ -62,6 +62,19 @@ pub fn Books.apply(edit self, event: Event) {
     place is :unread or @ledger.places[page] == place
   }
 
+  // A scan adds a page, and a reader's verdict gives an unread page its place.
+  claim if event is :scanned(_) {
+    succeeds and @ledger.places == old @ledger.places + [:unread]
+  }
+
+  claim if event is :identified(page, _) and (old @ledger).is_unread(page) {
+    succeeds and @ledger.places[page] is :in_form(_) | :duplicate(_)
+  }
+
+  claim if event is :rejected(page, _) and (old @ledger).is_unread(page) {
+    succeeds and @ledger.places[page] is :unreadable(_)
+  }
+
   match event {
     :scanned(scan) => {
       _ = @ledger.add_page()

@@ -30,11 +30,14 @@ pub type Ledger {
     if place is :duplicate(label) { @form_pages.has(label) }
   }
 
+  // A client's begun forms are just those that have a page.
   claim every label, _ in @form_pages {
     @begun.get(label.form.client) is some(forms) and forms.has(label.form)
   }
   claim every client, forms in @begun {
-    every form in forms { form.client == client }
+    every form in forms {
+      form.client == client and any label, _ in @form_pages { label.form == form }
+    }
   }
 
 pub fn Ledger.new() -> Ledger { Ledger {} }
@@ -82,7 +85,9 @@ pub fn Ledger.forms_of(self, client: Name) -> List<FormId> {
     if label.form.client == client { result.has(label.form) }
   }
 
-  claim every form in result { form.client == client }
+  claim every form in result {
+    form.client == client and any label, _ in @form_pages { label.form == form }
+  }
 
   copy @begun.get(client) else []
 }
