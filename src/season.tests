@@ -69,6 +69,7 @@ test "the worker agrees with a plain model" (front: Stack, back: Stack, is_k1_wa
 }
 
 test "whatever fails, no page is lost, and each file and letter goes out once" {
+  set_time_limit(120s)
   in_office(() => {
     paper: List<Text> = ["Bo/Acme/W-2/1", "Bo/Elm/W-2/1", "Bo/Elm/W-2/1", "Bo/Elm/W-9/1"]
     scan("front", paper.map(text => text[..]))
