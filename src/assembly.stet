@@ -39,7 +39,7 @@ pub fn latest_forms(pages: Ledger, types: Catalog, client: Name) -> List<Form> {
   latest.map(id => assemble(pages, types, id))
 }
 
-fn assemble(pages: Ledger, types: Catalog, id: FormId) -> Form {
+pub fn assemble(pages: Ledger, types: Catalog, id: FormId) -> Form {
   claim result.id == id and is_assembled(pages, types, result)
 
   size = types[id.form_type].pages

@@ -4,6 +4,7 @@ import json { Json }
 import ./checklist { Need }
 import ./ledger { FormId, Label, Ledger, PageId }
 import ./names { Name, Spelling, Spellings }
+import ./waivers { Waiver }
 
 // `source` is the file's path below scanners/. `scanned_at` is by the scanner's clock.
 pub data Scan { source: Text, scanned_at: Moment, taken_at: Moment }
@@ -32,7 +33,7 @@ pub Event is Json { is_saved = true }
 // What has happened to one client.
 pub data Account {
   pages: List<PageId> = [],  // In forms or duplicates.
-  waived: List<Need> = [],
+  waivers: List<Waiver> = [],
   last_handover: Handover? = none,
   requested: List<Gap> = [],
 }
@@ -96,7 +97,10 @@ pub fn Books.apply(edit self, event: Event) {
       if not @ledger.is_unread(page) { fail OutOfTurn { page } }
       @ledger.reject(page, reason)
     }
-    :waived(client, need) => @accounts.get_or_insert(client, Account {}).waived.push(need)
+    :waived(client, need) => {
+      edit account = @accounts.get_or_insert(client, Account {})
+      account.waivers.push(Waiver { need, pages_before: account.pages })
+    }
     :awaited(client, preparer) => @awaited_by[client] = @spellings.learn(preparer)
     :released(client, handover) =>
       @accounts.get_or_insert(client, Account {}).last_handover = handover

@@ -71,6 +71,24 @@ test "a running worker hears of a waiver, and hands the file to whoever is waiti
   })
 }
 
+test "a waiver ends when its form comes whole, so half of a correction holds the file" {
+  in_office(() => {
+    expect run_command("waive o Ann K-1").exit_code == 0
+    scan("front", anns_paper)
+    run_once()
+    scan("front", ["Ann/Oak/K-1 amended/1"])
+    run_once()
+    expect files_in("ready").size == 4 and pages_in("pat/0001-ann").size == 3
+    expect read_file("o/requests/0003-ann.txt") is some(letter)
+      and letter.contains("need:\n  - page 2 of K-1 amended from Oak\n\n")
+
+    // The correction can be waived in its turn, though the original is whole.
+    expect run_command("waive o Ann K-1").exit_code == 0
+    run_once()
+    expect pages_in("pat/0004-ann") == ["Ann/Acme/W-2/1"]
+  })
+}
+
 test "a file waits for the rest of its stack to be read" {
   in_office(() => {
     scan("front", anns_paper + ["blank", "Ann/Acme/W-2c/1"])

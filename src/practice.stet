@@ -5,6 +5,7 @@ import ./catalog { Mistake }
 import ./checklist { Checklist, CompleteFile, Need }
 import ./lists { Lists }
 import ./names { Name }
+import ./waivers
 
 pub data Practice { lists: read Lists, books: read Books }
 
@@ -41,7 +42,8 @@ pub fn Practice.preparer(self, client: Name) -> Name {
 
 pub fn Practice.checklist(self, client: Name) -> Checklist {
   listed = @lists.clients[client].listed
-  checklist.check_file(@books.ledger, @lists.types, client, listed, @books.account(client).waived)
+  waived = waivers.in_force(@books.ledger, @lists.types, client, @books.account(client).waivers)
+  checklist.check_file(@books.ledger, @lists.types, client, listed, waived)
 }
 
 pub fn Practice.standing(self, client: Name) -> Standing {

@@ -20,6 +20,8 @@ table Paper      | family: Str | edition: Int | text: Str {
 
 // Returns the families of forms that Ann still owes, and the pages that her file should have.
 fn model(scanned: [Paper], is_k1_waived: Bool) -> (List<Text>, List<Text>) {
+  has_come_whole = scanned.has(:k1_first) and scanned.has(:k1_second)
+  is_k1_excused = is_k1_waived and not has_come_whole
   var owed = List<Text>(), file = List<Text>()
   for family in ["W-2", "K-1", "1099-SA", "5498-SA"] {
     latest = scanned.filter(paper => paper.family == family).map(paper => paper.edition).max()
@@ -29,7 +31,7 @@ fn model(scanned: [Paper], is_k1_waived: Bool) -> (List<Text>, List<Text>) {
       or (family == "5498-SA" and scanned.has(:payout))
     if latest is not none and wanted.all(paper => scanned.has(paper)) {
       for paper in wanted { file.push(paper.text) }
-    } else if is_expected and not (family == "K-1" and is_k1_waived) {
+    } else if is_expected and not (family == "K-1" and is_k1_excused) {
       owed.push(family)
     }
   }

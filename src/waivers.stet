@@ -1,0 +1,27 @@
+// A waiver says that a form isn't coming. It ends if the form comes whole after all, so that it
+// can't excuse half of a later correction.
+import ./assembly
+import ./catalog { Catalog }
+import ./checklist { Need }
+import ./ledger { FormId, Ledger, PageId }
+import ./names { Name }
+
+// `pages_before` are the client's pages that had been read when it was given.
+pub data Waiver { need: Need, pages_before: List<PageId> }
+
+// Returns the needs that are still waived.
+pub fn in_force(pages: Ledger, types: Catalog, client: Name, given: [Waiver]) -> List<Need> {
+  require every id in pages.forms_of(client) { types.has(id.form_type) }
+
+  given
+    .filter(waiver => not pages.forms_of(client).any(id => ends(pages, types, id, waiver)))
+    .map(waiver => waiver.need)
+}
+
+// Any edition will do, even a replaced one, so the order of reading makes no difference.
+fn ends(pages: Ledger, types: Catalog, id: FormId, waiver: Waiver) -> Bool {
+  if not waiver.need.is_for(types, id) { return false }
+  form = assembly.assemble(pages, types, id)
+  form.is_whole()
+    and form.pages.any(slot => slot is some(page) and not waiver.pages_before.has(page))
+}
