@@ -4,6 +4,7 @@
 - **How are editions and lengths known?** A reader returns neither. So a corrected edition is a form type of its own, such as W-2c, and forms.csv says what it corrects and how many pages each type has. A statement whose length varies needs a type for each length.
 - **Can a client have two forms of one type from one issuer?** A reader's answer can't tell them apart, so the second goes on the duplicate list, unless the reader puts the account in the issuer's name.
 - **Does "one combined request" mean one for the whole season?** A client gets a second only if something goes missing that they haven't been asked for, as when a late form implies another. Otherwise that file would wait forever.
+- **Should an awaited file wait for pages that might correct it?** Nobody knows whose a page is before it's read, and the spec puts a waiting preparer first. So it waits only for the pages beside its own. If a correction turns up in another stack, the file is handed over again.
 - **How is a request sent?** The spec gives no addresses, so it's a letter in requests/, for the office to post or mail.
 
 ## Rules that always hold
@@ -19,7 +20,7 @@
 - A form that isn't on the list is expected once any page of it is read. That's also when it implies others.
 - Of two scans of a page, the one that's read second is the duplicate.
 - A client who isn't in last-year.csv has their pages filed, but gets no handover or letter until they're added.
-- A complete file is held while a page beside one of its own is unread, or its scanner may still be feeding. If nobody is waiting for it, it's also held until the pages that were already taken in are read.
+- A complete file is held while a page beside one of its own is unread, even in a scanner's folder, or its scanner may still be feeding. If nobody is waiting for it, it's also held until every page that was there when it became complete has been read. That includes those in the scanners' folders, unless they were still being written.
 - A file whose pages or preparer change after a handover is handed over again, in a new folder.
 - The preparer who last waited for a file keeps it for the season.
 - Only a missing form can be waived, and a waiver can't be undone. It ends when any edition of the form comes whole after all. The form is then treated like any other, so half of a correction holds the file and is asked for, unless that's waived in its turn.

@@ -1,5 +1,5 @@
 // How complete files reach their preparers.
-import server/scenarios { becomes_true, read_file, run_command, start_command, wait }
+import server/scenarios { becomes_true, read_file, run_command, start_command, wait, write_file }
 import ./scene { files_in, in_office, run, run_once, scan, status }
 
 with scenarios
@@ -116,6 +116,47 @@ test "a file that's in no hurry waits for the pages that were there, but not for
     wait(25s)
     scan("side", ["smudged"])
     wait(20s)
+    expect pages_in("pat") == ["Ann/Oak/K-1/1", "Ann/Oak/K-1/2", "Ann/Acme/W-2c/1"]
+  })
+}
+
+test "a file that's in no hurry waits for the pages that are lying in a scanner's folder" {
+  in_office(() => {
+    scan("front", ["Ann/Acme/W-2/1", "Bo/Elm/W-2/1"])
+    run_once()
+    expect run_command("waive o Ann K-1").exit_code == 0
+    scan(each("front", "back"), ["Ann/Acme/W-2c/1"])
+    _ = start_command("{run} {each("--once", "")}")
+    wait(1m)
+    expect pages_in("pat") == ["Ann/Acme/W-2c/1"]
+  })
+}
+
+test "a scanner that never stops, or never finishes a page, can't hold a file for good" {
+  in_office(() => {
+    scan("front", anns_paper + ["Bo/Elm/W-2/1"])
+    _ = start_command(run)
+    for second in 0..30 {
+      write_file("o/scanners/back/{second}.png", "Cy/Elm/W-2/1")
+      write_file("o/scanners/side/endless.png", "Cy".repeat(second))
+      wait(1s)
+    }
+
+    expect pages_in("pat").size == 3
+  })
+}
+
+test "after a restart, an awaited file waits for the rest of its stack to be taken in" {
+  in_office(() => {
+    expect run_command("wait o Ann Pat").exit_code == 0
+    worker = start_command(run)
+    scan("front", anns_paper)
+    wait(10s)
+    worker.signal(:kill)
+    scan("front", ["Ann/Acme/W-2c/1"])
+    wait(1m)
+    _ = start_command(run)
+    wait(1m)
     expect pages_in("pat") == ["Ann/Oak/K-1/1", "Ann/Oak/K-1/2", "Ann/Acme/W-2c/1"]
   })
 }

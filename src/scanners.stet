@@ -10,12 +10,25 @@ pub data Sheet { source: Text, scanned_at: Moment }
 
 data Sighting { stat: io.Stat, since: MonotonicTime }
 
-pub type Scanners { folder: Path, seen: Map<Text, Sighting> = Map() }
+// `waiting` are the pages that the last poll left only because they hadn't settled or didn't fit,
+// and `waiting_since` is when the first of them was seen as it is now.
+pub type Scanners {
+  folder: Path,
+  seen: Map<Text, Sighting> = Map(),
+  pub readonly waiting: List<Sheet> = [],
+  waiting_since: MonotonicTime? = none,
+}
 
 pub fn Scanners.new(folder: Path) -> Scanners { Scanners { folder } }
 
 // Returns whether the last poll saw no page at all, finished or not.
 pub fn Scanners.are_empty(self) -> Bool { @seen.is_empty() }
+
+// Returns whether a page that was already there at this time has yet to be taken. One that has
+// changed since, or is found open, wasn't finished then, and may never be.
+pub fn Scanners.still_have_page_from(self, time: MonotonicTime) -> Bool {
+  @waiting_since is some(since) and since <= time
+}
 
 // Returns up to `limit` finished pages, oldest first. The caller has to move them away.
 pub fn Scanners.poll(edit self, limit: Size) -> List<Sheet> {
@@ -25,6 +38,7 @@ pub fn Scanners.poll(edit self, limit: Size) -> List<Sheet> {
 
   now = Clock.monotonic()
   earlier = replace(edit @seen, Map())
+  (@waiting, @waiting_since) = ([], none)
   var finished = List<Sheet>()
   for entry in entries {
     since = if earlier.get(entry.name) is some(last) and last.stat == entry.stat {
@@ -34,10 +48,12 @@ pub fn Scanners.poll(edit self, limit: Size) -> List<Sheet> {
     }
 
     @seen[entry.name] = Sighting { stat: entry.stat, since }
-    if finished.size < limit
-        and now - since >= settling_time
-        and io.is_open_for_writing(entry.path) != true {
-      finished.push(Sheet { source: entry.name, scanned_at: entry.stat.modified.moment() })
+    sheet = Sheet { source: entry.name, scanned_at: entry.stat.modified.moment() }
+    if finished.size >= limit or now - since < settling_time {
+      @waiting.push(sheet)
+      if not @still_have_page_from(since) { @waiting_since = since }
+    } else if io.is_open_for_writing(entry.path) != true {
+      finished.push(sheet)
     }
   }
 

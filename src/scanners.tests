@@ -25,3 +25,14 @@ test "temporary files are left alone, and a poll keeps to its limit" {
   expect watched.after(0s) == "" and watched.after(2s) == "x/g y/h"
   expect watched.after(0s, limit: 1) == "x/g"
 }
+
+test "a page that didn't fit in a poll is still there, but one that's open doesn't count" {
+  var watched = Scanners("in")
+  for name in ["a", "b", "c"] { Fs.files["in/{name}"] = [] }
+  _writer = io.open_to_write("in/c")
+  expect watched.after(0s) == ""
+  first_seen = Clock.monotonic()
+
+  expect watched.after(2s, limit: 1) == "a" and watched.still_have_page_from(first_seen)
+  expect watched.after(0s) == "a b" and not watched.still_have_page_from(first_seen)
+}

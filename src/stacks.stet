@@ -3,6 +3,7 @@
 import ./books { Scan }
 import ./ledger { Ledger, PageId }
 import ./names { Name }
+import ./scanners { Sheet }
 
 // A stack is known by its first page.
 data Link { stack: PageId, before: PageId?, after: PageId? = none }
@@ -24,17 +25,30 @@ pub fn Stacks.new(pause: Duration) -> Stacks { Stacks { pause } }
 pub fn Stacks.add(edit self, page: PageId, scan: Scan) {
   require page == @links.size
 
-  (folder, name) = scan.source.cut_last('/')
-  scanner = if name is none { "" } else { folder }
-  if @latest.get(scanner) is some((before, time))
-      and time - @pause < scan.scanned_at < time + @pause {
+  if @page_before(scan.source, scan.scanned_at) is some(before) {
     @links[before].after = page
     @links.push(Link { stack: @links[before].stack, before })
   } else {
     @links.push(Link { stack: page, before: none })
   }
 
-  @latest[scanner] = (page, scan.scanned_at)
+  @latest[scanner_of(scan.source)] = (page, scan.scanned_at)
+}
+
+// Returns whether one of these sheets, which haven't been taken in, would go on from this page.
+pub fn Stacks.is_continued_by(self, page: PageId, sheets: [Sheet]) -> Bool {
+  @latest.any((_, last) => last.0 == page)
+    and sheets.any(sheet => @page_before(sheet.source, sheet.scanned_at) == page)
+}
+
+fn Stacks.page_before(self, source: Str, scanned_at: Moment) -> PageId? {
+  (before, time) = try @latest.get(scanner_of(source))
+  if time - @pause < scanned_at < time + @pause { before } else { none }
+}
+
+fn scanner_of(source: Str) -> Str {
+  (folder, name) = source.cut_last('/')
+  if name is none { "" } else { folder }
 }
 
 pub fn Stacks.stack_of(self, page: PageId) -> PageId { @links[page].stack }

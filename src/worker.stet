@@ -83,6 +83,10 @@ fn read_pages(helper: Reader) {
   }
 }
 
+// A complete file that's in no hurry waits for the pages that were there when it came due, since
+// any of them may be the client's. It doesn't wait for later ones, which may never end.
+type Hold = taking_in(due_at: MonotonicTime) | reading(first_pages: Size)
+
 type Desk {
   folder: Office,
   options: Options,
@@ -92,7 +96,7 @@ type Desk {
   stacks: Stacks,
   backlog: Backlog = Backlog(),
   awaited: Awaited = Map(),
-  complete_at: Map<Name, Size> = Map(),  // How many pages had been scanned when a file came due.
+  holds: Map<Name, Hold> = Map(),
   busy_readers: Size = 0,
 }
 
@@ -148,7 +152,7 @@ fn Desk.practice(self) -> Practice { Practice { lists: @live.lists, books: @log.
 
 fn Desk.review(edit self, client: Name) {
   is_awaited = @log.books.awaited_by.has(client)
-  complete_at = @complete_at.swap_remove(client) else @log.books.scans.size
+  earlier_hold = @holds.swap_remove(client)
   match @practice().standing(client) {
     :incomplete(checked) => {
       if is_awaited { @awaited[client] = @practice().pages_missing(checked) }
@@ -157,19 +161,29 @@ fn Desk.review(edit self, client: Name) {
       }
     }
     :due(file, handover) => {
-      // Any unread page may be this client's. If there's no hurry, wait for those that are here,
-      // but not for later ones, which may never end.
-      is_held = @may_have_more(client)
-        or (not is_awaited and @log.books.ledger.places[..complete_at].has(:unread))
+      hold = @advance(earlier_hold else :taking_in(Clock.monotonic()))
+      is_held = @may_have_more(client) or (not is_awaited and not @is_over(hold))
       if not is_held {
         return delivery.hand_over(@folder, @live.lists, edit @log, file, handover)
       }
 
-      @complete_at[client] = complete_at
+      @holds[client] = hold
       if is_awaited { @awaited[client] = 0 }
     }
     :handed_over(_) => {}
   }
+}
+
+fn Desk.advance(self, hold: Hold) -> Hold {
+  if hold is :taking_in(due_at) and not @scanners.still_have_page_from(due_at) {
+    :reading(@log.books.scans.size)
+  } else {
+    hold
+  }
+}
+
+fn Desk.is_over(self, hold: Hold) -> Bool {
+  hold is :reading(first_pages) and not @log.books.ledger.places[..first_pages].has(:unread)
 }
 
 // Returns whether the client's run of pages may not have ended. The next could be a correction.
@@ -187,6 +201,7 @@ fn Desk.may_have_more(self, client: Name) -> Bool {
 
 fn Desk.may_be_feeding(self, last: PageId) -> Bool {
   if @options.once { return not @scanners.are_empty() }
+  if @stacks.is_continued_by(last, @scanners.waiting) { return true }
 
   // The age is negative if the clock has been set back.
   0s <= Clock.now() - @log.books.scans[last].taken_at < @options.pause
