@@ -3,7 +3,7 @@
 ## Open questions
 - **How are editions and lengths known?** A reader returns neither. So a corrected edition is a form type of its own, such as W-2c, and forms.csv says what it corrects and how many pages each type has. A statement whose length varies needs a type for each length.
 - **Can a client have two forms of one type from one issuer?** A reader's answer can't tell them apart, so the second goes on the duplicate list, unless the reader puts the account in the issuer's name.
-- **Does "one combined request" mean one for the whole season?** A client gets a second only if something goes missing that they haven't been asked for, as when a late form implies another. Otherwise that file would wait forever.
+- **Does "one combined request" mean one for the whole season?** A client gets a second only if something goes missing that they haven't been asked for, as when a late form implies another, or half of a correction comes. Otherwise that file would wait forever. A client who sends only some of the forms or pages that were asked for gets no reminder, and `status` shows what they still owe.
 - **Should an awaited file wait for pages that might correct it?** Nobody knows whose a page is before it's read, and the spec puts a waiting preparer first. So it waits only for the pages beside its own. If a correction turns up in another stack, the file is handed over again.
 - **How is a request sent?** The spec gives no addresses, so it's a letter in requests/, for the office to post or mail.
 

@@ -6,6 +6,7 @@ import io
 import ./books { Books, Event, Handover }
 import ./checklist { Checklist, CompleteFile }
 import ./journal { Journal }
+import ./letters
 import ./lists { Lists }
 import ./office { Office }
 import ./papers
@@ -41,7 +42,8 @@ pub fn send_request(folder: Office, lists: Lists, edit log: Journal, checked: Ch
   number = log.books.deliveries.size + 1
   view = Practice { lists, books: log.books }
   io.save(staged_path(folder, number), papers.request(view, checked))
-  event = Event.requested(checked.client, view.gaps(checked))
+  event =
+    Event.requested(checked.client, letters.items(lists.types, checked).map(item => item.gap()))
   commit(folder, edit log, event, "requests/{number.zero_pad(4)}-{checked.client.slug()}.txt")
 }
 

@@ -1,9 +1,9 @@
 // The reports and letters that people read.
 import unicode
 import ./assembly
-import ./books { Gap }
 import ./checklist { Checklist, CompleteFile, Need }
 import ./ledger { FormId, Label }
+import ./letters { Item }
 import ./practice { Practice }
 import ./shelves
 
@@ -112,13 +112,11 @@ fn section(heading: Str, items: [Text]) -> Text {
 }
 
 fn missing_items(practice: Practice, checked: Checklist) -> List<Text> {
-  practice.gaps(checked).map(gap => describe_gap(practice, checked, gap))
+  letters.items(practice.lists.types, checked).map(item => describe_item(practice, item))
 }
 
-fn describe_gap(practice: Practice, checked: Checklist, gap: Gap) -> Text {
-  form = checked.forms.first_where(
-    form => gap.begun == form.id.form_type and gap.need.issuer == form.id.issuer
-  ) else return describe_need(practice, gap.need)
+fn describe_item(practice: Practice, item: Item) -> Text {
+  form = item.begun else return describe_need(practice, item.need)
   numbers = form.missing_numbers().map(number => "{number}")
   noun = if numbers.size == 1 { "page" } else { "pages" }
   "{noun} {numbers.join(", ")} of {describe_form(practice, form.id)}"

@@ -1,8 +1,9 @@
 // Reads the books in the light of the lists, to say how each client's file stands.
 import error
-import ./books { Books, Event, Gap, Handover }
+import ./books { Books, Event, Handover }
 import ./catalog { Mistake }
-import ./checklist { Checklist, CompleteFile, Need }
+import ./checklist { Checklist, CompleteFile }
+import ./letters
 import ./lists { Lists }
 import ./names { Name }
 import ./waivers
@@ -58,36 +59,14 @@ pub fn Practice.standing(self, client: Name) -> Standing {
   }
 }
 
-// Returns what's missing, as a person would list it. A form that may come from anyone isn't listed
-// beside the same form from a named issuer, since that one would meet both needs.
-pub fn Practice.gaps(self, checked: Checklist) -> List<Gap> {
-  var gaps = List<Gap>()
-  for need in checked.missing {
-    is_covered = need.issuer is none
-      and checked.missing.any(other => other != need and other.original == need.original)
-    if is_covered { continue }
-    begun = checked.forms.first_where(form => need.is_for(@lists.types, form.id))
-    gaps.push(Gap { need, begun: begun?.id.form_type })
-  }
-
-  gaps
-}
-
 // Returns whether anything is missing that the client hasn't been asked for.
 pub fn Practice.has_new_gap(self, checked: Checklist) -> Bool {
   requested = @books.account(checked.client).requested
-  @gaps(checked).any(gap => not requested.has(gap))
+  letters.items(@lists.types, checked).any(item => not item.is_among(requested))
 }
 
 pub fn Practice.pages_missing(self, checked: Checklist) -> Int {
-  @gaps(checked).sum(gap => {
-    begun = checked.forms.first_where(form => gap.need.is_for(@lists.types, form.id))
-    if begun is some(form) {
-      form.missing_numbers().size
-    } else {
-      @lists.types[gap.need.original].pages
-    }
-  })
+  letters.items(@lists.types, checked).sum(item => item.page_count(@lists.types))
 }
 
 // Returns the events that waive one missing form. The issuer is needed only to choose among
@@ -95,8 +74,9 @@ pub fn Practice.pages_missing(self, checked: Checklist) -> Int {
 pub fn Practice.waive(self, client: Name, form: Str, issuer: Name?) -> List<Event> {
   form_type = @lists.types.get(Name(form)) else fail error.other("{form} isn't in forms.csv")
   checked = @checklist(client)
-  of_type = @gaps(checked).filter(gap => gap.need.original == form_type.original)
-  chosen = of_type.filter(gap => issuer is none or gap.need.issuer == issuer)
+  of_type =
+    letters.items(@lists.types, checked).filter(item => item.need.original == form_type.original)
+  chosen = of_type.filter(item => issuer is none or item.issuer() == issuer)
   if chosen.is_empty() { fail error.other("no such form is missing from that file") }
   if chosen.size > 1 {
     fail error.other("several of those are missing, so name the issuer too")
@@ -104,7 +84,7 @@ pub fn Practice.waive(self, client: Name, form: Str, issuer: Name?) -> List<Even
 
   if of_type.size > 1 { return [:waived(client, chosen[0].need)] }
 
-  // The last gap of its type also stands for any need that it covers.
+  // The last item of its type also stands for any need that it covers.
   checked.missing
     .filter(need => need.original == form_type.original)
     .map(need => Event.waived(client, need))

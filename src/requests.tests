@@ -49,6 +49,34 @@ test "a form that may come from anyone isn't asked for twice" {
   })
 }
 
+test "a client who sends half of a form isn't asked for it again, unless it's a correction" {
+  in_office(() => {
+    run_once()
+    scan("front", ["Ann/Oak/K-1/1"])
+    run_once()
+    expect files_in("requests") == ["0001-ann.txt", "0002-bo.txt"]
+
+    scan("front", ["Ann/Oak/K-1 amended/1"])
+    run_once()
+    expect read_file("o/requests/0003-ann.txt") is some(letter)
+      and letter.contains("  - page 2 of K-1 amended from Oak\n")
+  })
+}
+
+test "a page that has been read isn't asked for, even if anyone's form would do" {
+  in_office(() => {
+    scan("front", ["Ann/Town/Tax bill/1"])
+    run_once()
+    expect scenarios.run_command("waive o Ann 'Tax bill'").exit_code == 0
+    scan("front", ["Ann/Bank/1098/1"])
+    run_once()
+    expect read_file("o/requests/0003-ann.txt") is some(letter)
+      and letter.contains("  - page 2 of Tax bill from Town\n")
+    expect scenarios.run_command("waive o Ann 'Tax bill' --issuer Town").exit_code == 0
+    expect not scene.status().contains("Tax bill")
+  })
+}
+
 test "nobody is asked while any page is unread" {
   in_office(() => {
     scan("front", ["smudged", "Bo/Acme/W-2/1", "Bo/Elm/W-2/1"])
