@@ -1,6 +1,6 @@
 // Whole seasons: against a plain model, and with crashes and a failing disk.
 import tasks
-import server/scenarios { read_file, run_command }
+import server/scenarios { read_file, remove_file, run_command }
 import ./scene { files_in, in_office, run, run_once, scan, status }
 
 with scenarios
@@ -84,6 +84,31 @@ test "whatever fails, no page is lost, and each file and letter goes out once" {
     expect texts_in("pages") == paper[..3] and texts_in("unreadable") == paper[3..]
     expect texts_in("ready") == paper[..2] and files_in("ready").size == 3
     expect texts_in("requests") is [letter] and letter.starts_with("Dear Ann")
+    expect files_in("scanners").is_empty() and files_in("staging").is_empty()
+  })
+}
+
+test "whatever fails, corrections bring one new file and one new letter" {
+  set_time_limit(120s)
+  in_office(() => {
+    scan("front", ["Bo/Acme/W-2/1", "Bo/Elm/W-2/1"])
+    run_once()
+    for name in files_in("ready") { remove_file("o/ready/{name}") }
+    scan("front", ["Bo/Acme/W-2c/1", "Ann/Oak/K-1 amended/1"])
+    scan("back", ["Bo/Elm/W-2c/1"])
+
+    _ = simulate(() => run_command("{run} --once --tries 100"))
+    run_once()
+
+    expect status().ends_with("5 pages: 5 in forms, 0 duplicate, 0 unreadable, 0 unread\n")
+    expect texts_in("ready/sam/0003-bo") + texts_in("ready/sam/0004-bo")
+      == ["Bo/Acme/W-2c/1", "Bo/Elm/W-2c/1"]
+    expect files_in("ready") is [_, _, cover]
+      and read_file("o/ready/{cover}") is some(text)
+      and text.contains("This replaces")
+    expect files_in("requests") is ["0001-ann.txt", second]
+      and read_file("o/requests/{second}") is some(letter)
+      and letter.contains("  - page 2 of K-1 amended from Oak\n")
     expect files_in("scanners").is_empty() and files_in("staging").is_empty()
   })
 }
