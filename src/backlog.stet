@@ -1,15 +1,15 @@
 // The pages that are waiting for a reader, and which of them goes next.
 import ./ledger { PageId }
-import ./urgency { Urgency }
+import ./urgency { Lead, Urgency }
 
 // A page rests after a failed try, so that a moment's trouble doesn't use up all of its tries.
 const rest = 20s
 
 data Resting { until: MonotonicTime, stack: PageId, page: PageId }
 
-// Each stack is read from its top, so the choice is among the first pages of `queued`.
+// `queued` has each stack's pages, in order.
 pub type Backlog {
-  queued: Map<PageId, Deque<PageId>> = Map(),
+  queued: Map<PageId, List<PageId>> = Map(),
   resting: Deque<Resting> = Deque(),
   failures: Map<PageId, Int> = Map(),
 }
@@ -20,7 +20,8 @@ pub fn Backlog.new() -> Backlog { Backlog {} }
 pub fn Backlog.is_empty(self) -> Bool { @queued.is_empty() and @resting.is_empty() }
 
 pub fn Backlog.add(edit self, stack: PageId, page: PageId) {
-  @queued.get_or_insert(stack, Deque()).push_back(page)
+  edit pages = @queued.get_or_insert(stack, [])
+  pages.insert(pages.partition_point(other => other < page), page)
 }
 
 // Notes a failed try, and returns whether the page gets another.
@@ -37,20 +38,33 @@ pub fn Backlog.retry(
   true
 }
 
-// Takes the most urgent page, and the oldest of those that are equally urgent.
-pub fn Backlog.next(edit self, now: MonotonicTime, urgency_of: fn(PageId) -> Urgency) -> PageId? {
+// Takes the most urgent page, and the oldest of those that are equally urgent. No page is more
+// urgent than the one above it unless it has a lead, so only the tops and the leads are compared.
+pub fn Backlog.next(
+  edit self,
+  now: MonotonicTime,
+  leads: [Lead],
+  urgency_of: fn(PageId) -> Urgency,
+) -> PageId? {
   while @resting.first() is some(rested) and rested.until <= now {
-    @queued.get_or_insert(rested.stack, Deque()).push_front(rested.page)
+    @add(rested.stack, rested.page)
     _ = @resting.pop_front()
   }
 
-  tops = @queued.map((stack, pages) => (urgency_of(pages[0]).rank(), pages[0], stack))
-  (_, page, stack) = try tops.min()
+  choices = @queued.map((stack, pages) => Lead { stack, page: pages[0] })
+    + leads.filter_map(lead => @first_queued_from(lead))
+  Lead { stack, page } = try choices.min_by(lead => (urgency_of(lead.page).rank(), lead.page))
   if @queued[stack].size == 1 {
     _ = @queued.swap_remove(stack)
   } else {
-    _ = @queued[stack].pop_front()
+    _ = @queued[stack].remove(@queued[stack].partition_point(other => other < page))
   }
 
   page
+}
+
+// The lead's own page may be resting, or with a reader.
+fn Backlog.first_queued_from(self, lead: Lead) -> Lead? {
+  pages = try @queued.get(lead.stack)
+  Lead { ..lead, page: try pages.get(pages.partition_point(other => other < lead.page)) }
 }

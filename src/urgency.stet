@@ -1,7 +1,8 @@
 // Judges how likely an unread page is to complete a file that a preparer is waiting for.
+import ./books { Books }
 import ./ledger { Ledger, PageId }
 import ./names { Name }
-import ./stacks { Neighbor, Stacks }
+import ./stacks { Neighbor, Side, Stacks }
 
 // The clients whose files are awaited, each with the number of pages that's missing.
 pub type Awaited = Map<Name, Int>
@@ -20,6 +21,27 @@ pub fn Urgency.rank(self) -> (Int, Int) {
     :in_unknown_stack => (2, 0)
     :ordinary => (3, 0)
   }
+}
+
+// An unread page that's worth a look.
+pub data Lead { stack: PageId, page: PageId }
+
+// Returns the unread pages beside the awaited clients' own. After a retry or a restart, those may
+// be far from the first unread page of their stack.
+pub fn leads(piles: Stacks, records: Books, awaited: Awaited) -> List<Lead> {
+  var found = List<Lead>()
+  for client, _ in awaited {
+    account = records.accounts.get(client) else continue
+    for own in account.pages {
+      for side in Side.all {
+        if piles.neighbor(records.ledger, own, side) is :unread(page) {
+          found.push(Lead { stack: piles.stack_of(page), page })
+        }
+      }
+    }
+  }
+
+  found
 }
 
 pub fn of(page: PageId, piles: Stacks, pages: Ledger, awaited: Awaited) -> Urgency {

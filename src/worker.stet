@@ -229,7 +229,8 @@ fn Desk.start_readers(edit self) {
   while @busy_readers < @options.readers {
     page = @backlog.next(
       Clock.monotonic(),
-      top => urgency.of(top, @stacks, @log.books.ledger, @awaited),
+      urgency.leads(@stacks, @log.books, @awaited),
+      choice => urgency.of(choice, @stacks, @log.books.ledger, @awaited),
     ) else return
     if not queue.put(jobs, Job { page, file: shelves.page_path(@folder, @log.books, page) }) {
       return
@@ -245,6 +246,7 @@ fn Desk.record(edit self, answer: Answer) {
   match answer.outcome {
     :answered(reading) if catalog.has_page(@live.lists.types, Name(reading.form), reading.page) => {
       @log.record([:identified(page, reading)])
+      @recount(Name(reading.client))
     }
     :answered(reading) =>
       @reject(page, "forms.csv has no page {reading.page} of {names.tidy(reading.form)}")
@@ -256,6 +258,16 @@ fn Desk.record(edit self, answer: Answer) {
         @reject(page, reason)
       }
     }
+  }
+}
+
+// The reader that has come free gets its next page at once, which is before the next review.
+fn Desk.recount(edit self, client: Name) {
+  if not @log.books.awaited_by.has(client) or not @live.lists.clients.has(client) { return }
+  match @practice().standing(client) {
+    :incomplete(checked) => @awaited[client] = @practice().pages_missing(checked)
+    :due(_, _) => @awaited[client] = 0
+    :handed_over(_) => {}
   }
 }
 
