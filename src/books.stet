@@ -49,6 +49,19 @@ pub type Books {
   // Every scanned page has a place in the ledger.
   claim @scans.size == @ledger.places.size
 
+  // An account has just the pages that were read as its client's.
+  claim every client, account in @accounts {
+    every page in account.pages {
+      @ledger.places.get(page) is some(:in_form(label) | :duplicate(label))
+        and label.form.client == client
+    }
+  }
+  claim every page, place in @ledger.places {
+    if place is :in_form(label) | :duplicate(label) {
+      @accounts.get(label.form.client) is some(account) and account.pages.has(page)
+    }
+  }
+
 // The event is about a page that isn't waiting to be read.
 pub data OutOfTurn { page: PageId }
 
@@ -63,17 +76,63 @@ pub fn Books.apply(edit self, event: Event) {
     place is :unread or @ledger.places[page] == place
   }
 
-  // A scan adds a page, and a reader's verdict gives an unread page its place.
+  // Only a scan adds a page, and only a verdict on a page moves it.
   claim if event is :scanned(_) {
     succeeds and @ledger.places == old @ledger.places + [:unread]
+  } else {
+    @ledger.places.size == old @ledger.places.size
   }
 
-  claim if event is :identified(page, _) and (old @ledger).is_unread(page) {
-    succeeds and @ledger.places[page] is :in_form(_) | :duplicate(_)
+  claim every page, place in old @ledger.places {
+    @ledger.places[page] == place
+      or (event is :identified(judged, _) | :rejected(judged, _) and judged == page)
+  }
+
+  // A page goes just where its reader said, and is a duplicate only if that slot was taken.
+  claim if event is :identified(page, reading) and (old @ledger).is_unread(page) {
+    succeeds
+      and @ledger.places[page] is :in_form(label) | :duplicate(label)
+      and is_read_as(reading, label)
+      and (@ledger.places[page] is :duplicate(_)) == (old @ledger).form_pages.has(label)
   }
 
   claim if event is :rejected(page, _) and (old @ledger).is_unread(page) {
     succeeds and @ledger.places[page] is :unreadable(_)
+  }
+
+  // A waiver, a handover, a request or a wait reaches its own client, and nobody else.
+  claim every client: Name {
+    if event is :waived(named, need) and named == client {
+      @account(client).waivers
+        == (old self).account(client).waivers
+          + [Waiver { need, pages_before: (old self).account(client).pages }]
+    } else {
+      @account(client).waivers == (old self).account(client).waivers
+    }
+  }
+
+  claim every client: Name {
+    if event is :released(named, handover) and named == client {
+      @account(client).last_handover == handover
+    } else {
+      @account(client).last_handover == (old self).account(client).last_handover
+    }
+  }
+
+  claim every client: Name {
+    if event is :requested(named, gaps) and named == client {
+      @account(client).requested == (old self).account(client).requested + gaps
+    } else {
+      @account(client).requested == (old self).account(client).requested
+    }
+  }
+
+  claim every client: Name {
+    if event is :awaited(named, preparer) and named == client {
+      @awaited_by.get(client) == Name(preparer)
+    } else {
+      @awaited_by.get(client) == (old @awaited_by).get(client)
+    }
   }
 
   match event {
@@ -107,4 +166,11 @@ pub fn Books.apply(edit self, event: Event) {
     :requested(client, gaps) => @accounts.get_or_insert(client, Account {}).requested.extend(gaps)
     :delivered(destination) => @deliveries.push(destination)
   }
+}
+
+spec fn is_read_as(reading: Reading, label: Label) -> Bool {
+  label.form.client == Name(reading.client)
+    and label.form.issuer == Name(reading.issuer)
+    and label.form.form_type == Name(reading.form)
+    and label.number == reading.page
 }

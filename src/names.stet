@@ -24,6 +24,8 @@ pub type Spellings { first: Map<Name, Text> }
 pub fn Spellings.new() -> Spellings { Spellings { first: Map() } }
 
 pub fn Spellings.learn(edit self, spelling: Str) -> Name {
+  claim result == Name(spelling)
+
   name = Name(spelling)
   if not @first.has(name) { @first[name] = tidy(spelling) }
   name
