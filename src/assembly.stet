@@ -29,6 +29,11 @@ pub fn latest_forms(pages: Ledger, types: Catalog, client: Name) -> List<Form> {
     pages.forms_of(client).has(form.id) and is_assembled(pages, types, form)
   }
 
+  claim every form in result {
+    has_its_pages(pages, form)
+      and (every slot in form.pages { slot is not none }) == has_every_page(pages, types, form.id)
+  }
+
   claim every id in pages.forms_of(client) {
     (any form in result { form.id == id })
       == not (any other in pages.forms_of(client) { corrects(types, other, id) })
@@ -41,9 +46,15 @@ pub fn latest_forms(pages: Ledger, types: Catalog, client: Name) -> List<Form> {
 
 pub fn assemble(pages: Ledger, types: Catalog, id: FormId) -> Form {
   claim result.id == id and is_assembled(pages, types, result)
+  claim has_its_pages(pages, result)
+  claim (every slot in result.pages { slot is not none }) == has_every_page(pages, types, id)
 
   size = types[id.form_type].pages
   slots = List.filled_by(size, index => pages.find(Label { form: id, number: index + 1 }))
+  prove every number in 1..=size {
+    slots[number - 1] == pages.form_pages.get(Label { form: id, number })
+  }
+
   Form { id, pages: slots }
 }
 
@@ -73,10 +84,32 @@ pub spec fn is_assembled(pages: Ledger, types: Catalog, form: Form) -> Bool {
     }
 }
 
+pub spec fn has_its_pages(pages: Ledger, form: Form) -> Bool {
+  every label, page in pages.form_pages {
+    if label.form == form.id and 1 <= label.number <= form.pages.size {
+      form.pages[label.number - 1] == page
+    }
+  }
+}
+
 pub spec fn corrects(types: Catalog, later: FormId, earlier: FormId) -> Bool {
   types.get(later.form_type) is some(new)
     and types.get(earlier.form_type) is some(prior)
     and later.issuer == earlier.issuer
     and new.original == prior.original
     and new.corrections > prior.corrections
+}
+
+pub spec fn has_every_page(pages: Ledger, types: Catalog, id: FormId) -> Bool {
+  types.get(id.form_type) is some(form_type)
+    and every number in 1..=form_type.pages { pages.form_pages.has(Label { form: id, number }) }
+}
+
+pub spec fn is_corrected(pages: Ledger, types: Catalog, id: FormId) -> Bool {
+  any other in pages.forms_of(id.client) { corrects(types, other, id) }
+}
+
+// Only such a form may go to a preparer.
+pub spec fn is_ready(pages: Ledger, types: Catalog, id: FormId) -> Bool {
+  has_every_page(pages, types, id) and not is_corrected(pages, types, id)
 }

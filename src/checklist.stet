@@ -2,7 +2,7 @@
 // complete.
 import ./assembly { Form }
 import ./catalog { Catalog, Implication }
-import ./ledger { FormId, Ledger }
+import ./ledger { FormId, Ledger, PageId }
 import ./names { Name }
 
 // An expected form, in any edition. If it has no issuer, anyone's will do.
@@ -33,6 +33,17 @@ pub fn check_file(
         and not waived.has(need))
   }
 
+  claim every need: Need {
+    result.excused.has(need)
+      == (is_expected(types, listed, pages.forms_of(client), need)
+        and not is_present(types, result.forms, need)
+        and waived.has(need))
+  }
+
+  claim every need: Need {
+    is_present(types, result.forms, need) == is_met(pages, types, client, need)
+  }
+
   forms = assembly.latest_forms(pages, types, client)
   absent = expected(types, listed, pages.forms_of(client))
     .filter(need => not has_whole(types, forms, need))
@@ -46,7 +57,7 @@ pub fn check_file(
 
 // A form is expected if it was listed, if any page of it has come, or if one that has come implies
 // it.
-spec fn is_expected(types: Catalog, listed: [Need], begun: [FormId], need: Need) -> Bool {
+pub spec fn is_expected(types: Catalog, listed: [Need], begun: [FormId], need: Need) -> Bool {
   listed.has(need) or any id in begun { calls_for(types, id, need) }
 }
 
@@ -66,6 +77,19 @@ spec fn is_present(types: Catalog, forms: [Form], need: Need) -> Bool {
       and (need.issuer is none or need.issuer == form.id.issuer)
       and every page in form.pages { page is not none }
   }
+}
+
+// The same, in terms of the pages that have been read.
+pub spec fn is_met(pages: Ledger, types: Catalog, client: Name, need: Need) -> Bool {
+  any id in pages.forms_of(client) {
+    would_meet(types, id, need) and assembly.is_ready(pages, types, id)
+  }
+}
+
+pub spec fn would_meet(types: Catalog, id: FormId, need: Need) -> Bool {
+  types.get(id.form_type) is some(form_type)
+    and form_type.original == need.original
+    and (need.issuer is none or need.issuer == id.issuer)
 }
 
 fn expected(types: Catalog, listed: [Need], begun: [FormId]) -> List<Need> {
@@ -103,6 +127,8 @@ fn has_whole(types: Catalog, forms: [Form], need: Need) -> Bool {
 }
 
 pub fn Need.is_for(self, types: Catalog, id: FormId) -> Bool {
+  claim result == would_meet(types, id, self)
+
   types[id.form_type].original == @original and (@issuer is none or @issuer == id.issuer)
 }
 
@@ -123,6 +149,14 @@ pub fn CompleteFile.forms(self) -> List<Form> {
   claim every form in @checklist.forms { result.has(form) or form.pages.has(none) }
 
   @checklist.forms.filter(form => form.is_whole())
+}
+
+pub fn CompleteFile.pages(self) -> List<PageId> {
+  claim every page: PageId {
+    result.has(page) == any form in @forms() { form.pages.has(page) }
+  }
+
+  @forms().flat_map(form => form.pages.filter_map(slot => slot))
 }
 
 // Whatever is listed, no paper that a client brought is silently left out of their file. Its form

@@ -1,8 +1,10 @@
 // Reads the books in the light of the lists, to say how each client's file stands.
 import error
+import ./assembly
 import ./books { Books, Event, Handover }
 import ./catalog { Mistake }
-import ./checklist { Checklist, CompleteFile }
+import ./checklist { Checklist, CompleteFile, Need }
+import ./ledger { PageId }
 import ./letters
 import ./lists { Lists }
 import ./names { Name }
@@ -14,6 +16,8 @@ pub type Standing = incomplete(Checklist) | due(CompleteFile, Handover) | handed
 
 // Fails unless the catalog has a slot for every page that's in a form. Other methods rely on that.
 pub fn Practice.check_catalog(self) {
+  claim succeeds == @has_slots()
+
   for label, _ in @books.ledger.form_pages {
     if not catalog.has_page(@lists.types, label.form.form_type, label.number) {
       page = "page {label.number} of {@spell(label.form.form_type)}"
@@ -42,16 +46,69 @@ pub fn Practice.preparer(self, client: Name) -> Name {
 }
 
 pub fn Practice.checklist(self, client: Name) -> Checklist {
+  claim result.client == client
+    and result.forms == assembly.latest_forms(@books.ledger, @lists.types, client)
+  claim every need: Need { result.missing.has(need) == @is_missing(client, need) }
+  claim every need: Need {
+    result.excused.has(need) == (@is_absent(client, need) and @is_waived(client, need))
+  }
+
   listed = @lists.clients[client].listed
   waived = waivers.in_force(@books.ledger, @lists.types, client, @books.account(client).waivers)
   checklist.check_file(@books.ledger, @lists.types, client, listed, waived)
 }
 
 pub fn Practice.standing(self, client: Name) -> Standing {
+  // A file goes out only when nothing is missing, and is held back for no other reason.
+  claim (result is :incomplete(_)) == any need: Need { @is_missing(client, need) }
+  claim if result is :incomplete(checked) { checked == @checklist(client) }
+  claim if result is :due(file, handover) {
+    file.checklist == @checklist(client) and handover.pages == file.pages()
+  }
+
+  // It has the pages of the client's whole, uncorrected forms, and no others.
+  claim if result is :due(_, handover) | :handed_over(handover) {
+    every page in handover.pages { @belongs_in_file(client, page) }
+  }
+
+  claim if result is :due(_, handover) | :handed_over(handover) and @has_slots() {
+    every page: PageId {
+      if @belongs_in_file(client, page) { handover.pages.has(page) }
+    }
+  }
+
+  // It goes to whoever last waited for it, or else to last year's preparer. It goes out again
+  // exactly when that or its pages have changed.
+  claim if result is :due(_, handover) | :handed_over(handover) {
+    handover.preparer == (@books.awaited_by.get(client) else @lists.clients[client].preparer)
+      and (result is :due(_, _)) == (@books.account(client).last_handover != handover)
+  }
+
   checked = @checklist(client)
   file = checked.complete() else return :incomplete(checked)
-  pages = file.forms().flat_map(form => form.pages.filter_map(slot => slot))
-  handover = Handover { preparer: @preparer(client), pages }
+  prove every form in file.forms() {
+    form.id.client == client
+      and assembly.is_ready(@books.ledger, @lists.types, form.id)
+      and assembly.is_assembled(@books.ledger, @lists.types, form)
+      and assembly.has_its_pages(@books.ledger, form)
+  }
+
+  prove every id in @books.ledger.forms_of(client) {
+    if assembly.is_ready(@books.ledger, @lists.types, id) {
+      any form in file.forms() { form.id == id }
+    }
+  }
+
+  prove if @has_slots() {
+    every label, page in @books.ledger.form_pages {
+      if label.form.client == client
+          and assembly.is_ready(@books.ledger, @lists.types, label.form) {
+        any form in file.forms() { form.id == label.form and form.pages.has(page) }
+      }
+    }
+  }
+
+  handover = Handover { preparer: @preparer(client), pages: file.pages() }
   if @books.account(client).last_handover == handover {
     :handed_over(handover)
   } else {
@@ -88,4 +145,34 @@ pub fn Practice.waive(self, client: Name, form: Str, issuer: Name?) -> List<Even
   checked.missing
     .filter(need => need.original == form_type.original)
     .map(need => Event.waived(client, need))
+}
+
+// The terms of the claims above.
+
+spec fn Practice.has_slots(self) -> Bool {
+  every label, _ in @books.ledger.form_pages {
+    @lists.types.get(label.form.form_type) is some(form_type)
+      and 1 <= label.number <= form_type.pages
+  }
+}
+
+spec fn Practice.is_missing(self, client: Name, need: Need) -> Bool {
+  @is_absent(client, need) and not @is_waived(client, need)
+}
+
+spec fn Practice.is_absent(self, client: Name, need: Need) -> Bool {
+  @lists.clients.get(client) is some(row)
+    and checklist.is_expected(@lists.types, row.listed, @books.ledger.forms_of(client), need)
+    and not checklist.is_met(@books.ledger, @lists.types, client, need)
+}
+
+spec fn Practice.is_waived(self, client: Name, need: Need) -> Bool {
+  @books.accounts.get(client) is some(account)
+    and waivers.is_waived(@books.ledger, @lists.types, client, account.waivers, need)
+}
+
+spec fn Practice.belongs_in_file(self, client: Name, page: PageId) -> Bool {
+  @books.ledger.places.get(page) is some(:in_form(label))
+    and label.form.client == client
+    and assembly.is_ready(@books.ledger, @lists.types, label.form)
 }

@@ -12,6 +12,9 @@ pub data Waiver { need: Need, pages_before: List<PageId> }
 // Returns the needs that are still waived.
 pub fn in_force(pages: Ledger, types: Catalog, client: Name, given: [Waiver]) -> List<Need> {
   require every id in pages.forms_of(client) { types.has(id.form_type) }
+  claim every need: Need {
+    result.has(need) == is_waived(pages, types, client, given, need)
+  }
 
   given
     .filter(waiver => not pages.forms_of(client).any(id => ends(pages, types, id, waiver)))
@@ -20,8 +23,34 @@ pub fn in_force(pages: Ledger, types: Catalog, client: Name, given: [Waiver]) ->
 
 // Any edition will do, even a replaced one, so the order of reading makes no difference.
 fn ends(pages: Ledger, types: Catalog, id: FormId, waiver: Waiver) -> Bool {
+  claim result == has_come_since(pages, types, id, waiver)
+
   if not waiver.need.is_for(types, id) { return false }
   form = assembly.assemble(pages, types, id)
   form.is_whole()
     and form.pages.any(slot => slot is some(page) and not waiver.pages_before.has(page))
+}
+
+pub spec fn is_waived(
+  pages: Ledger,
+  types: Catalog,
+  client: Name,
+  given: [Waiver],
+  need: Need,
+) -> Bool {
+  any waiver in given {
+    waiver.need == need
+      and not any id in pages.forms_of(client) { has_come_since(pages, types, id, waiver) }
+  }
+}
+
+// The form is one that was waived, and it has been made whole since then.
+pub spec fn has_come_since(pages: Ledger, types: Catalog, id: FormId, waiver: Waiver) -> Bool {
+  checklist.would_meet(types, id, waiver.need)
+    and assembly.has_every_page(pages, types, id)
+    and any label, page in pages.form_pages {
+      label.form == id
+        and 1 <= label.number <= types[id.form_type].pages
+        and not waiver.pages_before.has(page)
+    }
 }
