@@ -13,6 +13,9 @@ pub fn Form.is_whole(self) -> Bool {
 }
 
 pub fn Form.missing_numbers(self) -> List<Int> {
+  claim every number in result { 1 <= number <= @pages.size and @pages[number - 1] is none }
+  claim every index, page in @pages { page is not none or result.has(index + 1) }
+
   var numbers = List<Int>()
   for index, page in @pages {
     if page is none { numbers.push(index + 1) }
@@ -112,4 +115,21 @@ pub spec fn is_corrected(pages: Ledger, types: Catalog, id: FormId) -> Bool {
 // Only such a form may go to a preparer.
 pub spec fn is_ready(pages: Ledger, types: Catalog, id: FormId) -> Bool {
   has_every_page(pages, types, id) and not is_corrected(pages, types, id)
+}
+
+pub spec fn is_latest_of(pages: Ledger, types: Catalog, latest: FormId, id: FormId) -> Bool {
+  (latest == id or corrects(types, latest, id)) and not is_corrected(pages, types, latest)
+}
+
+// Corrections can't go round in a circle, so they never leave a form with no edition.
+pub proof fn has_a_latest_edition(pages: Ledger, types: Catalog, client: Name, id: FormId) {
+  require pages.forms_of(client).has(id)
+  claim any latest in pages.forms_of(client) { is_latest_of(pages, types, latest, id) }
+
+  later = pages.forms_of(client).filter(other => corrects(types, other, id))
+  if later.max_by(other => types.get(other.form_type)?.corrections else 0) is some(latest) {
+    prove is_latest_of(pages, types, latest, id)
+  } else {
+    prove is_latest_of(pages, types, id, id)
+  }
 }

@@ -10,6 +10,17 @@ pub data Item { need: Need, begun: Form? }
 
 // Returns what's missing, as a person would list it.
 pub fn items(types: Catalog, checked: Checklist) -> List<Item> {
+  claim every item in result {
+    checked.missing.has(item.need) and is_item_for(types, checked.forms, item)
+  }
+
+  claim every need in checked.missing {
+    any item in result {
+      item.need.original == need.original
+        and (need.issuer is none or need.issuer == item.need.issuer)
+    }
+  }
+
   checked.missing
     .filter(need => not is_covered(need, checked.missing))
     .map(need => item_for(types, checked.forms, need))
@@ -23,7 +34,17 @@ fn is_covered(need: Need, missing: [Need]) -> Bool {
 }
 
 fn item_for(types: Catalog, forms: [Form], need: Need) -> Item {
+  claim result.need == need and is_item_for(types, forms, result)
+
   Item { need, begun: forms.first_where(form => need.is_for(types, form.id)) }
+}
+
+pub spec fn is_item_for(types: Catalog, forms: [Form], item: Item) -> Bool {
+  if item.begun is some(begun) {
+    forms.has(begun) and checklist.would_meet(types, begun.id, item.need)
+  } else {
+    every form in forms { not checklist.would_meet(types, form.id, item.need) }
+  }
 }
 
 // Returns the issuer that the letter names.
@@ -38,6 +59,11 @@ pub fn Item.gap(self) -> Gap { Gap { need: @need, begun: @begun?.id.form_type } 
 
 // Asking for a form asks for each of its pages, but not for those of a later correction.
 pub fn Item.is_among(self, requested: [Gap]) -> Bool {
+  claim if requested.has(@gap()) { result }
+  claim if result {
+    any gap in requested { gap.need == @need }
+  }
+
   edition = @begun?.id.form_type else @need.original
   requested.any(gap => gap.need == @need and (gap.begun else gap.need.original) == edition)
 }

@@ -1,11 +1,13 @@
 // Reads the books in the light of the lists, to say how each client's file stands.
+part promises
+
 import error
 import ./assembly
 import ./books { Books, Event, Handover }
 import ./catalog { Mistake }
 import ./checklist { Checklist, CompleteFile, Need }
-import ./ledger { PageId }
-import ./letters
+import ./ledger { FormId, Label, Ledger, PageId }
+import ./letters { Item }
 import ./lists { Lists }
 import ./names { Name }
 import ./waivers
@@ -118,6 +120,17 @@ pub fn Practice.standing(self, client: Name) -> Standing {
 
 // Returns whether anything is missing that the client hasn't been asked for.
 pub fn Practice.has_new_gap(self, checked: Checklist) -> Bool {
+  // Nobody gets the same letter twice, and an item that was never asked for calls for one.
+  claim if every item in letters.items(@lists.types, checked) {
+    @books.account(checked.client).requested.has(item.gap())
+  } {
+    not result
+  }
+
+  claim every item in letters.items(@lists.types, checked) {
+    result or any gap in @books.account(checked.client).requested { gap.need == item.need }
+  }
+
   requested = @books.account(checked.client).requested
   letters.items(@lists.types, checked).any(item => not item.is_among(requested))
 }
@@ -129,6 +142,27 @@ pub fn Practice.pages_missing(self, checked: Checklist) -> Int {
 // Returns the events that waive one missing form. The issuer is needed only to choose among
 // several.
 pub fn Practice.waive(self, client: Name, form: Str, issuer: Name?) -> List<Event> {
+  // It reaches only this client, this type of form, and one issuer.
+  claim if succeeds {
+    not result.is_empty() and every event in result {
+      event is :waived(named, need)
+        and named == client
+        and @is_missing(client, need)
+        and need.original == @lists.types[Name(form)].original
+        and (issuer is none or need.issuer is none or need.issuer == issuer)
+    }
+  }
+
+  claim if succeeds {
+    every first in result {
+      every second in result {
+        if first is :waived(_, one) and second is :waived(_, other) {
+          one == other or one.issuer is none or other.issuer is none
+        }
+      }
+    }
+  }
+
   form_type = @lists.types.get(Name(form)) else fail error.other("{form} isn't in forms.csv")
   checked = @checklist(client)
   of_type =
@@ -147,7 +181,7 @@ pub fn Practice.waive(self, client: Name, form: Str, issuer: Name?) -> List<Even
     .map(need => Event.waived(client, need))
 }
 
-// The terms of the claims above.
+// The terms of the claims.
 
 spec fn Practice.has_slots(self) -> Bool {
   every label, _ in @books.ledger.form_pages {

@@ -1,0 +1,116 @@
+// What must never happen to a client, stated in terms of the pages that have been read.
+part of practice
+
+// A letter asks for no page that has been read, for nothing that's waived, and for no page of an
+// edition that has been corrected.
+pub proof fn letter_asks_for_nothing_needless(now: Practice, client: Name, item: Item) {
+  require letters.items(now.lists.types, now.checklist(client)).has(item)
+  claim now.is_missing(client, item.need)
+  claim if item.begun is some(form) {
+    form.id.client == client
+      and not assembly.is_corrected(now.books.ledger, now.lists.types, form.id)
+      and not form.missing_numbers().is_empty()
+  }
+
+  claim if item.begun is some(form) {
+    every number in form.missing_numbers() {
+      not now.books.ledger.form_pages.has(Label { form: form.id, number })
+    }
+  }
+
+  claim if item.begun is none {
+    every id in now.books.ledger.forms_of(client) {
+      not checklist.would_meet(now.lists.types, id, item.need)
+    }
+  }
+
+  if item.begun is some(form) {
+    prove assembly.has_its_pages(now.books.ledger, form)
+    prove not assembly.is_ready(now.books.ledger, now.lists.types, form.id)
+    prove any slot in form.pages { slot is none }
+  }
+
+  prove every id in now.books.ledger.forms_of(client) {
+    if now.lists.types.has(id.form_type) {
+      any latest in now.books.ledger.forms_of(client) {
+        assembly.is_latest_of(now.books.ledger, now.lists.types, latest, id)
+      }
+    }
+  } by {
+    assembly.has_a_latest_edition(now.books.ledger, now.lists.types, client, id)
+  }
+}
+
+// A client who sends all that the letter asks for has met every need that was missing, unless a
+// correction has come meanwhile. `later` has the pages that they had and those that they sent.
+pub proof fn answering_the_letter_is_enough(
+  now: Practice,
+  client: Name,
+  later: Ledger,
+  need: Need,
+) {
+  require every label, _ in now.books.ledger.form_pages { later.form_pages.has(label) }
+  require every item in letters.items(now.lists.types, now.checklist(client)) {
+    if item.begun is some(form) {
+      not assembly.is_corrected(later, now.lists.types, form.id)
+        and every index, slot in form.pages {
+          slot is not none or later.form_pages.has(Label { form: form.id, number: index + 1 })
+        }
+    } else {
+      checklist.is_met(later, now.lists.types, client, item.need)
+    }
+  }
+
+  require now.is_missing(client, need)
+  claim checklist.is_met(later, now.lists.types, client, need)
+
+  types = now.lists.types
+  checked = now.checklist(client)
+  prove checked.missing.has(need)
+  prove every item in letters.items(types, checked) {
+    if item.begun is some(form) {
+      assembly.is_assembled(now.books.ledger, types, form)
+        and form.id.client == client
+        and later.forms_of(client).has(form.id)
+    }
+  }
+
+  prove every item in letters.items(types, checked) {
+    if item.begun is some(form) {
+      every number in 1..=form.pages.size {
+        (form.pages[number - 1] is none
+            or now.books.ledger.form_pages.has(Label { form: form.id, number }))
+          and later.form_pages.has(Label { form: form.id, number })
+      }
+    }
+  }
+
+  prove every item in letters.items(types, checked) {
+    checklist.is_met(later, types, client, item.need)
+  }
+}
+
+// Once a form has come whole, no file goes out without it or a correction of it, unless someone
+// waives it afterward.
+pub proof fn old_waiver_drops_no_form(now: Practice, client: Name, id: FormId) {
+  require now.books.ledger.forms_of(client).has(id)
+  require every waiver in now.books.account(client).waivers {
+    if checklist.would_meet(now.lists.types, id, waiver.need) {
+      waivers.has_come_since(now.books.ledger, now.lists.types, id, waiver)
+    }
+  }
+
+  claim if now.standing(client) is :due(file, _) {
+    any form in file.forms() {
+      form.id.issuer == id.issuer
+        and now.lists.types[form.id.form_type].original == now.lists.types[id.form_type].original
+    }
+  }
+
+  if now.standing(client) is :due(file, _) {
+    need = Need { original: now.lists.types[id.form_type].original, issuer: id.issuer }
+    prove not now.is_waived(client, need)
+    prove not now.is_missing(client, need)
+    prove checklist.is_met(now.books.ledger, now.lists.types, client, need)
+  }
+}
