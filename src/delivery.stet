@@ -20,6 +20,9 @@ pub fn hand_over(
   file: CompleteFile,
   handover: Handover,
 ) {
+  proved require Practice { lists, books: log.books }.standing(file.checklist.client)
+    == :due(file, handover)
+
   number = log.books.deliveries.size + 1
   staged = staged_path(folder, number)
   io.make_folders(staged)
@@ -39,6 +42,10 @@ pub fn hand_over(
 }
 
 pub fn send_request(folder: Office, lists: Lists, edit log: Journal, checked: Checklist) {
+  proved require Practice { lists, books: log.books }.standing(checked.client)
+    == :incomplete(checked)
+  proved require Practice { lists, books: log.books }.has_new_gap(checked)
+
   number = log.books.deliveries.size + 1
   view = Practice { lists, books: log.books }
   io.save(staged_path(folder, number), papers.request(view, checked))
