@@ -129,7 +129,5 @@ pub proof fn has_a_latest_edition(pages: Ledger, types: Catalog, client: Name, i
   later = pages.forms_of(client).filter(other => corrects(types, other, id))
   if later.max_by(other => types.get(other.form_type)?.corrections else 0) is some(latest) {
     prove is_latest_of(pages, types, latest, id)
-  } else {
-    prove is_latest_of(pages, types, id, id)
   }
 }

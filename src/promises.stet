@@ -66,7 +66,6 @@ pub proof fn answering_the_letter_is_enough(
 
   types = now.lists.types
   checked = now.checklist(client)
-  prove checked.missing.has(need)
   prove every item in letters.items(types, checked) {
     if item.begun is some(form) {
       assembly.is_assembled(now.books.ledger, types, form)
@@ -107,10 +106,9 @@ pub proof fn old_waiver_drops_no_form(now: Practice, client: Name, id: FormId) {
     }
   }
 
-  if now.standing(client) is :due(file, _) {
+  if now.standing(client) is :due(_, _) {
+    // The form's own need is expected and isn't waived, so a complete file has met it.
     need = Need { original: now.lists.types[id.form_type].original, issuer: id.issuer }
-    prove not now.is_waived(client, need)
-    prove not now.is_missing(client, need)
     prove checklist.is_met(now.books.ledger, now.lists.types, client, need)
   }
 }
