@@ -24,6 +24,7 @@
 - A file whose pages or preparer change after a handover is handed over again, in a new folder.
 - The preparer who last waited for a file keeps it for the season.
 - Only a missing form can be waived, and a waiver can't be undone. It ends when any edition of the form comes whole after all. The form is then treated like any other, so half of a correction holds the file and is asked for, unless that's waived in its turn.
+- If a form may come from anyone, a letter doesn't list it beside the same form from a named issuer. If somebody's has been begun, it asks for the rest of that one.
 - A letter goes out only when no page is unread, and `--ask-after` has passed since the client's last page. For a client with no pages, that counts from the worker's start or the last edit of a list.
 - A scanner's file is taken once it has been unchanged for 2 s and, where the system can tell, is closed. Links, hidden files and names that end in ~, .tmp or .part are left alone.
 - A page rests for 20 s between tries, and its tries start over at a restart. A helper that can't be started stops the worker.

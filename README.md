@@ -34,17 +34,32 @@ An office is a folder for one season. You write the two lists, and may edit them
 
 ## What's proved
 
-- In the books, each scanned page is in exactly one place: unread, one slot of one form, the duplicate list or the tray. Once it's read it stays there, and a duplicate always has a twin in a form.
+**Pages**
+- In the books, each scanned page is in exactly one place: unread, one slot of one form, the duplicate list or the tray. Once it's read it stays there.
+- A page is filed under the client, issuer, type and number that its reader gave, and is a duplicate exactly when that slot was taken.
 - An assembled form has only pages that were read as that edition of that form, each in its own slot. An edition is left out exactly when a later one has been begun.
-- A file counts as complete exactly when each form that's listed, begun or implied is whole or waived. It then has every form that the client brought, or a correction of it, unless that was waived.
 
-These take the readers' answers and the parsed lists as given.
+**Files**
+- A file counts as complete exactly when each form that's on that client's list, begun or implied is whole or waived. Its pages are then those of the client's whole, uncorrected forms, and no others.
+- A waiver reaches only the client and the type of form that were named, and no other issuer's form. It ends exactly when that form comes whole afterward, so an older waiver never drops a form from a file.
+- A complete file is due exactly when its pages or its preparer differ from the last handover in the books. The worker begins a handover only for a file that's due.
+
+**Letters**
+- A letter's items ask for no page that's in a form, no waived need, and no page of an edition that's known to be corrected.
+- A client who sends every item has met every need that was missing, unless another correction has come meanwhile. What they send may imply a new form.
+- The worker begins a letter only for an incomplete file, and never if the books show that each of its items has been asked for.
+
+These take the readers' answers, the parsed lists and the matching of names as given, and are about the books as the worker last read them. They stop at the decision: what's written to disk, and when, is only tested.
 
 ## What's only tested
 
-- Parsing the lists, matching names, and copying the right pages into a handed-over folder.
-- That no page's file is lost, and each file and letter goes out once, through kills, power cuts and a failing disk.
-- What a letter says and when it's sent, and the order of reading.
-- Whole runs against a plain model, and several commands at once.
+- Parsing the lists, matching names, the wording of letters and cover sheets, and copying the right pages into a handed-over folder.
+- That a due file or letter does go out, how long it's held first, and that no letter goes out while a page is unread. Also that half of a correction brings a new letter, and half of a form that was asked for doesn't.
+- That `waive` accepts a form that's missing.
+- That no page's file is lost, and each file and letter goes out once, through kills, power cuts and a failing disk. That includes a second handover and a second letter.
+- The order of reading, on drawn stacks, against a plain ranking of every page, with several readers, retries and restarts.
+- Drawn seasons against a plain model, with two clients, corrections, waivers, waits and kills over twelve days, and several commands at once.
 
-The journal's checksums, and that forms.csv still covers every filed page, are checked at run time.
+## What's checked at run time
+
+The journal's checksums, and that forms.csv still has a slot for every filed page. The proof that a file leaves out no page of its forms relies on the second.
