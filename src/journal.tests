@@ -43,6 +43,14 @@ test "damage before the last line is refused, and the file is left alone" {
   expect io.read("journal") == damaged
 }
 
+test "a journal whose line endings were converted is refused, and not emptied" {
+  write_two_lines()
+  converted = io.read_text("journal").replace("\n", "\r\n")
+  io.save("journal", converted)
+  expect saved_clients() fails Damage(:bad_line(0))
+  expect io.read_text("journal") == converted
+}
+
 test "a dropped or repeated line is refused" {
   write_two_lines()
   text = io.read_text("journal")
