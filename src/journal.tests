@@ -1,3 +1,4 @@
+import random
 import system { FakeDisk }
 import tasks
 import ./names { Name }
@@ -49,6 +50,45 @@ test "a journal whose line endings were converted is refused, and not emptied" {
   io.save("journal", converted)
   expect saved_clients() fails Damage(:bad_line(0))
   expect io.read_text("journal") == converted
+}
+
+test "however much is damaged, no line is cut off once the start of a later one is left" (
+  seed: u32,
+) {
+  var rng = random.new(seed), journal = Journal.open("journal"), last_start = 0
+  for turn in 0..rng.between(2, 5) {
+    last_start = io.read("journal").size
+    journal.record([waits("{turn}")])
+  }
+
+  var damaged = io.read("journal")
+  from = rng.below(last_start)
+  for at in from..=rng.between(from, last_start - 1) { damaged[at] = rng.bytes(1)[0] }
+  damaged[from] = ~io.read("journal")[from]
+  if rng.chance(0.7) { damaged[damaged.size - rng.between(1, 20)] = 0 }
+  io.save("journal", damaged)
+
+  expect saved_clients() fails Damage(:bad_line(_))
+  expect io.read("journal") == damaged
+}
+
+test "whatever a power cut leaves of a line is dropped, and the lines before it are kept" (
+  seed: u32,
+) {
+  var rng = random.new(seed), journal = Journal.open("journal")
+  journal.record([waits("a")])
+  start = io.read("journal").size
+  journal.record([waits("b [\{"), waits("c")])
+
+  var torn = io.read("journal")
+  for _ in 0..rng.between(1, 10) {
+    torn[rng.between(start, torn.size - 2)] = if rng.chance(0.5) { 0 } else { '\n' }
+  }
+
+  if rng.chance(0.5) { torn.truncate(rng.between(start, torn.size)) }
+  io.save("journal", torn)
+
+  expect saved_clients() == "a" and io.read("journal").size == start
 }
 
 test "a dropped or repeated line is refused" {
