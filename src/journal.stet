@@ -64,18 +64,15 @@ pub fn Journal.decide<E>(edit self, choose: fn(Books) -> List<Event> fails E) {
   @bookmark = log.into_bookmark()
 }
 
-// A crash can spoil only the last line. So a bad line that has a good one after it is damage.
+// A crash can spoil only the line that was being added. So a bad line is damage if another was
+// begun after it, even if that's bad too.
 fn Journal.read_on(edit self, file: io.File) {
-  var lines = file.reader(at: @end), is_torn = false
+  var lines = file.reader(at: @end)
   size = file.size()
   while lines.read_until('\n') is some(line) {
-    body = checked_body(line) else {
-      is_torn = true
-      continue
-    }
-
+    body = checked_body(line) else break
     (offset, some(events)) = body.cut(' ') else fail Damage.bad_line(@end)
-    if is_torn or offset.to_int() != @end { fail Damage.bad_line(@end) }
+    if offset.to_int() != @end { fail Damage.bad_line(@end) }
     if line.size >= size - @end { break }  // Its newline wasn't written.
     {
       for event in json.decode_saved<List<Event>>(events) { @books.apply(event) }
@@ -85,6 +82,18 @@ fn Journal.read_on(edit self, file: io.File) {
 
     @end += line.size + 1
   }
+
+  own_events_at = @end + "{checksum([])} {@end} ".size
+  if own_events_at < size and has_start_of_events(file.reader(at: own_events_at).read_all()) {
+    fail Damage.bad_line(@end)
+  }
+}
+
+// Looks for a space, `[{"` and a letter, which JSON can't have in a string. Newlines are no guide,
+// since damage may remove one, and a power cut may leave some.
+fn has_start_of_events(rest: [u8]) -> Bool {
+  words = rest.split(' ').list()
+  words[1..].any(word => word.starts_with(`[{"`) and word.size > 3 and word[3].is_letter())
 }
 
 fn checked_body(line: [u8]) -> [u8]? {
