@@ -26,3 +26,10 @@ test "a catalog that leaves a form in doubt is refused" {
   expect parse_rows("A,1,,B") fails Mistake { message: "B has no row of its own" }
   expect parse_rows(each("A,0,,", "A,10001,,", "A,many,,", " ,1,,")) fails Mistake { .. }
 }
+
+test "a mistyped heading is refused, since its corrections would pass for forms of their own" {
+  var spellings = Spellings()
+  expect parse("form,pages,Corrects,implies\nW-2,1,,\nW-2c,1,W-2,", edit spellings) fails Mistake {
+    ..,
+  }
+}
