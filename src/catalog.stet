@@ -32,9 +32,18 @@ Mistake is Shown {
 data Row { form: Spelling, pages: PageCount, corrects: Spelling?, implies: Text = "" }
 Row is csv.Csv
 
+// The last two columns may be left out, unless there's a heading that could be one of them
+// mistyped.
+fn decode_rows(text: Str) -> List<Row> {
+  headings = csv.named_reader(text, ',').names
+  are_all_known =
+    headings.all(heading => heading.trim() is "form" | "pages" | "corrects" | "implies")
+  allow_missing: [Str] = if are_all_known { ["corrects", "implies"] } else { [] }
+  csv.decode<Row>(text, ',', csv.RecordOptions { trim_cells: true, allow_missing })
+}
+
 pub fn parse(text: Str, edit spellings: Spellings) -> Catalog {
-  options = csv.RecordOptions { trim_cells: true, allow_missing: ["corrects", "implies"] }
-  decoded = csv.decode<Row>(text, ',', options) catch e { fail Mistake { message: "{e}" } }
+  decoded = decode_rows(text) catch e { fail Mistake { message: "{e}" } }
 
   var rows = Map<Name, Row>(), corrected = Set<Name>()
   for row in take decoded {

@@ -53,6 +53,7 @@ test "a list may have a spreadsheet's marks, a column of notes, or no use for a 
   forms = each(
     "\u{feff}form,pages,corrects,implies\r\nW-2,1,,\r\n,,,\r\n",
     "form, pages, notes, corrects, implies\nW-2, 1, wages, ,",
+    "form,pages,corrects,implies,,\nW-2,1,,,,",
     "form, pages, corrects\nW-2,1,",
     "form,pages\nW-2,1",
   )
