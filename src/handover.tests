@@ -89,6 +89,21 @@ test "a waiver ends when its form comes whole, so half of a correction holds the
   })
 }
 
+test "waiving one issuer's form doesn't waive the one that may come from anyone" {
+  in_office(() => {
+    write_file("o/last-year.csv", "client,preparer,issuer,form\nAnn,Pat,Town,Tax bill")
+    scan("front", ["Ann/Bank/1098/1"])
+    run_once()
+    expect run_command("waive o Ann 'Tax bill' --issuer Town").exit_code == 0
+    run_once()
+    expect files_in("ready").is_empty() and status().contains("missing Tax bill\n")
+
+    scan("front", ["Ann/City/Tax bill/1", "Ann/City/Tax bill/2"])
+    run_once()
+    expect pages_in("pat").size == 3
+  })
+}
+
 test "a file waits for the rest of its stack to be read" {
   in_office(() => {
     scan("front", anns_paper + ["blank", "Ann/Acme/W-2c/1"])
