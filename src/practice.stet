@@ -149,7 +149,7 @@ pub fn Practice.waive(self, client: Name, form: Str, issuer: Name?) -> List<Even
         and named == client
         and @is_missing(client, need)
         and need.original == @lists.types[Name(form)].original
-        and (issuer is none or need.issuer is none or need.issuer == issuer)
+        and (issuer is none or @is_owed_by(client, need, issuer))
     }
   }
 
@@ -198,6 +198,14 @@ spec fn Practice.is_absent(self, client: Name, need: Need) -> Bool {
   @lists.clients.get(client) is some(row)
     and checklist.is_expected(@lists.types, row.listed, @books.ledger.forms_of(client), need)
     and not checklist.is_met(@books.ledger, @lists.types, client, need)
+}
+
+// A form that may come from anyone is an issuer's only once the client has brought part of theirs.
+spec fn Practice.is_owed_by(self, client: Name, need: Need, issuer: Name?) -> Bool {
+  if need.issuer is not none { return need.issuer == issuer }
+  any id in @books.ledger.forms_of(client) {
+    id.issuer == issuer and checklist.would_meet(@lists.types, id, need)
+  }
 }
 
 spec fn Practice.is_waived(self, client: Name, need: Need) -> Bool {
