@@ -30,6 +30,7 @@ table Paper    | issuer: Str | edition: Edition | number: Int? {
   mortgage     | "Bank"      | :mortgage        | none
   bill_half    | "Town"      | :bill            | 1
   other_bill   | "City"      | :bill            | none
+  other_half   | "City"      | :bill            | 2
 }
 
 type Choice = Int where 0 <= it <= 3

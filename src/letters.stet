@@ -14,6 +14,11 @@ pub fn items(types: Catalog, checked: Checklist) -> List<Item> {
     checked.missing.has(item.need) and is_item_for(types, checked.forms, item)
   }
 
+  claim every item in result { item == item_for(types, checked.forms, item.need) }
+  claim every need in checked.missing {
+    need.issuer is none or result.has(item_for(types, checked.forms, need))
+  }
+
   claim every need in checked.missing {
     any item in result {
       item.need.original == need.original
@@ -33,8 +38,12 @@ fn is_covered(need: Need, missing: [Need]) -> Bool {
     and missing.any(other => other.issuer is not none and other.original == need.original)
 }
 
-fn item_for(types: Catalog, forms: [Form], need: Need) -> Item {
+pub fn item_for(types: Catalog, forms: [Form], need: Need) -> Item {
   claim result.need == need and is_item_for(types, forms, result)
+  claim result.issuer() == need.issuer
+    or (need.issuer is none and any form in forms {
+      result.issuer() == form.id.issuer and checklist.would_meet(types, form.id, need)
+    })
 
   Item { need, begun: forms.first_where(form => need.is_for(types, form.id)) }
 }

@@ -100,11 +100,7 @@ fn File.line_for(self, want: Want) -> Line {
 }
 
 pub fn File.waive(edit self, line: Line) {
-  if @owed().count(each => each.want.family == line.want.family) == 1 {
-    @waived.append(@missing().filter(want => want.family == line.want.family))
-  } else {
-    @waived.push(line.want)
-  }
+  @waived.append(@missing().filter(want => @line_for(want).text == line.text))
 }
 
 // Returns the lines of the letter that's due, if one is.

@@ -173,12 +173,24 @@ pub fn Practice.waive(self, client: Name, form: Str, issuer: Name?) -> List<Even
     fail error.other("several of those are missing, so name the issuer too")
   }
 
-  if of_type.size > 1 { return [:waived(client, chosen[0].need)] }
+  // The chosen item may cover a need for anyone's form, which is waived only if it's named too.
+  needs = checked.missing.filter(
+    need => need.original == form_type.original
+      and (issuer is none or letters.item_for(@lists.types, checked.forms, need).issuer() == issuer)
+  )
+  prove needs.has(chosen[0].need)
+  prove every need in needs {
+    @is_missing(client, need) and need.original == form_type.original
+  }
 
-  // The last item of its type also stands for any need that it covers.
-  checked.missing
-    .filter(need => need.original == form_type.original)
-    .map(need => Event.waived(client, need))
+  prove every begun in checked.forms { @books.ledger.forms_of(client).has(begun.id) }
+  prove every need in needs { issuer is none or @is_owed_by(client, need, issuer) }
+  prove every need in needs {
+    need.issuer is none or chosen.has(letters.item_for(@lists.types, checked.forms, need))
+  }
+
+  prove every need in needs { need.issuer is none or need == chosen[0].need }
+  needs.map(need => Event.waived(client, need))
 }
 
 // The terms of the claims.
