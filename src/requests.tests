@@ -63,6 +63,22 @@ test "a client who sends half of a form isn't asked for it again, unless it's a 
   })
 }
 
+test "a client who sends half of anyone's form isn't asked again, until another's comes whole" {
+  in_office(() => {
+    scan("front", ["Ann/Bank/1098/1"])
+    run_once()
+    scan("front", ["Ann/Town/Tax bill/1"])
+    run_once()
+    expect files_in("requests") == ["0001-ann.txt", "0002-bo.txt"]
+
+    // That answers the letter, so nobody has asked for the rest of Town's.
+    scan("front", ["Ann/City/Tax bill/1", "Ann/City/Tax bill/2"])
+    run_once()
+    expect read_file("o/requests/0003-ann.txt") is some(letter)
+      and letter.contains("  - page 2 of Tax bill from Town\n")
+  })
+}
+
 test "a page that has been read isn't asked for, even if anyone's form would do" {
   in_office(() => {
     scan("front", ["Ann/Town/Tax bill/1"])
