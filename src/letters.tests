@@ -1,0 +1,81 @@
+// When a client gets another letter, judged only by what the last one said and what they sent.
+import random
+import ./books { Books, Reading, Scan }
+import ./lists
+import ./practice { Practice }
+
+// No form implies another, since that may rightly bring a letter.
+const forms_csv = "form,pages,corrects\nA,3,\nAc,2,A\nB,2,"
+const issuers: [Str] = ["Oak", "Elm", "Ash"]
+
+data Client { current: lists.Lists, records: Books = Books() }
+
+fn Client.view(self) -> Practice { Practice { lists: @current, books: @records } }
+
+fn Client.owed(self) -> List<Item> { items(@current.types, @view().checklist(Name("Ann"))) }
+
+fn Client.is_due_a_letter(self) -> Bool { @view().has_new_gap(@view().checklist(Name("Ann"))) }
+
+fn Client.bring(edit self, reading: Reading) {
+  @records.apply(:scanned(Scan {
+    source: "a",
+    scanned_at: Moment.epoch(),
+    taken_at: Moment.epoch(),
+  }))
+
+  @records.apply(:identified(@records.scans.size - 1, reading))
+}
+
+fn Client.bring_any_page(edit self, edit rng: random.Rng) {
+  form = ["A", "Ac", "B"][rng.below(3)]
+  page = rng.between(1, @current.types[Name(form)].pages)
+  @bring(Reading { client: "Ann", issuer: issuers[rng.below(3)], form, page })
+}
+
+// Records a letter, and returns the pages that answer it, in any order.
+fn Client.ask(edit self, edit rng: random.Rng) -> List<Reading> {
+  var answer = List<Reading>()
+  for item in @owed() {
+    issuer: Text = item.issuer()?.key else issuers[rng.below(3)]
+    form = @view().spell(item.begun?.id.form_type else item.need.original)
+    numbers = item.begun?.missing_numbers()
+      else List.filled_by(item.page_count(@current.types), index => index + 1)
+    for page in numbers { answer.push(Reading { client: "Ann", issuer, form, page }) }
+  }
+
+  @records.apply(:requested(Name("Ann"), @owed().map(item => item.gap())))
+  rng.shuffle(edit answer)
+  answer
+}
+
+fn draw_client(edit rng: random.Rng) -> Client {
+  rows = rng.sample(["Oak,A", "Elm,A", ",A", "Oak,B", ",B"], Size(rng.between(1, 3)))
+  last_year = "client,preparer,issuer,form\n{rows.map(row => "Ann,Pat,{row}\n").join("")}"
+  var client = Client { current: lists.parse(forms_csv, last_year) }
+  for _ in 0..rng.below(3) { client.bring_any_page(edit rng) }
+  client
+}
+
+test "a client who sends only what was asked for gets no second letter" (seed: u32) {
+  var rng = random.new(seed)
+  var client = draw_client(edit rng)
+  for page in client.ask(edit rng) {
+    client.bring(page)
+    expect not client.is_due_a_letter()
+  }
+
+  expect client.owed().is_empty()
+}
+
+test "whatever else they send, a client who has answered in full is asked for what's left" (
+  seed: u32,
+) {
+  var rng = random.new(seed)
+  var client = draw_client(edit rng)
+  for page in client.ask(edit rng) {
+    if rng.chance(0.3) { client.bring_any_page(edit rng) }
+    client.bring(page)
+  }
+
+  expect client.is_due_a_letter() == not client.owed().is_empty()
+}
