@@ -8,6 +8,8 @@ import ./names { Name }
 // An expected form, in any edition. If it has no issuer, anyone's will do.
 pub data Need { original: Name, issuer: Name? }
 
+pub fn Need.from_anyone(self) -> Need { Need { original: @original, issuer: none } }
+
 // Only `check_file` makes one of these.
 pub type Checklist {
   pub readonly client: Name,

@@ -76,3 +76,16 @@ pub fn Item.is_among(self, requested: [Gap]) -> Bool {
   edition = @begun?.id.form_type else @need.original
   requested.any(gap => gap.need == @need and (gap.begun else gap.need.original) == edition)
 }
+
+// Returns whether this is the rest of a form that the client began in answer to a request for
+// anyone's. Once another form has met that need, the request no longer asks for this one.
+pub fn Item.continues_an_answer(self, requested: [Gap], missing: [Need]) -> Bool {
+  claim if result { @begun is not none and missing.has(@need.from_anyone()) }
+  claim if result {
+    any gap in requested { gap.need == @need.from_anyone() }
+  }
+
+  @begun?.id.form_type == @need.original
+    and missing.has(@need.from_anyone())
+    and requested.has(Gap { need: @need.from_anyone(), begun: none })
+}

@@ -25,7 +25,7 @@ pub data File {
   listed: List<Want>,
   pages: List<Page> = [],  // Without duplicates.
   waived: List<Want> = [],
-  asked: List<(Want, Edition)> = [],
+  asked: List<Line> = [],
 }
 
 pub fn Form.numbers(self) -> List<Int> { List.filled_by(@edition.length, index => index + 1) }
@@ -103,11 +103,18 @@ pub fn File.waive(edit self, line: Line) {
   @waived.append(@missing().filter(want => @line_for(want).text == line.text))
 }
 
+// A line that names no issuer asks for the rest of anybody's form, until one has come whole.
+fn File.asks_for(self, earlier: Line, line: Line) -> Bool {
+  is_open_to_anyone = earlier.issuer is none and @missing().has(earlier.want)
+  earlier.form.edition == line.form.edition
+    and (earlier.want == line.want
+      or (is_open_to_anyone and @pages.any(page => page.form == line.form)))
+}
+
 // Returns the lines of the letter that's due, if one is.
 pub fn File.ask(edit self) -> List<Text>? {
   owed = @owed()
-  wanted = owed.map(line => (line.want, line.form.edition))
-  if wanted.all(each => @asked.has(each)) { return none }
-  @asked.append(wanted)
+  if owed.all(line => @asked.any(earlier => @asks_for(earlier, line))) { return none }
+  @asked.append(owed)
   owed.map(line => copy line.text).sorted()
 }

@@ -128,11 +128,19 @@ pub fn Practice.has_new_gap(self, checked: Checklist) -> Bool {
   }
 
   claim every item in letters.items(@lists.types, checked) {
-    result or any gap in @books.account(checked.client).requested { gap.need == item.need }
+    result or any gap in @books.account(checked.client).requested {
+      gap.need == item.need
+        or (item.begun is not none
+          and gap.need == item.need.from_anyone()
+          and checked.missing.has(gap.need))
+    }
   }
 
   requested = @books.account(checked.client).requested
-  letters.items(@lists.types, checked).any(item => not item.is_among(requested))
+  letters.items(@lists.types, checked).any(
+    item => not item.is_among(requested)
+      and not item.continues_an_answer(requested, checked.missing)
+  )
 }
 
 pub fn Practice.pages_missing(self, checked: Checklist) -> Int {
