@@ -1,7 +1,7 @@
 // What happens when the lists change in the middle of a season.
 import server/scenarios { run_command, start_command, wait, write_file }
 import ./samples
-import ./scene { files_in, in_office, last_year, run, run_once, scan }
+import ./scene { files_in, in_office, last_year, run, run_once, scan, status }
 
 with scenarios
 
@@ -34,6 +34,20 @@ test "a mistake in a list is logged once, and holds back deliveries but not read
     write_file("o/last-year.csv", "{last_year}\nCy,Sam,Oak,W-2")
     wait(5s)
     expect files_in("ready/sam/0001-bo").size == 3 and files_in("ready/sam/0002-cy").size == 2
+  })
+}
+
+test "a page of a new type doesn't go to the tray because the other list has a mistake" {
+  in_office(() => {
+    _ = start_command(run)
+    wait(5s)
+    write_file("o/forms.csv", "{samples.forms_csv}\n1099-DIV,1,,")
+    write_file("o/last-year.csv", "{last_year}\nCy,Sam,Oak,W2")
+    scan("front", ["Bo/Acme/W-2/1", "Bo/Elm/W-2/1", "Bo/Oak/1099-DIV/1"])
+    wait(1m)
+    write_file("o/last-year.csv", last_year)
+    wait(10s)
+    expect files_in("unreadable").is_empty() and files_in("ready/sam").size == 4
   })
 }
 
