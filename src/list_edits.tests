@@ -51,6 +51,24 @@ test "a page of a new type doesn't go to the tray because the other list has a m
   })
 }
 
+test "whenever forms.csv was saved, a page that's read afterward is judged by it" {
+  (edited_after, mistake_lasts) = (1s * each(0..7), each(0s, 3s, 1m))
+  (row, page) = each(("K-1,3,,", "Bo/Oak/K-1/3"), ("K-1,2,,\n1099-DIV,1,,", "Bo/Oak/1099-DIV/1"))
+  in_office(() => {
+    _ = start_command(run)
+    wait(5s)
+    scan("front", [page, "Bo/Oak/W-9/1"])
+    wait(edited_after)
+    write_file("o/forms.csv", samples.forms_csv.replace("K-1,2,,", row))
+    write_file("o/last-year.csv", "mistake")
+    wait(mistake_lasts)
+    write_file("o/last-year.csv", last_year)
+    wait(15s)
+    expect status().ends_with("2 pages: 1 in forms, 0 duplicate, 1 unreadable, 0 unread\n")
+    expect Exec.calls.count(call => call[0] == "ocr") == 2
+  })
+}
+
 test "the catalog can't drop a page that has been filed" {
   in_office(() => {
     scan("front", ["Ann/Oak/K-1/2"])
