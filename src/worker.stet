@@ -6,6 +6,7 @@ import io
 import queue
 import tasks
 import ./backlog { Backlog }
+import ./books { Reading }
 import ./catalog
 import ./delivery
 import ./journal { Journal }
@@ -98,6 +99,8 @@ type Desk {
   awaited: Awaited = Map(),
   holds: Map<Name, Hold> = Map(),
   busy_readers: Size = 0,
+  // Pages that forms.csv didn't have. They stay unread until it's known that no edit is pending.
+  unlisted: List<(PageId, Reading)> = [],
 }
 
 fn Desk.recover(edit self) {
@@ -141,6 +144,7 @@ fn Desk.do_round(edit self) -> Bool {
   }
 
   if @live.is_current() {
+    @judge_unlisted()
     @awaited.clear()
     for client in @live.lists.clients.keys() { @review(client) }
   }
@@ -222,7 +226,7 @@ fn Desk.queue_pages_from(edit self, first: PageId) {
 }
 
 fn Desk.has_read_everything(self) -> Bool {
-  @scanners.are_empty() and @backlog.is_empty() and @busy_readers == 0
+  @scanners.are_empty() and @backlog.is_empty() and @busy_readers == 0 and @unlisted.is_empty()
 }
 
 fn Desk.start_readers(edit self) {
@@ -244,12 +248,7 @@ fn Desk.record(edit self, answer: Answer) {
   @busy_readers -= 1
   page = answer.page
   match answer.outcome {
-    :answered(reading) if catalog.has_page(@live.lists.types, Name(reading.form), reading.page) => {
-      @log.record([:identified(page, reading)])
-      @recount(Name(reading.client))
-    }
-    :answered(reading) =>
-      @reject(page, "forms.csv has no page {reading.page} of {names.tidy(reading.form)}")
+    :answered(reading) => if not @file(page, reading) { @unlisted.push((page, reading)) }
     :illegible(reason) => @reject(page, reason)
     :failed(reason) => {
       if @backlog.retry(@stacks.stack_of(page), page, @options.tries, Clock.monotonic()) {
@@ -257,6 +256,22 @@ fn Desk.record(edit self, answer: Answer) {
       } else {
         @reject(page, reason)
       }
+    }
+  }
+}
+
+// Returns false if forms.csv has no such page.
+fn Desk.file(edit self, page: PageId, reading: Reading) -> Bool {
+  if not catalog.has_page(@live.lists.types, Name(reading.form), reading.page) { return false }
+  @log.record([:identified(page, reading)])
+  @recount(Name(reading.client))
+  true
+}
+
+fn Desk.judge_unlisted(edit self) {
+  for (page, reading) in replace(edit @unlisted, []) {
+    if not @file(page, reading) {
+      @reject(page, "forms.csv has no page {reading.page} of {names.tidy(reading.form)}")
     }
   }
 }
