@@ -1,5 +1,6 @@
 // What happens when the lists change in the middle of a season.
-import server/scenarios { run_command, start_command, wait, write_file }
+import file_details
+import server/scenarios { main_host, run_command, start_command, wait, write_file }
 import ./samples
 import ./scene { files_in, in_office, last_year, run, run_once, scan, status }
 
@@ -66,6 +67,26 @@ test "whenever forms.csv was saved, a page that's read afterward is judged by it
     wait(15s)
     expect status().ends_with("2 pages: 1 in forms, 0 duplicate, 1 unreadable, 0 unread\n")
     expect Exec.calls.count(call => call[0] == "ocr") == 2
+  })
+}
+
+fn set_mode(path: Path, mode: Int) {
+  main_host().run_function(() => file_details.chmod(path, mode))
+}
+
+test "a list that couldn't be read is taken up once it can be" {
+  in_office(() => {
+    worker = start_command(run)
+    wait(5s)
+    write_file("o/last-year.csv", "{last_year}\nCy,Sam,Oak,W-2")
+    set_mode("o/last-year.csv", 0)
+    scan("front", ["Cy/Oak/W-2/1"])
+    wait(30s)
+    expect files_in("ready").is_empty() and worker.stderr().count("until this is mended") == 1
+
+    set_mode("o/last-year.csv", 0x1a4)
+    wait(5s)
+    expect files_in("ready/sam/0001-cy").size == 2
   })
 }
 
