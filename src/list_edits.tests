@@ -1,6 +1,6 @@
 // What happens when the lists change in the middle of a season.
 import file_details
-import server/scenarios { main_host, run_command, start_command, wait, write_file }
+import server/scenarios { main_host, remove_file, run_command, start_command, wait, write_file }
 import ./samples
 import ./scene { files_in, in_office, last_year, run, run_once, scan, status }
 
@@ -87,6 +87,40 @@ test "a list that couldn't be read is taken up once it can be" {
     set_mode("o/last-year.csv", 0x1a4)
     wait(5s)
     expect files_in("ready/sam/0001-cy").size == 2
+  })
+}
+
+type Trouble = mistake | removed | not_readable | out_of_reach
+
+test "whatever is wrong with a list, it's logged once, and files wait just until it's mended" {
+  (trouble, name) = (each(Trouble.all), each("forms.csv", "last-year.csv"))
+  (is_just_saved, lasts) = (each(false, true), each(30s, 5m))
+  (path, text) = ("o/{name}", if name == "forms.csv" { samples.forms_csv } else { last_year })
+  in_office(() => {
+    worker = start_command(run)
+    scan("front", ["Bo/Acme/W-2/1", "Bo/Elm/W-2/1"])
+    wait(5s)
+
+    // A list that isn't edited needn't be read again.
+    if is_just_saved or trouble is :not_readable { write_file(path, "{text}\n") }
+    match trouble {
+      :mistake => write_file(path, "mistake")
+      :removed => remove_file(path)
+      :not_readable => set_mode("o/{name}", 0)
+      :out_of_reach => main_host().edit_disk(disk => disk.denied.push(path))
+    }
+
+    wait(lasts)
+    expect files_in("ready").is_empty() and worker.stderr().count("until this is mended") == 1
+
+    match trouble {
+      :mistake | :removed => write_file(path, text)
+      :not_readable => set_mode("o/{name}", 0x1a4)
+      :out_of_reach => main_host().edit_disk(disk => disk.denied.clear())
+    }
+
+    wait(5s)
+    expect files_in("ready/sam/0001-bo").size == 3
   })
 }
 
