@@ -8,33 +8,51 @@ import ./practice { Practice }
 // Half of a saved list may look like a whole one, so a change has to stand for this long.
 const settling_time = 2s
 
-type Freshness = current | changed(at: MonotonicTime) | broken
+type Freshness = current | settling | broken(why: Text)
 
 pub type LiveLists {
-  pub readonly lists: Lists,  // The last ones that had no mistake.
-  pub readonly read_at: Moment,
+  pub readonly lists: Lists,       // The last ones that had no mistake.
+  pub readonly edited_at: Moment,  // Or when the worker started.
   stats: (io.Stat?, io.Stat?),
+  unchanged_since: MonotonicTime,
   freshness: Freshness = :current,
 }
 
 pub fn LiveLists.load(folder: Office, records: Books) -> LiveLists {
-  stats = stat_lists(folder)
-  latest = folder.read_lists()
-  Practice { lists: latest, books: records }.check_catalog()
-  LiveLists { lists: latest, read_at: Clock.now(), stats }
+  LiveLists {
+    stats: stat_lists(folder),
+    lists: read_checked(folder, records),
+    edited_at: Clock.now(),
+    unchanged_since: Clock.monotonic(),
+  }
 }
 
 pub fn LiveLists.is_current(self) -> Bool { @freshness is :current }
 
-// Fails once for each edit that leaves a mistake.
+// Fails only once for the same trouble, but keeps trying, since not every trouble ends with an
+// edit.
 pub fn LiveLists.refresh(edit self, folder: Office, records: Books) {
+  @follow(folder, records) catch e {
+    broken = Freshness.broken("{e}")
+    if replace(edit @freshness, broken) != broken { fail e }
+  }
+}
+
+fn LiveLists.follow(edit self, folder: Office, records: Books) {
   stats = stat_lists(folder)
   if stats != @stats {
-    (@stats, @freshness) = (stats, :changed(Clock.monotonic()))
-  } else if @freshness is :changed(at) and Clock.monotonic() - at >= settling_time {
-    @freshness = :broken
-    self = LiveLists.load(folder, records)
+    (@stats, @freshness) = (stats, :settling)
+    (@edited_at, @unchanged_since) = (Clock.now(), Clock.monotonic())
+  } else if not @is_current() and Clock.monotonic() - @unchanged_since >= settling_time {
+    @lists = read_checked(folder, records)
+    @freshness = :current
   }
+}
+
+fn read_checked(folder: Office, records: Books) -> Lists {
+  latest = folder.read_lists()
+  Practice { lists: latest, books: records }.check_catalog()
+  latest
 }
 
 fn stat_lists(folder: Office) -> (io.Stat?, io.Stat?) {
