@@ -124,6 +124,19 @@ test "whatever is wrong with a list, it's logged once, and files wait just until
   })
 }
 
+test "a worker that starts while a list is half saved releases no file by it" {
+  in_office(() => {
+    scan("front", ["Bo/Acme/W-2/1"])
+    run_once()
+    write_file("o/last-year.csv", last_year.trim_suffix("Bo,Sam,Elm,W-2"))
+    _ = start_command("{run} --once")
+    wait(1s)
+    write_file("o/last-year.csv", last_year)
+    wait(10s)
+    expect files_in("ready").is_empty()
+  })
+}
+
 test "the catalog can't drop a page that has been filed" {
   in_office(() => {
     scan("front", ["Ann/Oak/K-1/2"])
