@@ -1,5 +1,6 @@
 // What happens when the lists change in the middle of a season.
 import file_details
+import tasks
 import server/scenarios { main_host, remove_file, run_command, start_command, wait, write_file }
 import ./samples
 import ./scene { files_in, in_office, last_year, run, run_once, scan, status }
@@ -134,6 +135,30 @@ test "a worker that starts while a list is half saved releases no file by it" {
     write_file("o/last-year.csv", last_year)
     wait(10s)
     expect files_in("ready").is_empty()
+  })
+}
+
+test "wherever and whenever a save pauses, nothing goes out by the half that's there" {
+  (name, text) = each(("forms.csv", samples.forms_csv), ("last-year.csv", last_year))
+  half = text.lines()[..each(1..text.lines().size)].join("\n")
+  starts_after = each(0s, 1.5s, 3.1s, 4.4s)  // The half is there from 3 s to 4.5 s.
+  in_office(() => {
+    scan("front", ["Bo/Acme/W-2/1", "Ann/Acme/W-2/1"])
+    run_once()
+    _ = tasks.all(
+      () => {
+        wait(3s)
+        write_file("o/{name}", half)
+        wait(1.5s)
+        write_file("o/{name}", text)
+      },
+      () => {
+        wait(starts_after)
+        _ = start_command("{run} --ask-after 0s --pause 1s")
+      },
+    )
+    wait(10s)
+    expect files_in("ready").is_empty() and files_in("requests").size == 2
   })
 }
 
