@@ -5,7 +5,7 @@ import ./lists { Lists }
 import ./office { Office }
 import ./practice { Practice }
 
-// Half of a saved list may look like a whole one, so a change has to stand for this long.
+// Half of a saved list may look like a whole one, so a list has to stand for this long.
 const settling_time = 2s
 
 type Freshness = current | settling | broken(why: Text)
@@ -15,7 +15,7 @@ pub type LiveLists {
   pub readonly edited_at: Moment,  // Or when the worker started.
   stats: (io.Stat?, io.Stat?),
   unchanged_since: MonotonicTime,
-  freshness: Freshness = :current,
+  freshness: Freshness = :settling,
 }
 
 pub fn LiveLists.load(folder: Office, records: Books) -> LiveLists {
@@ -44,8 +44,10 @@ fn LiveLists.follow(edit self, folder: Office, records: Books) {
     (@stats, @freshness) = (stats, :settling)
     (@edited_at, @unchanged_since) = (Clock.now(), Clock.monotonic())
   } else if not @is_current() and Clock.monotonic() - @unchanged_since >= settling_time {
-    @lists = read_checked(folder, records)
-    @freshness = :current
+    latest = read_checked(folder, records)
+
+    // Another save may have begun meanwhile.
+    if stat_lists(folder) == stats { (@lists, @freshness) = (latest, :current) }
   }
 }
 

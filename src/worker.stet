@@ -145,9 +145,12 @@ fn Desk.do_round(edit self) -> Bool {
 
   if @live.is_current() {
     @judge_unlisted()
-    @awaited.clear()
     for client in @live.lists.clients.keys() { @review(client) }
   }
+
+  // Reading goes on even while nothing may go out.
+  @awaited.clear()
+  for client in @log.books.awaited_by.keys() { @recount(client) }
 
   sheets.size == pages_per_round
 }
@@ -159,7 +162,6 @@ fn Desk.review(edit self, client: Name) {
   earlier_hold = @holds.swap_remove(client)
   match @practice().standing(client) {
     :incomplete(checked) => {
-      if is_awaited { @awaited[client] = @practice().pages_missing(checked) }
       if @has_read_everything() and @has_gone_quiet(client) and @practice().has_new_gap(checked) {
         delivery.send_request(@folder, @live.lists, edit @log, checked)
       }
@@ -172,7 +174,6 @@ fn Desk.review(edit self, client: Name) {
       }
 
       @holds[client] = hold
-      if is_awaited { @awaited[client] = 0 }
     }
     :handed_over(_) => {}
   }
@@ -264,6 +265,8 @@ fn Desk.record(edit self, answer: Answer) {
 fn Desk.file(edit self, page: PageId, reading: Reading) -> Bool {
   if not catalog.has_page(@live.lists.types, Name(reading.form), reading.page) { return false }
   @log.record([:identified(page, reading)])
+
+  // The reader that has come free gets its next page at once, which is before the next round.
   @recount(Name(reading.client))
   true
 }
@@ -276,7 +279,7 @@ fn Desk.judge_unlisted(edit self) {
   }
 }
 
-// The reader that has come free gets its next page at once, which is before the next review.
+// Notes how many pages the client's file lacks, if a preparer is waiting for it.
 fn Desk.recount(edit self, client: Name) {
   if not @log.books.awaited_by.has(client) or not @live.lists.clients.has(client) { return }
   match @practice().standing(client) {
