@@ -58,3 +58,16 @@ test "a stored page that the journal doesn't know stops the work" {
   var log = Journal.open("o/journal")
   expect recover(folder, edit log) fails error.Error(_)
 }
+
+test "a page in the tray isn't overwritten by one that a restored journal numbers the same" {
+  (folder, sheets) = office_with(["new.png"])
+  io.save("o/unreadable/000000.png", "old")
+  var log = Journal.open("o/journal")
+  {
+    recover(folder, edit log)
+    take_in(folder, edit log, sheets)
+    reject(folder, edit log, 0, "blank")
+  } catch _ {}
+
+  expect contents(folder, :unreadable) == ["old"]
+}
