@@ -1,3 +1,4 @@
+import random
 import system { Disks, FakeDisk }
 import ./office { Room }
 
@@ -70,4 +71,32 @@ test "a page in the tray isn't overwritten by one that a restored journal number
   } catch _ {}
 
   expect contents(folder, :unreadable) == ["old"]
+}
+
+// Takes in a page with this text, under a name that the scanner always uses.
+fn scan_one(folder: Office, edit log: Journal, text: Str, is_blank: Bool) {
+  io.save("o/scanners/scan.png", text)
+  take_in(folder, edit log, [Sheet { source: "scan.png", scanned_at: Moment.epoch() }])
+  if is_blank { reject(folder, edit log, log.books.scans.size - 1, "blank") }
+}
+
+test "whichever backup of the journal is restored, no scan is destroyed" (seed: u32) {
+  var rng = random.new(seed), scanned = List<Text>()
+  (folder, _) = office_with([])
+  for day in 0..3 {
+    {
+      var log = Journal.open("o/journal")
+      recover(folder, edit log)
+      for turn in 0..rng.below(3) {
+        scanned.push("{day}{turn}")
+        scan_one(folder, edit log, "{day}{turn}", rng.chance(0.7))
+      }
+    } catch error.Error(_) {}  // It may ask for help instead.
+
+    saved = io.read_text("o/journal")
+    lines = saved.lines()
+    io.save("o/journal", lines[..rng.below(lines.size + 1)].map(line => "{line}\n").join(""))
+  }
+
+  expect Room.all.flat_map(room => contents(folder, room)).sorted() == scanned
 }
