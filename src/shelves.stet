@@ -8,7 +8,7 @@ import io
 import ./books { Books, Event, Scan }
 import ./journal { Journal }
 import ./ledger { PageId }
-import ./office { Office }
+import ./office { Office, Room }
 import ./scanners { Sheet }
 
 // Scanners use names again, so a page is kept under its number.
@@ -48,11 +48,8 @@ pub fn reject(folder: Office, edit log: Journal, page: PageId, reason: Str) {
 pub fn recover(folder: Office, edit log: Journal) {
   stored = Set.of(io.list_names(folder.room(:pages)))
   for name in stored {
-    // This happens if the journal is lost or restored from a backup. A new page would overwrite it.
     if name.cut('.').0.to_int() is some(page) and page >= log.books.scans.size {
-      fail error.other(
-        "the journal doesn't know {name} in pages/, so move it to a scanner's folder"
-      )
+      fail unknown_page(name, :pages)
     }
   }
 
@@ -68,6 +65,11 @@ pub fn recover(folder: Office, edit log: Journal) {
       :in_form(_) | :duplicate(_) => {}
     }
   }
+}
+
+// This happens if the journal is lost or restored from a backup. A new page would overwrite it.
+fn unknown_page(name: Str, room: Room) -> error.Error {
+  error.other("the journal doesn't know {name} in {room.name}/, so move it to a scanner's folder")
 }
 
 fn source_path(folder: Office, scan: Scan) -> Path {
@@ -99,7 +101,13 @@ fn fetch(folder: Office, edit log: Journal, page: PageId) {
 fn move_to_tray(folder: Office, records: Books, page: PageId) {
   stored = page_path(folder, records, page)
   if not io.exists(stored) { return }  // That's why it's unreadable.
+  name = file_name(records, page)
+  in_tray: Path = "{folder.room(:unreadable)}/{name}"
+  if io.exists(in_tray) and not io.is_same_file(stored, in_tray) {
+    fail unknown_page(name, :unreadable)
+  }
+
   io.make_folders(folder.room(:unreadable))
-  io.rename(stored, "{folder.room(:unreadable)}/{file_name(records, page)}")
+  io.rename(stored, in_tray)
   io.remove(stored)  // A rename does nothing if a crash has left the file under both names.
 }

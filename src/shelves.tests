@@ -1,6 +1,5 @@
 import random
 import system { Disks, FakeDisk }
-import ./office { Room }
 
 with Fs, Disk, Disks, FileInfo, FileControl = FakeDisk.new()
 
