@@ -161,6 +161,20 @@ test "a scanner that never stops, or never finishes a page, can't hold a file fo
   })
 }
 
+test "with --once, a page that another scanner never finishes doesn't hold an awaited file" {
+  in_office(() => {
+    expect run_command("wait o Ann Pat").exit_code == 0
+    scan("front", anns_paper)
+    _ = start_command("{run} --once")
+    for second in 0..30 {
+      write_file("o/scanners/side/endless.png", "Cy".repeat(second))
+      wait(1s)
+    }
+
+    expect pages_in("pat").size == 3
+  })
+}
+
 test "after a restart, an awaited file waits for the rest of its stack to be taken in" {
   in_office(() => {
     expect run_command("wait o Ann Pat").exit_code == 0
