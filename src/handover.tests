@@ -175,6 +175,29 @@ test "with --once, a page that another scanner never finishes doesn't hold an aw
   })
 }
 
+test "whatever another scanner does, a file goes out soon after its own stack has ended" {
+  (options, is_awaited) = (each("", "--once"), each(false, true))
+  (is_jammed, is_slow) = (each(false, true), each(false, true))
+  in_office(() => {
+    if is_awaited { expect run_command("wait o Ann Pat").exit_code == 0 }
+    scan("front", anns_paper)
+    _ = start_command("{run} --readers 20 {options}")
+    for second in 0..40 {
+      if is_slow and second == 12 { scan("front", ["Ann/Acme/W-2c/1"]) }
+      if is_jammed {
+        write_file("o/scanners/side/endless.png", "Cy".repeat(second))
+      } else {
+        write_file("o/scanners/side/{second}.png", "Cy/Elm/W-2/1")
+      }
+
+      wait(1s)
+    }
+
+    w2 = if is_slow { "Ann/Acme/W-2c/1" } else { "Ann/Acme/W-2/1" }
+    expect pages_in("pat").sorted() == [w2, "Ann/Oak/K-1/1", "Ann/Oak/K-1/2"]
+  })
+}
+
 test "after a restart, an awaited file waits for the rest of its stack to be taken in" {
   in_office(() => {
     expect run_command("wait o Ann Pat").exit_code == 0
