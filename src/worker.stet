@@ -205,7 +205,7 @@ fn Desk.may_have_more(self, client: Name) -> Bool {
 }
 
 fn Desk.may_be_feeding(self, last: PageId) -> Bool {
-  if @options.once { return not @scanners.are_empty() }
+  if @options.once and @scanners.are_empty() { return false }
   if @stacks.is_continued_by(last, @scanners.waiting) { return true }
 
   // The age is negative if the clock has been set back.
