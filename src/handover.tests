@@ -147,6 +147,18 @@ test "a file that's in no hurry waits for the pages that are lying in a scanner'
   })
 }
 
+test "a file that a waiver completes waits for a page that was scanned a moment before" {
+  in_office(() => {
+    scan("front", ["Ann/Acme/W-2/1", "Bo/Elm/W-2/1"])
+    _ = start_command(run)
+    wait(1m)
+    scan("back", ["Ann/Acme/W-2c/1"])
+    expect run_command("waive o Ann K-1").exit_code == 0
+    wait(1m)
+    expect pages_in("pat") == ["Ann/Acme/W-2c/1"]
+  })
+}
+
 test "a scanner that never stops, or never finishes a page, can't hold a file for good" {
   in_office(() => {
     scan("front", anns_paper + ["Bo/Elm/W-2/1"])
@@ -210,6 +222,33 @@ test "after a restart, an awaited file waits for the rest of its stack to be tak
     _ = start_command(run)
     wait(1m)
     expect pages_in("pat") == ["Ann/Oak/K-1/1", "Ann/Oak/K-1/2", "Ann/Acme/W-2c/1"]
+  })
+}
+
+test "an awaited file waits for the rest of its stack, even behind more than one round's pages" {
+  in_office(() => {
+    expect run_command("wait o Ann Pat").exit_code == 0
+    worker = start_command(run)
+    scan("front", anns_paper)
+    wait(10s)
+    worker.signal(:kill)
+    scan("back", List.filled(200, "Cy/Elm/W-2/1"))
+    scan("front", ["Ann/Acme/W-2c/1"])
+    wait(1m)
+    _ = start_command(run)
+    wait(30s)
+    expect pages_in("pat") == ["Ann/Oak/K-1/1", "Ann/Oak/K-1/2", "Ann/Acme/W-2c/1"]
+  })
+}
+
+test "an awaited file waits for a slow page above its own" {
+  in_office(() => {
+    expect run_command("wait o Ann Pat").exit_code == 0
+    scan("front", ["smudged"] + anns_paper)
+    _ = start_command("{run} --tries 1")
+    wait(55s)
+    expect files_in("ready").is_empty()
+    expect becomes_true(15s, () => pages_in("pat").size == 3)
   })
 }
 

@@ -171,3 +171,14 @@ test "the catalog can't drop a page that has been filed" {
       == "intake: forms.csv: it has no page 2 of K-1, but one has been filed\n"
   })
 }
+
+test "a running worker hands over no form that an edit has cut short" {
+  in_office(() => {
+    _ = start_command(run)
+    scan("front", ["Ann/Oak/K-1/1", "Ann/Oak/K-1/2", "Ann/Acme/W-2/1"])
+    wait(10s)
+    write_file("o/forms.csv", samples.forms_csv.replace("\nK-1,2", "\nK-1,1"))
+    wait(1m)
+    expect files_in("ready").is_empty()
+  })
+}

@@ -58,6 +58,19 @@ test "a preparer who begins to wait changes the order at once" {
   })
 }
 
+test "after a restart, the very first page is chosen for the preparer who is waiting" {
+  in_office(() => {
+    scan_three_stacks()
+    wait_for_file("Bo")
+    worker = start_command("{run} --readers 1")
+    wait(20s)
+    worker.signal(:kill)
+    expect worker.wait_for_exit(5s) is not none
+    run_once("--readers 1")
+    expect order()[..5] == [0, 3, 6, 7, 7]
+  })
+}
+
 test "a page that reopens an awaited file changes the very next choice" {
   in_office(() => {
     wait_for_file("Ann")

@@ -1,5 +1,5 @@
 // When the running worker asks clients for what's missing.
-import server/scenarios { move_clock, read_file, remove_file, start_command, wait }
+import server/scenarios { move_clock, read_file, remove_file, start_command, wait, write_file }
 import ./scene { files_in, in_office, run, run_once, scan }
 
 with scenarios
@@ -101,6 +101,32 @@ test "nobody is asked while any page is unread" {
     expect files_in("requests").is_empty()
     wait(10s)
     expect files_in("requests") == ["0001-ann.txt"]
+  })
+}
+
+test "nobody is asked for a page that's lying in a scanner's folder" {
+  in_office(() => {
+    _ = start_command("{run} --ask-after 0s")
+    wait(1.5s)
+    scan("front", ["Bo/Acme/W-2/1", "Bo/Elm/W-2/1"])
+    wait(1m)
+    expect files_in("requests") == ["0001-ann.txt"]
+  })
+}
+
+test "a client who has just been added to the list has four hours to bring their paper" {
+  in_office(() => {
+    _ = start_command(run)
+    wait(5s)
+    move_clock(3h)
+    write_file("o/last-year.csv", "{scene.last_year}\nCy,Sam,Oak,W-2")
+    wait(5s)
+    move_clock(3h)
+    wait(5s)
+    expect files_in("requests").is_empty()
+    move_clock(1h)
+    wait(5s)
+    expect files_in("requests").size == 3
   })
 }
 
