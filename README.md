@@ -41,22 +41,23 @@ An office is a folder for one season. You write the two lists, and may edit them
 
 **Files**
 - A file counts as complete exactly when each form that's on that client's list, begun or implied is whole or waived. Its pages are then those of the client's whole, uncorrected forms, and no others.
-- A waiver reaches only the client and the type of form that were named, and no other issuer's form. It ends exactly when that form comes whole afterward, so an older waiver never drops a form from a file.
+- A waiver reaches only the client and the type of form that were named, and no other issuer's form. If it names an issuer, it reaches a form that may come from anyone only if the client has begun that issuer's. It ends exactly when that form comes whole afterward, so an older waiver never drops a form from a file.
 - A complete file is due exactly when its pages or its preparer differ from the last handover in the books. The worker begins a handover only for a file that's due.
 
 **Letters**
 - A letter's items ask for no page that's in a form, no waived need, and no page of an edition that's known to be corrected.
 - A client who sends every item has met every need that was missing, unless another correction has come meanwhile. What they send may imply a new form.
-- The worker begins a letter only for an incomplete file, and never if the books show that each of its items has been asked for.
+- The worker begins a letter only for an incomplete file, and never if each of its items has been in an earlier letter just as it is now.
 
 These take the readers' answers, the parsed lists and the matching of names as given, and are about the books as the worker last read them. They stop at the decision: what's written to disk, and when, is only tested.
 
 ## What's only tested
 
-- Parsing the lists, matching names, the wording of letters and cover sheets, and copying the right pages into a handed-over folder.
-- That a due file or letter does go out, how long it's held first, and that no letter goes out while a page is unread. Also that half of a correction brings a new letter, and half of a form that was asked for doesn't.
+- Parsing the lists and following edits to them, matching names, the wording of letters and cover sheets, and copying the right pages into a handed-over folder.
+- That a due file or letter does go out, how long it's held first, and that no letter goes out while a page is unread. Also that half of a correction brings a new letter, and that sending part of what was asked for doesn't, unless it implies another form.
 - That `waive` accepts a form that's missing.
 - That no page's file is lost, and each file and letter goes out once, through kills, power cuts and a failing disk. That includes a second handover and a second letter.
+- That a damaged journal is refused and a torn one is mended, and that restoring a backup of it destroys no scan.
 - The order of reading, on drawn stacks, against a plain ranking of every page, with several readers, retries and restarts.
 - Drawn seasons against a plain model, with two clients, corrections, waivers, waits and kills over twelve days, and several commands at once.
 
