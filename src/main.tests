@@ -1,6 +1,6 @@
 // These tests run the real main on a simulated machine.
 import server/scenarios { CommandResult, check_all_or_nothing, check_concurrent, run_command }
-import ./scene { in_office, status }
+import ./scene { in_office, run, run_once, scan, status }
 
 fn refusal(message: Str) -> CommandResult {
   CommandResult { exit_code: 1, stderr: "intake: {message}\n" }
@@ -33,6 +33,22 @@ test "a command that's in doubt changes nothing" with scenarios {
     expect run_command("wait o Ann ' '").exit_code == 2
     expect run_command("status elsewhere").exit_code == 1
     expect status() == before
+  })
+}
+
+test "every command refuses a journal that was saved as UTF-16, and leaves it alone"
+    with scenarios {
+  in_office(() => {
+    scan("front", ["Ann/Acme/W-2/1", "Ann/Oak/K-1/1", "Bo/Elm/W-2/1"])
+    run_once()
+    saved = scenarios.read_file_bytes("o/journal") else panic("the worker wrote it")
+    converted = saved.flat_map(byte => [byte, 0])
+    scenarios.write_file("o/journal", converted)
+
+    for command in ["status o", "pages o", "wait o Ann Kim", "waive o Ann K-1", "{run} --once"] {
+      expect run_command(command) == refusal("the journal is damaged at byte 0")
+      expect scenarios.read_file_bytes("o/journal") == converted
+    }
   })
 }
 
