@@ -2,6 +2,7 @@ import random
 import system { FakeDisk }
 import tasks
 import ./names { Name }
+import ./samples
 
 with Fs, Disk, FileInfo, FileControl = FakeDisk.new()
 
@@ -89,6 +90,98 @@ test "whatever a power cut leaves of a line is dropped, and the lines before it 
   io.save("journal", torn)
 
   expect saved_clients() == "a" and io.read("journal").size == start
+}
+
+// What a person or another program may do to a file.
+type Rewrite =
+  | utf16_le
+  | utf16_be
+  | utf16_with_mark
+  | utf32_le
+  | utf32_be
+  | utf8_mark
+  | crlf
+  | cr
+  | capitals
+  | tabs
+  | quoted
+  | corrected_name
+  | other_text
+  | scrambled
+
+fn Rewrite.of(self, text: Str) -> List<u8> {
+  match self {
+    :utf16_le => text.bytes.flat_map(byte => [byte, 0])
+    :utf16_be => text.bytes.flat_map(byte => [0, byte])
+    :utf16_with_mark => concat([[0xff, 0xfe], Rewrite.utf16_le.of(text)])
+    :utf32_le => text.bytes.flat_map(byte => [byte, 0, 0, 0])
+    :utf32_be => text.bytes.flat_map(byte => [0, 0, 0, byte])
+    :utf8_mark => concat(["\u{feff}", text])
+    :crlf => text.bytes.replace("\n", "\r\n")
+    :cr => text.bytes.replace("\n", "\r")
+    :capitals => text.bytes.upper_ascii()
+    :tabs => text.bytes.replace(" ", "\t")
+    :quoted => concat(["\"", text.replace("\"", "\"\""), "\""])
+    :corrected_name => text.bytes.replace("Pat", "Patty")
+    :other_text => concat([samples.forms_csv])
+    :scrambled => text.bytes.map(byte => ~byte)
+  }
+}
+
+// Writes some lines, and returns where the one with this index starts.
+fn write_lines(count: Int, index: Int) -> Size {
+  var journal = Journal.open("journal"), start = 0
+  for turn in 0..count {
+    if turn == index { start = io.read("journal").size }
+    journal.record([waits("{turn}")])
+  }
+
+  start
+}
+
+fn expect_refusal(damaged: [u8], start: Size) {
+  io.save("journal", damaged)
+  expect saved_clients() fails Damage(:bad_line(offset)) and offset == start
+  expect io.read("journal") == damaged
+}
+
+test "however its last lines or all of them are rewritten, a journal is refused and left alone" {
+  (good, rewritten) = (each(0..3), each(1..3))
+  start = write_lines(good + rewritten, good)
+  text = io.read_text("journal")
+  expect_refusal(concat([text[..start], each(Rewrite.all).of(text[start..])]), start)
+}
+
+test "a last line that's whole isn't taken for a torn one, wherever it's wrong" {
+  good = each(0, 1)
+  start = write_lines(good + 1, good)
+  var damaged = io.read("journal")
+  damaged[each(start..damaged.size - "}]\n".size)] = '#'
+  expect_refusal(damaged, start)
+}
+
+test "wherever the very first write stops, the journal starts afresh" {
+  var journal = Journal.open("journal")
+  journal.record([waits("a"), waits("b")])
+  size = io.read("journal").size
+  kept = each(0..size)
+  Fs.files["journal"].truncate(kept)
+  if each(false, true) { Fs.files["journal"].grow_to(size, 0) }
+
+  var reopened = Journal.open("journal")
+  reopened.record([waits("c")])
+  expect saved_clients() == "c"
+}
+
+test "whichever of its sectors a power cut loses, a long line is kept whole or dropped" {
+  good = each(0, 1)
+  _ = write_lines(good, 0)
+  var journal = Journal.open("journal")
+  Disk.power_loss_after = each(0..3)
+  journal.record(List.filled_by(40, client => waits("client {client}"))) catch _ {}
+  Disk.restart(each(0..60))
+
+  expect Journal.open("journal").books.awaited_by.size - good is 0 | 40
 }
 
 test "a dropped or repeated line is refused" {
