@@ -1,6 +1,7 @@
 # Notes
 
 ## Open questions
+- **Can a power cut leave old data at the start of the journal's last line?** Most disks leave zeros. Anything else looks just like an overwritten journal, so it's refused, and someone has to cut the journal at the byte that the message names.
 - **Should letters wait for the pages of a reader outage?** They don't. The worker stops only at the tenth page, so a shorter outage lets letters ask for its pages, and so does a restart before the ten have been moved back to a scanner's folder.
 - **Should a preparer hear of an original that comes after its correction?** They don't, since a cover has no line for a replaced edition unless the form is waived. `pages` shows it.
 
@@ -41,5 +42,5 @@
 - The lists count once they've been unchanged for 2 s, even at the start. Until then, or while one has a mistake or can't be read, a running worker goes on reading, but sends nothing out. A page that forms.csv didn't have stays unread meanwhile.
 - forms.csv may leave out `corrects` or `implies`, but only if it has no column of another name.
 - The worker stops at any other file that it can't read or move, and names it. It never overwrites a page, even after the journal is restored from a backup.
-- Damage to just the journal's last line looks like a crash, and that line is dropped. Damage before it stops every command, and the journal is left as it is.
+- The journal's last line is taken for a crash, and dropped, only if it starts as that line should and is cut short or has holes in it. That goes for the very first line too. Any other damage stops every command, and the journal is left as it is.
 - A form has at most 10,000 pages, and forms.csv can't drop a page that has been filed.

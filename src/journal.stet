@@ -7,6 +7,9 @@ import io
 import json
 import ./books { Books, Event }
 
+const hex_digits = ascii_set("0123456789abcdef")
+const line_ends = ascii_set("\r\n")
+
 // `end` is where the last whole line ends. Don't use a Journal again after one of its calls fails.
 pub type Journal {
   path: Path,
@@ -64,8 +67,7 @@ pub fn Journal.decide<E>(edit self, choose: fn(Books) -> List<Event> fails E) {
   @bookmark = log.into_bookmark()
 }
 
-// A crash can spoil only the line that was being added. So a bad line is damage if another was
-// begun after it, even if that's bad too.
+// Reads the good lines. Whatever follows them is damage, unless a crash could have left it.
 fn Journal.read_on(edit self, file: io.File) {
   var lines = file.reader(at: @end)
   size = file.size()
@@ -83,10 +85,28 @@ fn Journal.read_on(edit self, file: io.File) {
     @end += line.size + 1
   }
 
-  own_events_at = @end + "{checksum([])} {@end} ".size
-  if own_events_at < size and has_start_of_events(file.reader(at: own_events_at).read_all()) {
-    fail Damage.bad_line(@end)
+  if not could_be_torn(file.reader(at: @end).read_all(), @end) { fail Damage.bad_line(@end) }
+}
+
+// A crash can spoil only the line that was being added at `offset`, by cutting it short or leaving
+// holes in it. So what's left starts as that line did, isn't whole, and has no line after it.
+fn could_be_torn(rest: [u8], offset: Size) -> Bool {
+  start = "{checksum([])} {offset} [\{\""
+  for at, byte in rest.first_items(start.size) {
+    fits = if at < checksum([]).size { hex_digits.has(byte) } else { byte == start[at] }
+    if not fits and not is_hole(byte) { return false }
   }
+
+  if rest.size <= start.size { return true }
+  not starts_with_whole_line(rest) and not has_start_of_events(rest[start.size..])
+}
+
+// What a power cut lost reads as zeros. A stray newline is let off too, since it holds nothing.
+fn is_hole(byte: u8) -> Bool { byte is 0 | '\n' }
+
+fn starts_with_whole_line(rest: [u8]) -> Bool {
+  end = rest.find_in(line_ends) else return false
+  rest[..end].ends_with("}]") and not rest[..end].any(is_hole)
 }
 
 // Looks for a space, `[{"` and a letter, which JSON can't have in a string. Newlines are no guide,
