@@ -30,6 +30,8 @@ An office is a folder for one season. You write the two lists, and may edit them
 
 **The reader** is any program that takes a page's path, prints `{"client":"Ann Lee","issuer":"Acme","form":"W-2","page":1}` and exits with 0. If it times out or fails, the page is tried again, up to `--tries` in all. Any other answer, or a page that forms.csv doesn't have, goes straight to the tray.
 
+**If the reader is down,** the worker stops after 10 pages. A page counts if it uses up its tries, and the reader has given no answer to any page, usable or not, since that page's first try. Any answer resets the count, and so does a restart. When the tenth is in the tray, the worker sends nothing more, says so and exits with 1, and the other pages stay unread. Ten bad pages in a row look the same. Move the ten back to a scanner's folder before you start it again, or their clients may be asked for them.
+
 **What's read first.** Pages that a scanner feeds without a `--pause` are a stack, and an unread page is taken to belong to the same client as its neighbors. While a preparer is waiting, the worker reads pages beside that client's first, starting with the file that lacks the fewest. Next it tries the top of each unknown stack. Otherwise the oldest page goes first.
 
 ## What's proved
@@ -58,6 +60,7 @@ These take the readers' answers, the parsed lists and the matching of names as g
 - That `waive` accepts a form that's missing.
 - That no page's file is lost, and each file and letter goes out once, through kills, power cuts and a failing disk. That includes a second handover and a second letter.
 - That a damaged journal is refused and a torn one is mended, and that restoring a backup of it destroys no scan.
+- That the worker stops at the tenth page of a reader outage, and not for bad pages among good ones.
 - The order of reading, on drawn stacks, against a plain ranking of every page, with several readers, retries and restarts.
 - Drawn seasons against a plain model, with two clients, corrections, waivers, waits and kills over twelve days, and several commands at once.
 

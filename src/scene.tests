@@ -25,11 +25,13 @@ pub fn in_office(scene: fn()) {
 }
 
 // The reader helper, which takes five seconds. A page's text is its four fields with slashes
-// between them, or "smudged" if the helper should hang.
+// between them, "smudged" if the helper should hang, or "doodle" if its answer should be no use. It
+// fails on any other.
 fn read_page() -> u8 {
   [file] = Env.args() else return 2
   text = io.read_text("{file}")
   if tasks.sleep(if text == "smudged" { 24h } else { 5s }) is not :woke { return 1 }
+  if text == "doodle" { return 0 }
   [client, issuer, form, number] = text.split('/').list() else return 3
   page = number.to_int() else return 3
   Console.print(

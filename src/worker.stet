@@ -14,6 +14,7 @@ import ./ledger { PageId }
 import ./live_lists { LiveLists }
 import ./names { Name }
 import ./office { Office }
+import ./outage
 import ./practice { Practice }
 import ./reader { Outcome, Reader }
 import ./scanners { Scanners }
@@ -38,7 +39,8 @@ pub data Options {
 data Job { page: PageId, file: Path }
 data Answer { page: PageId, outcome: Outcome }
 
-// Works until the task is canceled, or with `once` until there's nothing left to do.
+// Works until the task is canceled, or with `once` until there's nothing left to do. Fails if the
+// reader seems to be down.
 pub fn run(folder: Office, options: Options) {
   var (_, log) = folder.open()
   _lock = io.lock(folder.file("lock"), 0s) catch io.Error { reason: :busy, .. } {
@@ -99,6 +101,7 @@ type Desk {
   awaited: Awaited = Map(),
   holds: Map<Name, Hold> = Map(),
   busy_readers: Size = 0,
+  watch: outage.Watch = outage.Watch(),
   // Pages that forms.csv didn't have. They stay unread until it's known that no edit is pending.
   unlisted: List<(PageId, Reading)> = [],
 }
@@ -242,12 +245,14 @@ fn Desk.start_readers(edit self) {
     }
 
     @busy_readers += 1
+    @watch.note_try(page)
   }
 }
 
 fn Desk.record(edit self, answer: Answer) {
   @busy_readers -= 1
   page = answer.page
+  if answer.outcome is not :failed(_) { @watch.note_answer(page) }
   match answer.outcome {
     :answered(reading) => if not @file(page, reading) { @unlisted.push((page, reading)) }
     :illegible(reason) => @reject(page, reason)
@@ -255,9 +260,20 @@ fn Desk.record(edit self, answer: Answer) {
       if @backlog.retry(@stacks.stack_of(page), page, @options.tries, Clock.monotonic()) {
         Log.line("page {page} will be tried again: {reason}")
       } else {
-        @reject(page, reason)
+        @give_up(page, reason)
       }
     }
+  }
+}
+
+// Failing here stops the readers too, and their pages stay unread.
+fn Desk.give_up(edit self, page: PageId, reason: Str) {
+  @reject(page, reason)
+  @watch.note_last_failure(page)
+  if @watch.is_down() {
+    fail error.other(
+      "the reader seems to be down: {outage.limit} pages have gone to the tray with no answer"
+    )
   }
 }
 
