@@ -89,6 +89,36 @@ test "a waiver ends when its form comes whole, so half of a correction holds the
   })
 }
 
+test "a cover lists the pages that are held for a waived form, of every edition" {
+  in_office(() => {
+    scan("front", anns_paper + ["Ann/Oak/K-1 amended/1", "Ann/Oak/K-1/1", "Ann/Acme/W-2c/1"])
+    scan("back", ["Ann/Elm/K-1/1", "Ann/Elm/K-1/2"])
+    run_once("--readers 1")
+    expect run_command("waive o Ann K-1").exit_code == 0
+    run_once()
+    expect pages_in("pat") == ["Ann/Acme/W-2c/1", "Ann/Elm/K-1/1", "Ann/Elm/K-1/2"]
+    expect read_file("o/ready/pat/0003-ann/cover.txt") == """
+      Tax file of Ann, for Pat
+
+      Forms:
+        - W-2c from Acme
+        - K-1 from Elm
+
+      Waived:
+        - K-1 from Oak
+
+      Held for waived forms:
+        - page 2 of K-1 from Oak (pages/000001.png)
+        - page 1 of K-1 from Oak (pages/000002.png)
+        - page 1 of K-1 amended from Oak (pages/000003.png)
+
+      Set aside as duplicates:
+        - page 1 of K-1 from Oak (pages/000004.png)
+
+      """
+  })
+}
+
 test "waiving one issuer's form doesn't waive the one that may come from anyone" {
   in_office(() => {
     write_file("o/last-year.csv", "client,preparer,issuer,form\nAnn,Pat,Town,Tax bill")

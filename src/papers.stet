@@ -2,9 +2,10 @@
 import unicode
 import ./assembly
 import ./checklist { Checklist, CompleteFile, Need }
-import ./ledger { FormId, Label }
+import ./ledger { FormId, Label, PageId }
 import ./letters { Item }
 import ./practice { Practice }
+import ./remarks { Remark }
 import ./shelves
 
 pub fn status(practice: Practice) -> Text {
@@ -83,19 +84,23 @@ pub fn cover(practice: Practice, file: CompleteFile) -> Text {
     text += "This replaces the file that was handed over before.\n"
   }
 
-  // What looks like a second scan may be a second form, which only a person can tell.
-  var duplicates = List<Text>()
-  for page in account.pages {
-    if practice.books.ledger.places[page] is :duplicate(label) {
-      duplicates.push(
-        "{describe_page(practice, label)} (pages/{shelves.file_name(practice.books, page)})"
-      )
+  text
+    + section("Forms:", file.forms().map(form => describe_form(practice, form.id)))
+    + remark_sections(practice, remarks.on_file(practice, file.checklist))
+}
+
+fn remark_sections(practice: Practice, listed: [Remark]) -> Text {
+  var waived = List<Text>(), held = List<Text>(), duplicates = List<Text>()
+  for remark in listed {
+    match remark {
+      :waived(need) => waived.push(describe_need(practice, need))
+      :held(page) => held.push(describe_stored_page(practice, page))
+      :duplicate(page) => duplicates.push(describe_stored_page(practice, page))
     }
   }
 
-  text
-    + section("Forms:", file.forms().map(form => describe_form(practice, form.id)))
-    + section("Waived:", file.checklist.excused.map(need => describe_need(practice, need)))
+  section("Waived:", waived)
+    + section("Held for waived forms:", held)
     + section("Set aside as duplicates:", duplicates)
 }
 
@@ -133,6 +138,12 @@ fn describe_form(practice: Practice, id: FormId) -> Text {
 
 fn describe_page(practice: Practice, label: Label) -> Text {
   "page {label.number} of {describe_form(practice, label.form)}"
+}
+
+fn describe_stored_page(practice: Practice, page: PageId) -> Text {
+  :in_form(label) | :duplicate(label) =
+    practice.books.ledger.places[page] else panic("an account has only pages that were filed")
+  "{describe_page(practice, label)} (pages/{shelves.file_name(practice.books, page)})"
 }
 
 fn describe_owned_page(practice: Practice, label: Label) -> Text {

@@ -1,0 +1,33 @@
+// What a cover says about a file besides its forms: what was waived, and the client's paper that
+// isn't handed over.
+import ./checklist { Checklist, Need }
+import ./ledger { PageId }
+import ./practice { Practice }
+
+pub type Remark =
+  | waived(Need)
+  | held(PageId)  // It's in some edition of a waived form.
+  // What looks like a second scan may be a second form, which only a person can tell.
+  | duplicate(PageId)
+
+// Returns the remarks that the file's cover would have now, whether or not the file is complete.
+pub fn on_file(practice: Practice, checked: Checklist) -> List<Remark> {
+  pages = practice.books.account(checked.client).pages
+  checked.excused.map(need => Remark.waived(need))
+    + pages.filter_map(page => on_page(practice, checked, page))
+}
+
+fn on_page(practice: Practice, checked: Checklist, page: PageId) -> Remark? {
+  match practice.books.ledger.places[page] {
+    :in_form(label) => {
+      original = practice.lists.types[label.form.form_type].original
+      if checked.excused.has(Need { original, issuer: label.form.issuer }) {
+        :held(page)
+      } else {
+        none
+      }
+    }
+    :duplicate(_) => :duplicate(page)
+    :unread | :unreadable(_) => none
+  }
+}
