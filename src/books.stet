@@ -22,6 +22,7 @@ pub type Event =
   | scanned(Scan)
   | identified(page: PageId, reading: Reading)
   | rejected(page: PageId, reason: Text)
+  | labeled(page: PageId, reading: Reading)  // What the reader said of a page that was rejected.
   | waived(client: Name, need: Need)
   | awaited(client: Name, preparer: Spelling)
   | released(client: Name, handover: Handover)
@@ -32,7 +33,8 @@ pub Event is Json { is_saved = true }
 
 // What has happened to one client.
 pub data Account {
-  pages: List<PageId> = [],  // In forms or duplicates.
+  pages: List<PageId> = [],          // In forms or duplicates.
+  tray: Map<PageId, Label> = Map(),  // The rejected pages that were read as this client's.
   waivers: List<Waiver> = [],
   last_handover: Handover? = none,
   requested: List<Gap> = [],
@@ -62,12 +64,18 @@ pub type Books {
     }
   }
 
-// The event is about a page that isn't waiting to be read.
+// The event is about a page that's in the wrong place for it.
 pub data OutOfTurn { page: PageId }
 
 pub fn Books.new() -> Books { Books { ledger: Ledger(), spellings: Spellings() } }
 
 pub fn Books.account(self, client: Name) -> Account { @accounts.get(client) else Account {} }
+
+// Returns the client's pages in the tray, except those that another scan has made up for.
+pub fn Books.in_tray(self, client: Name) -> List<PageId> {
+  account = @accounts.get(client) else return []
+  account.tray.keys().filter(page => @ledger.find(account.tray[page]) is none)
+}
 
 pub fn Books.apply(edit self, event: Event) {
   // No page is forgotten, and one that has its place stays there.
@@ -142,19 +150,18 @@ pub fn Books.apply(edit self, event: Event) {
     }
     :identified(page, reading) => {
       if not @ledger.is_unread(page) { fail OutOfTurn { page } }
-      client = @spellings.learn(reading.client)
-      form = FormId {
-        client,
-        issuer: @spellings.learn(reading.issuer),
-        form_type: @spellings.learn(reading.form),
-      }
-
-      @ledger.file(page, Label { form, number: reading.page })
-      @accounts.get_or_insert(client, Account {}).pages.push(page)
+      label = label_of(reading, edit @spellings)
+      @ledger.file(page, label)
+      @accounts.get_or_insert(label.form.client, Account {}).pages.push(page)
     }
     :rejected(page, reason) => {
       if not @ledger.is_unread(page) { fail OutOfTurn { page } }
       @ledger.reject(page, reason)
+    }
+    :labeled(page, reading) => {
+      if @ledger.places.get(page) is not some(:unreadable(_)) { fail OutOfTurn { page } }
+      label = label_of(reading, edit @spellings)
+      @accounts.get_or_insert(label.form.client, Account {}).tray[page] = label
     }
     :waived(client, need) => {
       edit account = @accounts.get_or_insert(client, Account {})
@@ -166,6 +173,16 @@ pub fn Books.apply(edit self, event: Event) {
     :requested(client, gaps) => @accounts.get_or_insert(client, Account {}).requested.extend(gaps)
     :delivered(destination) => @deliveries.push(destination)
   }
+}
+
+fn label_of(reading: Reading, edit spellings: Spellings) -> Label {
+  form = FormId {
+    client: spellings.learn(reading.client),
+    issuer: spellings.learn(reading.issuer),
+    form_type: spellings.learn(reading.form),
+  }
+
+  Label { form, number: reading.page }
 }
 
 spec fn is_read_as(reading: Reading, label: Label) -> Bool {

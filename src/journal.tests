@@ -192,7 +192,10 @@ test "a dropped or repeated line is refused" {
 }
 
 test "a journal that reads a page that was never scanned is refused" {
-  body = `0 [{"rejected":[0,"blank"]}]`
+  body = each(
+    `0 [{"rejected":[0,"blank"]}]`,
+    `0 [{"labeled":[0,{"client":"Ann","issuer":"Oak","form":"K-1","page":1}]}]`,
+  )
   io.save("journal", "{checksum(body)} {body}\n")
   expect saved_clients() fails Damage(:bad_line(0))
 }

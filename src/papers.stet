@@ -4,6 +4,7 @@ import ./assembly
 import ./checklist { Checklist, CompleteFile, Need }
 import ./ledger { FormId, Label, PageId }
 import ./letters { Item }
+import ./names { Name }
 import ./practice { Practice }
 import ./remarks { Remark }
 import ./shelves
@@ -23,12 +24,14 @@ pub fn status(practice: Practice) -> Text {
       :handed_over(_) => "handed over"
     }
 
-    rows.push([practice.spell(client), preparer, state])
+    rows.push([practice.spell(client), preparer, state + tray_count(practice, client)])
   }
 
   for client, account in practice.books.accounts {
-    if not practice.lists.clients.has(client) and not account.pages.is_empty() {
-      rows.push([practice.spell(client), "-", "held: not in last-year.csv"])
+    has_paper = not account.pages.is_empty() or not account.tray.is_empty()
+    if has_paper and not practice.lists.clients.has(client) {
+      state = "held: not in last-year.csv{tray_count(practice, client)}"
+      rows.push([practice.spell(client), "-", state])
     }
   }
 
@@ -40,6 +43,11 @@ pub fn status(practice: Practice) -> Text {
     "{places.count(place => place is :unread).with_commas()} unread",
   ]
   "{unicode.format_table(rows, [])}\n{places.size.with_noun("page", "pages")}: {counts.join(", ")}\n"
+}
+
+fn tray_count(practice: Practice, client: Name) -> Text {
+  count = practice.books.in_tray(client).size
+  if count == 0 { "" } else { " ({count.with_commas()} in the tray)" }
 }
 
 pub type Pile = form | duplicate | unreadable | unread
@@ -86,22 +94,24 @@ pub fn cover(practice: Practice, file: CompleteFile) -> Text {
 
   text
     + section("Forms:", file.forms().map(form => describe_form(practice, form.id)))
-    + remark_sections(practice, remarks.on_file(practice, file.checklist))
+    + remark_sections(practice, client, remarks.on_file(practice, file.checklist))
 }
 
-fn remark_sections(practice: Practice, listed: [Remark]) -> Text {
-  var waived = List<Text>(), held = List<Text>(), duplicates = List<Text>()
+fn remark_sections(practice: Practice, client: Name, listed: [Remark]) -> Text {
+  var waived = List<Text>(), held = List<Text>(), duplicates = List<Text>(), tray = List<Text>()
   for remark in listed {
     match remark {
       :waived(need) => waived.push(describe_need(practice, need))
       :held(page) => held.push(describe_stored_page(practice, page))
       :duplicate(page) => duplicates.push(describe_stored_page(practice, page))
+      :in_tray(page) => tray.push(describe_tray_page(practice, client, page))
     }
   }
 
   section("Waived:", waived)
     + section("Held for waived forms:", held)
     + section("Set aside as duplicates:", duplicates)
+    + section("In the tray:", tray)
 }
 
 pub fn request(practice: Practice, checked: Checklist) -> Text {
@@ -144,6 +154,11 @@ fn describe_stored_page(practice: Practice, page: PageId) -> Text {
   :in_form(label) | :duplicate(label) =
     practice.books.ledger.places[page] else panic("an account has only pages that were filed")
   "{describe_page(practice, label)} (pages/{shelves.file_name(practice.books, page)})"
+}
+
+fn describe_tray_page(practice: Practice, client: Name, page: PageId) -> Text {
+  label = practice.books.accounts[client].tray[page]
+  "{describe_page(practice, label)} (unreadable/{shelves.file_name(practice.books, page)})"
 }
 
 fn describe_owned_page(practice: Practice, label: Label) -> Text {

@@ -12,8 +12,8 @@ test "each page goes to a form, the duplicate list or the tray" {
     run_once()
     expect status() == """
       CLIENT  PREPARER  FILE
-      Ann     Pat       missing W-2 from Acme; page 1 of K-1 from Oak
-      Bo      Sam       missing W-2 from Acme; W-2 from Elm
+      Ann     Pat       missing W-2 from Acme; page 1 of K-1 from Oak (1 in the tray)
+      Bo      Sam       missing W-2 from Acme; W-2 from Elm (2 in the tray)
       Cy      -         held: not in last-year.csv
 
       8 pages: 2 in forms, 1 duplicate, 5 unreadable, 0 unread

@@ -9,12 +9,14 @@ pub type Remark =
   | held(PageId)  // It's in some edition of a waived form.
   // What looks like a second scan may be a second form, which only a person can tell.
   | duplicate(PageId)
+  | in_tray(PageId)
 
 // Returns the remarks that the file's cover would have now, whether or not the file is complete.
 pub fn on_file(practice: Practice, checked: Checklist) -> List<Remark> {
   pages = practice.books.account(checked.client).pages
   checked.excused.map(need => Remark.waived(need))
     + pages.filter_map(page => on_page(practice, checked, page))
+    + practice.books.in_tray(checked.client).map(page => Remark.in_tray(page))
 }
 
 fn on_page(practice: Practice, checked: Checklist, page: PageId) -> Remark? {

@@ -5,7 +5,7 @@
 import error
 import file_details
 import io
-import ./books { Books, Event, Scan }
+import ./books { Books, Event, Reading, Scan }
 import ./journal { Journal }
 import ./ledger { PageId }
 import ./office { Office, Room }
@@ -39,8 +39,16 @@ pub fn take_in(folder: Office, edit log: Journal, sheets: [Sheet]) {
   for page in first..log.books.scans.size { fetch(folder, edit log, page) }
 }
 
-pub fn reject(folder: Office, edit log: Journal, page: PageId, reason: Str) {
-  log.record([:rejected(page, reason)])
+pub fn reject(
+  folder: Office,
+  edit log: Journal,
+  page: PageId,
+  reason: Str,
+  reading: Reading? = none,
+) {
+  var events: List<Event> = [:rejected(page, reason)]
+  if reading is some(answer) { events.push(:labeled(page, answer)) }
+  log.record(events)
   move_to_tray(folder, log.books, page)
   Log.line("page {page} is unreadable: {reason}")
 }

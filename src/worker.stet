@@ -290,7 +290,8 @@ fn Desk.file(edit self, page: PageId, reading: Reading) -> Bool {
 fn Desk.judge_unlisted(edit self) {
   for (page, reading) in replace(edit @unlisted, []) {
     if not @file(page, reading) {
-      @reject(page, "forms.csv has no page {reading.page} of {names.tidy(reading.form)}")
+      reason = "forms.csv has no page {reading.page} of {names.tidy(reading.form)}"
+      shelves.reject(@folder, edit @log, page, reason, reading)
     }
   }
 }
