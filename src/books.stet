@@ -4,6 +4,7 @@ import json { Json }
 import ./checklist { Need }
 import ./ledger { FormId, Label, Ledger, PageId }
 import ./names { Name, Spelling, Spellings }
+import ./remarks { Remark }
 import ./waivers { Waiver }
 
 // `source` is the file's path below scanners/. `scanned_at` is by the scanner's clock.
@@ -26,10 +27,15 @@ pub type Event =
   | waived(client: Name, need: Need)
   | awaited(client: Name, preparer: Spelling)
   | released(client: Name, handover: Handover)
+  | covered(client: Name, remarks: List<Remark>)  // What the cover of that handover said.
+  | notified(client: Name, gaps: List<Gap>, remarks: List<Remark>)
   | requested(client: Name, gaps: List<Gap>)
   | delivered(destination: Text)
 
 pub Event is Json { is_saved = true }
+
+// What a preparer has heard of a file, from the cover of its last handover and the notices since.
+pub data Told { remarks: Set<Remark> = Set(), gaps: List<Gap> = [] }
 
 // What has happened to one client.
 pub data Account {
@@ -37,6 +43,7 @@ pub data Account {
   tray: Map<PageId, Label> = Map(),  // The rejected pages that were read as this client's.
   waivers: List<Waiver> = [],
   last_handover: Handover? = none,
+  told: Told = Told {},
   requested: List<Gap> = [],
 }
 
@@ -168,11 +175,30 @@ pub fn Books.apply(edit self, event: Event) {
       account.waivers.push(Waiver { need, pages_before: account.pages })
     }
     :awaited(client, preparer) => @awaited_by[client] = @spellings.learn(preparer)
-    :released(client, handover) =>
-      @accounts.get_or_insert(client, Account {}).last_handover = handover
+    :released(client, handover) => {
+      edit account = @accounts.get_or_insert(client, Account {})
+      account.told = told_by_old_cover(account, @ledger)
+      account.last_handover = handover
+    }
+    :covered(client, listed) => @accounts.get_or_insert(client, Account {}).told = Told {
+      remarks: Set.of(listed),
+    }
+    :notified(client, gaps, listed) => {
+      edit told = @accounts.get_or_insert(client, Account {}).told
+      told.gaps.extend(gaps)
+      told.remarks.extend(listed)
+    }
     :requested(client, gaps) => @accounts.get_or_insert(client, Account {}).requested.extend(gaps)
     :delivered(destination) => @deliveries.push(destination)
   }
+}
+
+// Older journals have no `covered` after a handover. Their covers listed waivers and duplicates.
+fn told_by_old_cover(account: Account, pages: Ledger) -> Told {
+  duplicates = account.pages.filter(page => pages.places[page] is :duplicate(_))
+  listed = account.waivers.map(waiver => Remark.waived(waiver.need))
+    + duplicates.map(page => Remark.duplicate(page))
+  Told { remarks: Set.of(listed) }
 }
 
 fn label_of(reading: Reading, edit spellings: Spellings) -> Label {

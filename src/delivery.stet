@@ -11,6 +11,7 @@ import ./lists { Lists }
 import ./office { Office }
 import ./papers
 import ./practice { Practice }
+import ./remarks
 import ./shelves
 
 pub fn hand_over(
@@ -26,7 +27,9 @@ pub fn hand_over(
   number = log.books.deliveries.size + 1
   staged = staged_path(folder, number)
   io.make_folders(staged)
-  io.save("{staged}/cover.txt", papers.cover(Practice { lists, books: log.books }, file))
+  view = Practice { lists, books: log.books }
+  listed = remarks.on_file(view, file.checklist)
+  io.save("{staged}/cover.txt", papers.cover(view, file, listed))
   for form_index, form in file.forms() {
     title = "{(form_index + 1).zero_pad(2)}-{form.id.form_type.slug()}-{form.id.issuer.slug()}"
     for page_index, slot in form.pages {
@@ -38,7 +41,7 @@ pub fn hand_over(
 
   client = file.checklist.client
   destination = "ready/{handover.preparer.slug()}/{number.zero_pad(4)}-{client.slug()}"
-  commit(folder, edit log, :released(client, handover), destination)
+  commit(folder, edit log, [:released(client, handover), :covered(client, listed)], destination)
 }
 
 pub fn send_request(folder: Office, lists: Lists, edit log: Journal, checked: Checklist) {
@@ -51,7 +54,7 @@ pub fn send_request(folder: Office, lists: Lists, edit log: Journal, checked: Ch
   io.save(staged_path(folder, number), papers.request(view, checked))
   event =
     Event.requested(checked.client, letters.items(lists.types, checked).map(item => item.gap()))
-  commit(folder, edit log, event, "requests/{number.zero_pad(4)}-{checked.client.slug()}.txt")
+  commit(folder, edit log, [event], "requests/{number.zero_pad(4)}-{checked.client.slug()}.txt")
 }
 
 pub fn recover(folder: Office, records: Books) {
@@ -61,10 +64,10 @@ pub fn recover(folder: Office, records: Books) {
 
 fn staged_path(folder: Office, number: Int) -> Path { "{folder.room(:staging)}/{number}" }
 
-fn commit(folder: Office, edit log: Journal, event: Event, destination: Str) {
+fn commit(folder: Office, edit log: Journal, events: [Event], destination: Str) {
   claim before publish_last(_, _) { Journal.record returned _ }
 
-  log.record([event, :delivered(destination)])
+  log.record(events + [:delivered(destination)])
   publish_last(folder, log.books)
 }
 

@@ -66,6 +66,11 @@ pub fn Item.page_count(self, types: Catalog) -> Int {
 // Returns what the books keep of it.
 pub fn Item.gap(self) -> Gap { Gap { need: @need, begun: @begun?.id.form_type } }
 
+// Returns whether this says more than the items that were sent before.
+pub fn Item.is_new(self, sent: [Gap], missing: [Need]) -> Bool {
+  not @is_among(sent) and not @continues_an_answer(sent, missing)
+}
+
 // Asking for a form asks for each of its pages, but not for those of a later correction.
 pub fn Item.is_among(self, requested: [Gap]) -> Bool {
   claim if requested.has(@gap()) { result }

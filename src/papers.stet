@@ -83,7 +83,7 @@ fn is_replaced(practice: Practice, form: FormId) -> Bool {
   begun.any(other => assembly.replaces(practice.lists.types, other, form))
 }
 
-pub fn cover(practice: Practice, file: CompleteFile) -> Text {
+pub fn cover(practice: Practice, file: CompleteFile, listed: [Remark]) -> Text {
   client = file.checklist.client
   account = practice.books.account(client)
   var text =
@@ -94,7 +94,7 @@ pub fn cover(practice: Practice, file: CompleteFile) -> Text {
 
   text
     + section("Forms:", file.forms().map(form => describe_form(practice, form.id)))
-    + remark_sections(practice, client, remarks.on_file(practice, file.checklist))
+    + remark_sections(practice, client, listed)
 }
 
 fn remark_sections(practice: Practice, client: Name, listed: [Remark]) -> Text {

@@ -137,10 +137,7 @@ pub fn Practice.has_new_gap(self, checked: Checklist) -> Bool {
   }
 
   requested = @books.account(checked.client).requested
-  letters.items(@lists.types, checked).any(
-    item => not item.is_among(requested)
-      and not item.continues_an_answer(requested, checked.missing)
-  )
+  letters.items(@lists.types, checked).any(item => item.is_new(requested, checked.missing))
 }
 
 pub fn Practice.pages_missing(self, checked: Checklist) -> Int {

@@ -1,0 +1,51 @@
+import ./books { Books, Handover, Reading, Scan }
+import ./checklist { Need }
+import ./lists
+import ./samples
+
+const last_year = "client,preparer,issuer,form\nAnn,Pat,Oak,K-1"
+
+fn k1_from(issuer: Str) -> Need { Need { original: Name("K-1"), issuer: Name(issuer) } }
+
+fn Books.read_page(edit self, issuer: Str, form: Str, number: Int) {
+  @apply(:scanned(Scan { source: "a", scanned_at: Moment.epoch(), taken_at: Moment.epoch() }))
+  @apply(:identified(@scans.size - 1, Reading { client: "Ann", issuer, form, page: number }))
+}
+
+// Returns the books of a whole K-1, a duplicate and half of a waived form, just as they go to Kim.
+fn released() -> Books {
+  var records = Books()
+  for number in [1, 2, 2] { records.read_page("Oak", "K-1", number) }
+  records.read_page("Elm", "K-1", 1)
+  records.apply(:waived(Name("Ann"), k1_from("Elm")))
+  records.apply(:released(Name("Ann"), Handover { preparer: Name("Kim"), pages: [0, 1] }))
+  records
+}
+
+fn news_in(records: Books) -> Notice? {
+  current = lists.parse(samples.forms_csv, last_year)
+  view = Practice { lists: current, books: records }
+  news(view, view.checklist(Name("Ann")))
+}
+
+test "there's no news before a handover" { expect news_in(Books()) is none }
+
+test "news is what the cover left out, until a notice has told it" {
+  var records = released()
+  records.apply(:covered(Name("Ann"), [:held(3), :duplicate(2)]))
+  records.read_page("Oak", "K-1 amended", 1)
+  notice = news_in(records) else panic("there's news")
+  expect notice.preparer == Name("Kim") and notice.remarks == [:waived(k1_from("Elm"))]
+  expect notice.missing is [item] and item.need == k1_from("Oak")
+
+  records.apply(notice.event())
+  expect news_in(records) is none
+}
+
+test "a cover that the journal doesn't record is taken to have listed waivers and duplicates" {
+  var records = released()
+  records.read_page("Oak", "K-1", 1)
+  expect news_in(records) is some(notice)
+    and notice.missing.is_empty()
+    and notice.remarks == [:held(3), :duplicate(4)]
+}
