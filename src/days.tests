@@ -172,7 +172,7 @@ fn take_file(path: Str) -> Text {
 
 fn take_folders(person: Person) -> List<Folder> {
   var folders = Map<Text, Folder>()
-  for path in files_in("ready") {
+  for path in files_in("ready").filter(path => not path.ends_with("-notice.txt")) {
     [preparer, folder, name] = path.split('/').list() else panic("{path} is out of place")
     if not folder.ends_with("-{person.name}") { continue }
     text = take_file("ready/{path}")

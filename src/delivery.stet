@@ -1,4 +1,5 @@
-// Puts files and letters where people pick them up, exactly once, even if they're taken at once.
+// Puts files, letters and notices where people pick them up, exactly once, even if they're taken at
+// once.
 //
 // A delivery is made whole in staging/, then recorded in the journal, and then renamed into place.
 // So after a crash, one that's recorded and still staged has to be moved, and any other is dropped.
@@ -8,6 +9,7 @@ import ./checklist { Checklist, CompleteFile }
 import ./journal { Journal }
 import ./letters
 import ./lists { Lists }
+import ./notices { Notice }
 import ./office { Office }
 import ./papers
 import ./practice { Practice }
@@ -55,6 +57,13 @@ pub fn send_request(folder: Office, lists: Lists, edit log: Journal, checked: Ch
   event =
     Event.requested(checked.client, letters.items(lists.types, checked).map(item => item.gap()))
   commit(folder, edit log, [event], "requests/{number.zero_pad(4)}-{checked.client.slug()}.txt")
+}
+
+pub fn send_notice(folder: Office, lists: Lists, edit log: Journal, notice: Notice) {
+  number = log.books.deliveries.size + 1
+  io.save(staged_path(folder, number), papers.notice(Practice { lists, books: log.books }, notice))
+  name = "{number.zero_pad(4)}-{notice.client.slug()}-notice.txt"
+  commit(folder, edit log, [notice.event()], "ready/{notice.preparer.slug()}/{name}")
 }
 
 pub fn recover(folder: Office, records: Books) {

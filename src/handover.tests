@@ -44,13 +44,13 @@ test "a late correction reopens a file, which goes out again when that's whole" 
     scan("back", ["Ann/Oak/K-1 amended/2"])
     run_once()
     expect status().contains("missing page 1 of K-1 amended from Oak")
-      and files_in("ready").size == 4
+    expect files_in("ready")[4..] == ["pat/0004-ann-notice.txt"]
 
     scan("front", ["Ann/Oak/K-1 amended/1"])
     run_once()
-    expect pages_in("pat/0004-ann")
+    expect pages_in("pat/0005-ann")
       == ["Ann/Acme/W-2/1", "Ann/Oak/K-1 amended/1", "Ann/Oak/K-1 amended/2"]
-    expect read_file("o/ready/pat/0004-ann/cover.txt") is some(cover)
+    expect read_file("o/ready/pat/0005-ann/cover.txt") is some(cover)
       and cover.contains("This replaces")
   })
 }
@@ -78,14 +78,15 @@ test "a waiver ends when its form comes whole, so half of a correction holds the
     run_once()
     scan("front", ["Ann/Oak/K-1 amended/1"])
     run_once()
-    expect files_in("ready").size == 4 and pages_in("pat/0001-ann").size == 3
+    expect files_in("ready")[4..] == ["pat/0004-ann-notice.txt"]
+    expect pages_in("pat/0001-ann").size == 3
     expect read_file("o/requests/0003-ann.txt") is some(letter)
       and letter.contains("need:\n  - page 2 of K-1 amended from Oak\n\n")
 
     // The correction can be waived in its turn, though the original is whole.
     expect run_command("waive o Ann K-1").exit_code == 0
     run_once()
-    expect pages_in("pat/0004-ann") == ["Ann/Acme/W-2/1"]
+    expect pages_in("pat/0005-ann") == ["Ann/Acme/W-2/1"]
   })
 }
 

@@ -5,6 +5,7 @@ import ./checklist { Checklist, CompleteFile, Need }
 import ./ledger { FormId, Label, PageId }
 import ./letters { Item }
 import ./names { Name }
+import ./notices { Notice }
 import ./practice { Practice }
 import ./remarks { Remark }
 import ./shelves
@@ -14,14 +15,14 @@ pub fn status(practice: Practice) -> Text {
   for client, _ in practice.lists.clients {
     standing = practice.standing(client)
     var preparer = practice.spell(practice.preparer(client))
-    if practice.books.awaited_by.has(client) and standing is not :handed_over(_) {
+    if practice.books.awaited_by.has(client) and standing is not :handed_over(_, _) {
       preparer += " (waiting)"
     }
 
     state: Text = match standing {
       :incomplete(checked) => "missing {missing_items(practice, checked).join("; ")}"
       :due(_, _) => "complete"
-      :handed_over(_) => "handed over"
+      :handed_over(_, _) => "handed over"
     }
 
     rows.push([practice.spell(client), preparer, state + tray_count(practice, client)])
@@ -95,6 +96,13 @@ pub fn cover(practice: Practice, file: CompleteFile, listed: [Remark]) -> Text {
   text
     + section("Forms:", file.forms().map(form => describe_form(practice, form.id)))
     + remark_sections(practice, client, listed)
+}
+
+pub fn notice(practice: Practice, news: Notice) -> Text {
+  "Notice about the tax file of {practice.spell(news.client)}, for {practice.spell(news.preparer)}\n"
+    + "This is new since the file was handed over.\n"
+    + section("Now missing:", news.missing.map(item => describe_item(practice, item)))
+    + remark_sections(practice, news.client, news.remarks)
 }
 
 fn remark_sections(practice: Practice, client: Name, listed: [Remark]) -> Text {

@@ -14,7 +14,10 @@ import ./waivers
 
 pub data Practice { lists: read Lists, books: read Books }
 
-pub type Standing = incomplete(Checklist) | due(CompleteFile, Handover) | handed_over(Handover)
+pub type Standing =
+  | incomplete(Checklist)
+  | due(CompleteFile, Handover)
+  | handed_over(CompleteFile, Handover)
 
 // Fails unless the catalog has a slot for every page that's in a form. Other methods rely on that.
 pub fn Practice.check_catalog(self) {
@@ -64,16 +67,16 @@ pub fn Practice.standing(self, client: Name) -> Standing {
   // A file goes out only when nothing is missing, and is held back for no other reason.
   claim (result is :incomplete(_)) == any need: Need { @is_missing(client, need) }
   claim if result is :incomplete(checked) { checked == @checklist(client) }
-  claim if result is :due(file, handover) {
+  claim if result is :due(file, handover) | :handed_over(file, handover) {
     file.checklist == @checklist(client) and handover.pages == file.pages()
   }
 
   // It has the pages of the client's whole, uncorrected forms, and no others.
-  claim if result is :due(_, handover) | :handed_over(handover) {
+  claim if result is :due(_, handover) | :handed_over(_, handover) {
     every page in handover.pages { @belongs_in_file(client, page) }
   }
 
-  claim if result is :due(_, handover) | :handed_over(handover) and @has_slots() {
+  claim if result is :due(_, handover) | :handed_over(_, handover) and @has_slots() {
     every page: PageId {
       if @belongs_in_file(client, page) { handover.pages.has(page) }
     }
@@ -81,7 +84,7 @@ pub fn Practice.standing(self, client: Name) -> Standing {
 
   // It goes to whoever last waited for it, or else to last year's preparer. It goes out again
   // exactly when that or its pages have changed.
-  claim if result is :due(_, handover) | :handed_over(handover) {
+  claim if result is :due(_, handover) | :handed_over(_, handover) {
     handover.preparer == (@books.awaited_by.get(client) else @lists.clients[client].preparer)
       and (result is :due(_, _)) == (@books.account(client).last_handover != handover)
   }
@@ -112,7 +115,7 @@ pub fn Practice.standing(self, client: Name) -> Standing {
 
   handover = Handover { preparer: @preparer(client), pages: file.pages() }
   if @books.account(client).last_handover == handover {
-    :handed_over(handover)
+    :handed_over(file, handover)
   } else {
     :due(file, handover)
   }

@@ -8,11 +8,13 @@ import tasks
 import ./backlog { Backlog }
 import ./books { Reading }
 import ./catalog
+import ./checklist { Checklist }
 import ./delivery
 import ./journal { Journal }
 import ./ledger { PageId }
 import ./live_lists { LiveLists }
 import ./names { Name }
+import ./notices
 import ./office { Office }
 import ./outage
 import ./practice { Practice }
@@ -167,18 +169,32 @@ fn Desk.review(edit self, client: Name) {
     :incomplete(checked) => {
       if @has_read_everything() and @has_gone_quiet(client) and @practice().has_new_gap(checked) {
         delivery.send_request(@folder, @live.lists, edit @log, checked)
+        return @review(client)  // A notice may be due too, and the books may have changed.
       }
+
+      @notify(checked)
     }
     :due(file, handover) => {
       hold = @advance(earlier_hold else :taking_in(Clock.monotonic()))
-      is_held = @may_have_more(client) or (not is_awaited and not @is_over(hold))
+      is_held =
+        @may_have_more(@log.books.account(client).pages) or (not is_awaited and not @is_over(hold))
       if not is_held {
         return delivery.hand_over(@folder, @live.lists, edit @log, file, handover)
       }
 
       @holds[client] = hold
     }
-    :handed_over(_) => {}
+    :handed_over(file, _) => @notify(file.checklist)
+  }
+}
+
+fn Desk.notify(edit self, checked: Checklist) {
+  notice = notices.news(@practice(), checked) else return
+
+  // A page in the tray holds no file, but the rest of its stack may add to the news.
+  account = @log.books.account(checked.client)
+  if not @may_have_more(account.pages + account.tray.keys()) {
+    delivery.send_notice(@folder, @live.lists, edit @log, notice)
   }
 }
 
@@ -194,10 +210,10 @@ fn Desk.is_over(self, hold: Hold) -> Bool {
   hold is :reading(first_pages) and not @log.books.ledger.places[..first_pages].has(:unread)
 }
 
-// Returns whether the client's run of pages may not have ended. The next could be a correction.
-fn Desk.may_have_more(self, client: Name) -> Bool {
+// Returns whether a client's run of pages may not have ended. The next could be a correction.
+fn Desk.may_have_more(self, own: [PageId]) -> Bool {
   pages = @log.books.ledger
-  @log.books.account(client).pages.any(page => {
+  own.any(page => {
     if @stacks.neighbor(pages, page, :before) is :unread(_) { return true }
     match @stacks.neighbor(pages, page, :after) {
       :client(_) => false
@@ -302,7 +318,7 @@ fn Desk.recount(edit self, client: Name) {
   match @practice().standing(client) {
     :incomplete(checked) => @awaited[client] = @practice().pages_missing(checked)
     :due(_, _) => @awaited[client] = 0
-    :handed_over(_) => {}
+    :handed_over(_, _) => {}
   }
 }
 

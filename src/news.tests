@@ -1,0 +1,161 @@
+// How a preparer hears of what happens to a file after its handover.
+import server/scenarios { becomes_true, read_file, remove_file, run_command, start_command }
+import server/scenarios { wait, write_file }
+import ./scene { files_in, in_office, last_year, run, run_once, scan }
+
+with scenarios
+
+// Ann's file is delivery 1, and Bo's letter is 2. Pat takes the file away.
+fn after_handover(scene: fn()) {
+  in_office(() => {
+    scan("front", ["Ann/Acme/W-2/1", "Ann/Oak/K-1/1", "Ann/Oak/K-1/2", "Ann/Oak/K-1/2"])
+    run_once()
+    expect files_in("ready/pat/0001-ann").size == 4 and files_in("ready").size == 4
+    for name in files_in("ready") { remove_file("o/ready/{name}") }
+    scene()
+  })
+}
+
+// Takes away the notices, and returns what each says below its title.
+fn take_notices() -> List<Text> {
+  files_in("ready").filter(name => name.ends_with("-notice.txt")).map(name => {
+    text = read_file("o/ready/{name}") else panic("it was listed")
+    remove_file("o/ready/{name}")
+    text.lines()[3..].join("\n")
+  })
+}
+
+fn notices_after(pages: [Str]) -> List<Text> {
+  scan("front", pages)
+  run_once()
+  take_notices()
+}
+
+test "half of a correction brings one notice, to the preparer who has the file" {
+  after_handover(() => {
+    expect run_command("wait o Ann Kim").exit_code == 0
+    scan("front", ["Ann/Oak/K-1 amended/1"])
+    expect run_command("{run} --once").stderr.contains("delivered ready/pat/0004-ann-notice.txt\n")
+    run_once()
+    expect files_in("ready") == ["pat/0004-ann-notice.txt"]
+    expect read_file("o/ready/pat/0004-ann-notice.txt") == """
+      Notice about the tax file of Ann, for Pat
+      This is new since the file was handed over.
+
+      Now missing:
+        - page 2 of K-1 amended from Oak
+
+      """
+  })
+}
+
+test "a notice lists only what's new, under the cover's headings" {
+  after_handover(() => {
+    expect notices_after(["Ann/Acme/W-2/1", "Ann/Fund/W-9/1", "Ann/Elm/K-1/2"]) == [
+      """
+        Now missing:
+          - page 1 of K-1 from Elm
+
+        Set aside as duplicates:
+          - page 1 of W-2 from Acme (pages/000004.png)
+
+        In the tray:
+          - page 1 of W-9 from Fund (unreadable/000005.png)
+        """,
+    ]
+
+    expect run_command("waive o Ann K-1").exit_code == 0
+    expect notices_after([]) == [
+      """
+        Waived:
+          - K-1 from Elm
+
+        Held for waived forms:
+          - page 2 of K-1 from Elm (pages/000006.png)
+        """,
+    ]
+    expect notices_after(["torn", "Bo/Fund/W-9/1"]).is_empty() and files_in("ready").is_empty()
+  })
+}
+
+test "a form that lacks fewer pages isn't news, but half of a later edition is" {
+  after_handover(() => {
+    write_file("o/last-year.csv", "{last_year}\nAnn,Pat,Elm,K-1\nAnn,Pat,,Tax bill")
+    expect notices_after([]) == ["Now missing:\n  - K-1 from Elm\n  - Tax bill"]
+    expect notices_after(["Ann/Elm/K-1/1", "Ann/Town/Tax bill/2"]).is_empty()
+    expect notices_after(["Ann/Elm/K-1 final/1"])
+      == ["Now missing:\n  - page 2 of K-1 final from Elm"]
+  })
+}
+
+test "after another handover, a form that goes missing again is news again" {
+  after_handover(() => {
+    for issuer in ["Elm", "Ash"] {
+      write_file("o/last-year.csv", "{last_year}\nAnn,Pat,,Tax bill")
+      expect notices_after([]) == ["Now missing:\n  - Tax bill"]
+      write_file("o/last-year.csv", last_year)
+      expect notices_after(["Ann/{issuer}/W-2/1"]).is_empty()
+    }
+  })
+}
+
+test "a correction that comes whole in one stack brings a new folder and no notice" {
+  top = each("torn", "Ann/Acme/W-2/1", "Ann/Fund/W-9/1")
+  (options, gap) = each(("", 0s), ("", 12s), ("--once", 0s))
+  after_handover(() => {
+    scan("front", [top, "Ann/Oak/K-1 amended/1"])
+    _ = start_command("{run} --readers 1 --tries 1 {options}")
+    wait(gap)
+    write_file("o/scanners/front/last.png", "Ann/Oak/K-1 amended/2")
+    wait(1m)
+    expect files_in("ready").size == 4 and files_in("ready/pat/0003-ann").size == 4
+  })
+}
+
+test "several pages for the tray in one stack bring one notice" {
+  after_handover(() => {
+    scan("front", ["Ann/Fund/W-9/1", "Ann/Fund/W-9/2"])
+    run_once("--readers 1")
+    expect take_notices() is [notice] and notice.count("W-9 from Fund") == 2
+  })
+}
+
+test "a notice doesn't wait for other clients' pages" {
+  after_handover(() => {
+    scan("front", ["Ann/Oak/K-1 amended/1", "Bo/Elm/W-2/1", "smudged"])
+    scan("back", ["smudged"])
+    _ = start_command(run)
+    expect becomes_true(15s, () => files_in("ready") == ["pat/0003-ann-notice.txt"])
+  })
+}
+
+const two_items = """
+  Now missing:
+    - page 2 of K-1 amended from Oak
+
+  In the tray:
+    - page 1 of W-9 from Fund (unreadable/000005.png)
+  """
+
+test "wherever the worker is killed, a notice goes out once, even if it's taken away at once" {
+  set_time_limit(120s)
+  after_handover(() => {
+    scan("front", ["Ann/Oak/K-1 amended/1", "Ann/Fund/W-9/1"])
+    _ = simulate(only: [:crash], () => run_command("{run} --once --tries 100"))
+    taken = take_notices()
+    expect taken + notices_after([]) == [two_items]
+    expect files_in("ready").is_empty() and files_in("staging").is_empty()
+  })
+}
+
+// A power cut during its move can leave a notice both in place and staged. If it's taken before the
+// next run, that looks just like a move that was never made, so here it's taken only afterward.
+test "whatever fails, a notice goes out once" {
+  set_time_limit(120s)
+  after_handover(() => {
+    scan("front", ["Ann/Oak/K-1 amended/1", "Ann/Fund/W-9/1"])
+    _ = simulate(() => run_command("{run} --once --tries 100"))
+    expect notices_after([]) == [two_items] and notices_after([]).is_empty()
+    expect files_in("ready").is_empty() and files_in("staging").is_empty()
+  })
+}
