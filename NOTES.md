@@ -1,6 +1,7 @@
 # Notes
 
 ## Open questions
+- **Is a form that was missing, then waived, and is now missing again told twice?** It gets a second "Now missing" line for the same handover. The preparer last heard that it was waived, so without that line they wouldn't know that the file is reopened (rule 7).
 - **Can a power cut leave old data at the start of the journal's last line?** Most disks leave zeros. Anything else looks just like an overwritten journal, so it's refused, and someone has to cut the journal at the byte that the message names.
 - **Should letters wait for the pages of a reader outage?** They don't. The worker stops only at the tenth page, so a shorter outage lets letters ask for its pages, and so does a restart before the ten have been moved back to a scanner's folder.
 - **Should a preparer hear of an original that comes after its correction?** They don't, since a cover has no line for a replaced edition unless the form is waived. `pages` shows it.
@@ -27,7 +28,7 @@
 - A complete file is held while a page beside one of its own is unread, even in a scanner's folder, or its scanner may still be feeding. If nobody is waiting for it, it's also held until every page that was there when it became complete has been read. That includes those in the scanners' folders, unless they were still being written.
 - An awaited file doesn't wait for other stacks, even though one of them may have a correction.
 - A file whose pages or preparer change after a handover is handed over again, in a new folder.
-- If a handed-over file isn't due again, but lacks a form or its cover would have a new line under any heading but `Forms:`, the preparer of the last handover gets a notice of just what's new. Nothing is told twice for one handover. A form that lacks fewer pages than before isn't news, but half of a later edition is.
+- If a handed-over file isn't due again, but lacks a form or its cover would have a new line under any heading but `Forms:`, the preparer of the last handover gets a notice of just what's new. Nothing is told twice for one handover, except that a form is missing again after a notice of its waiver. A form that lacks fewer pages than before isn't news, but half of a later edition is.
 - A notice is held as an awaited file is. For a notice, a page in the tray that names the client counts as one of their own, so that one stack brings one notice.
 - The preparer who last waited for a file keeps it for the season.
 - Only a missing form can be waived, and a waiver can't be undone. It ends when any edition of the form comes whole after all. The form is then treated like any other, so half of a correction holds the file and is asked for, unless that's waived in its turn.

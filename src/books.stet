@@ -185,6 +185,9 @@ pub fn Books.apply(edit self, event: Event) {
     }
     :notified(client, gaps, listed) => {
       edit told = @accounts.get_or_insert(client, Account {}).told
+
+      // Once a form is known to be waived, it's news again if it reopens the file.
+      told.gaps.retain(gap => not listed.has(:waived(gap.need)))
       told.gaps.extend(gaps)
       told.remarks.extend(listed)
     }

@@ -1,7 +1,7 @@
 // Several clients' paper, waivers and waits over several days, with kills, against the plain model.
 import random
 import server/scenarios { read_file, remove_file, run_command, start_command, wait, write_file }
-import ./model { Edition, File, Form, Page, Want }
+import ./model { Edition, Entry, File, Form, Heading, Page, Want }
 import ./scene { files_in, in_office, run, run_once, scan, status }
 
 with scenarios
@@ -40,6 +40,7 @@ type Deed =
   | bring(Person, Paper)
   | bring_all_that_is_owed(Person)
   | bring_a_blank_page
+  | bring_an_unlisted_page(Person)
   | waive(Person, Choice)
   | wait_for(Person)
 
@@ -47,8 +48,12 @@ type Deeds = List<Deed> where it.size <= 5
 data Day { deeds: Deeds, kill_after: Seconds? = none }
 type Days = List<Day> where it.size <= 6
 
-data Client { file: File, is_awaited: Bool = false, handed: Folder? = none }
+data Client { file: File, is_awaited: Bool = false, handed: Folder? = none, told: List<Entry> = [] }
 data Folder { preparer: Text, pages: List<Text> }
+
+// A folder with what its cover says, or a notice, which has no pages.
+data Delivery { folder: Folder, is_notice: Bool, entries: List<Entry> = [] }
+
 data Season { clients: List<Client>, scanned: List<Text> = [] }
 
 fn Season.new() -> Season {
@@ -68,6 +73,7 @@ fn Season.live(edit self, day: Day) {
     }
 
     if deed is :bring_a_blank_page { stack.push("blank") }
+    if deed is :bring_an_unlisted_page(person) { stack.push("{person.spelling}/Fund/W-9/1") }
     scan("{index}", stack.map(text => text[..]))
     @scanned.append(stack)
   }
@@ -82,7 +88,7 @@ fn Season.live(edit self, day: Day) {
   run_once("--tries 1 --readers 2")
   for (person, page) in brought { @clients[Int(person)].file.receive(page) }
   for person in Person.all {
-    @clients[Int(person)].check_folders(person)
+    @clients[Int(person)].check_deliveries(person, day.deeds.size <= 1)
     expect shown_as_missing(person)
       == @clients[Int(person)].file.owed().map(line => copy line.text).sorted()
     expect take_letters(person) == [@clients[Int(person)].file.ask()].filter_map(letter => letter)
@@ -102,6 +108,7 @@ fn Season.carry_out(edit self, deed: Deed) -> List<(Person, Page)> {
     :bring_all_that_is_owed(person) => return @clients[Int(person)].file.owed()
       .flat_map(line => line.numbers.map(number => (person, Page { form: line.form, number })))
     :bring_a_blank_page => {}
+    :bring_an_unlisted_page(person) => @clients[Int(person)].file.in_tray += 1
     :waive(person, choice) => {
       edit file = @clients[Int(person)].file
       owed = file.owed()
@@ -123,41 +130,62 @@ fn Season.carry_out(edit self, deed: Deed) -> List<(Person, Page)> {
   []
 }
 
-fn Client.check_folders(edit self, person: Person) {
+// On a day of several deeds, a notice may go out between them. Only a quiet day's is known exactly.
+fn Client.check_deliveries(edit self, person: Person, is_quiet_day: Bool) {
   preparer = if @is_awaited { "kim" } else { person.preparer }
   wanted = Folder { preparer, pages: @file.contents().map(page => @file.text_of(page)).sorted() }
   is_complete = @file.owed().is_empty()
-  folders = take_folders(person)
+  is_due = is_complete and @handed != wanted
+  deliveries = take_deliveries(person)
 
   // Only an awaited file may go out before all of the day's paper has been read.
   if not @is_awaited {
-    expect folders == if is_complete and @handed != wanted { [wanted] } else { [] }
+    folders = deliveries.filter(each => not each.is_notice)
+    expect folders.map(each => each.folder) == if is_due { [wanted] } else { [] }
+    expect folders.all(each => in_order(each.entries) == in_order(@file.remarks()))
   }
 
-  for folder in folders {
-    expect @handed != folder and folder.preparer == preparer
-    pages = @file.pages.filter(page => folder.pages.has(@file.text_of(page)))
-    expect pages.size == folder.pages.size and File { ..@file, pages }.contents() == pages
-    @handed = folder
+  if is_quiet_day {
+    news = in_order(@file.news(@told))
+    notices = deliveries.filter(each => each.is_notice).map(each => in_order(each.entries))
+    expect notices == if is_due or @handed is none or news.is_empty() { [] } else { [news] }
+  }
+
+  for Delivery { folder, is_notice, entries } in deliveries {
+    if is_notice {
+      expect @handed?.preparer == folder.preparer and not entries.is_empty()
+    } else {
+      expect @handed != folder and folder.preparer == preparer
+      pages = @file.pages.filter(page => folder.pages.has(@file.text_of(page)))
+      expect pages.size == folder.pages.size and File { ..@file, pages }.contents() == pages
+      (@handed, @told) = (folder, [])
+    }
+
+    @file.hear(edit @told, entries)
   }
 
   if is_complete { expect @handed == wanted }
+  if @handed is not none { expect @file.news(@told) == [] }
+}
+
+fn in_order(entries: [Entry]) -> List<Entry> {
+  entries.sorted_by(entry => (Int(entry.heading), entry.text[..]))
 }
 
 fn Season.check_pages(self) {
   filed = @clients.sum(client => client.file.pages.size)
-  blank = @scanned.count(text => text == "blank")
-  duplicates = @scanned.size - filed - blank
+  readable = @scanned.filter(text => text != "blank" and not text.contains("W-9"))
+  (duplicates, unreadable) = (readable.size - filed, @scanned.size - readable.size)
   expect status()
-    .ends_with(": {filed} in forms, {duplicates} duplicate, {blank} unreadable, 0 unread\n")
-  expect texts_in("pages") == @scanned.filter(text => text != "blank").sorted()
-  expect files_in("unreadable").size == blank
+    .ends_with(": {filed} in forms, {duplicates} duplicate, {unreadable} unreadable, 0 unread\n")
+  expect texts_in("pages") == readable.sorted()
+  expect files_in("unreadable").size == unreadable
 }
 
 fn shown_as_missing(person: Person) -> List<Text> {
   report = status()
   (_, some(items)) = report.lines()[Int(person) + 1].cut_text("missing ") else return []
-  items.split_text("; ").map(item => copy item).sorted()
+  items.cut_text(" (").0.split_text("; ").map(item => copy item).sorted()
 }
 
 fn texts_in(folder: Str) -> List<Text> {
@@ -170,18 +198,47 @@ fn take_file(path: Str) -> Text {
   text
 }
 
-fn take_folders(person: Person) -> List<Folder> {
-  var folders = Map<Text, Folder>()
-  for path in files_in("ready").filter(path => not path.ends_with("-notice.txt")) {
-    [preparer, folder, name] = path.split('/').list() else panic("{path} is out of place")
-    if not folder.ends_with("-{person.name}") { continue }
+// Returns the person's folders and notices, in the order of their numbers.
+fn take_deliveries(person: Person) -> List<Delivery> {
+  var deliveries = Map<Text, Delivery>()
+  for path in files_in("ready") {
+    [preparer, title, ..] = path.split('/').list() else panic("{path} is out of place")
+    is_notice = title.ends_with("-{person.name}-notice.txt")
+    if not is_notice and not title.ends_with("-{person.name}") { continue }
     text = take_file("ready/{path}")
-    edit found = folders.get_or_insert(folder, Folder { preparer, pages: [] })
-    if name != "cover.txt" { found.pages.push(text) }
-    found.pages.sort()
+    edit found = deliveries.get_or_insert(title, Delivery {
+      folder: Folder { preparer, pages: [] },
+      is_notice,
+    })
+
+    if path.ends_with(".txt") {
+      found.entries = entries_in(text, person)
+    } else {
+      found.folder.pages.push(text)
+      found.folder.pages.sort()
+    }
   }
 
-  folders.values()
+  deliveries.keys().sorted().map(title => deliveries[title])
+}
+
+// Expects each line that names a file to name the right one.
+fn entries_in(paper: Str, person: Person) -> List<Entry> {
+  var entries = List<Entry>()
+  for section in paper.split_text("\n\n") {
+    heading = Heading.all.first_where(each => section.starts_with(each.title)) else continue
+    for line in section.lines()[1..] {
+      (text, path) = line.trim_prefix("  - ").cut_text(" (")
+      entries.push(Entry { heading, text })
+      if heading is :missing | :waived { continue }
+      page = read_file("o/{(path else "").trim_suffix(")")}") else ""
+      expect page.split('/').list() is [client, issuer, form, number]
+        and client == person.spelling
+        and text == "page {number} of {form} from {issuer}"
+    }
+  }
+
+  entries
 }
 
 // Returns the items of each letter.
@@ -215,11 +272,12 @@ test "over a long season, the worker agrees with a plain model" (seed: u32) {
 
 fn draw_deed(edit rng: random.Rng, papers: [Paper]) -> Deed {
   person = Person.all[rng.below(2)]
-  match rng.below(30) {
+  match rng.below(32) {
     0 => :wait_for(person)
     1 => :bring_a_blank_page
     2..=4 => :bring_all_that_is_owed(person)
     5..=12 => :waive(person, rng.below(4))
+    13 | 14 => :bring_an_unlisted_page(person)
     else => :bring(person, papers[rng.below(papers.size)])
   }
 }

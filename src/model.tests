@@ -24,6 +24,8 @@ pub data File {
   client: Text,
   listed: List<Want>,
   pages: List<Page> = [],  // Without duplicates.
+  duplicates: List<Page> = [],
+  in_tray: Size = 0,  // Each is the same page, of a type that forms.csv lacks.
   waived: List<Want> = [],
   asked: List<Line> = [],
 }
@@ -31,6 +33,14 @@ pub data File {
 pub fn Form.numbers(self) -> List<Int> { List.filled_by(@edition.length, index => index + 1) }
 
 pub fn Form.want(self) -> Want { Want { family: @edition.family, issuer: @issuer } }
+
+fn Want.text(self) -> Text {
+  if @issuer is some(issuer) { "{@family} from {issuer}" } else { "{@family}" }
+}
+
+fn Page.text(self) -> Text {
+  "page {@number} of {@form.edition.title} from {@form.issuer}"
+}
 
 fn Form.meets(self, want: Want) -> Bool {
   @edition.family == want.family and (want.issuer is none or want.issuer == @issuer)
@@ -56,12 +66,12 @@ pub fn File.contents(self) -> List<Page> {
 }
 
 pub fn File.receive(edit self, page: Page) {
-  if @pages.has(page) { return }
+  if @pages.has(page) { return @duplicates.push(page) }
   @pages.push(page)
   if @lacks(page.form).is_empty() { @waived.retain(want => not page.form.meets(want)) }
 }
 
-fn File.missing(self) -> List<Want> {
+fn File.absent(self) -> List<Want> {
   var wants = copy @listed
   for page in @pages {
     wants.push_unique(page.form.want())
@@ -74,8 +84,10 @@ fn File.missing(self) -> List<Want> {
     }
   }
 
-  wants.filter(want => not @waived.has(want) and not @contents().any(page => page.form.meets(want)))
+  wants.filter(want => not @contents().any(page => page.form.meets(want)))
 }
+
+fn File.missing(self) -> List<Want> { @absent().filter(want => not @waived.has(want)) }
 
 pub fn File.owed(self) -> List<Line> {
   missing = @missing()
@@ -95,8 +107,7 @@ fn File.line_for(self, want: Want) -> Line {
 
   edition = Edition.all.first_where(each => each.title == want.family) else panic("it has a row")
   form = Form { issuer: want.issuer else "City", edition }
-  text = if want.issuer is some(issuer) { "{want.family} from {issuer}" } else { "{want.family}" }
-  Line { want, issuer: want.issuer, text, form, numbers: form.numbers() }
+  Line { want, issuer: want.issuer, text: want.text(), form, numbers: form.numbers() }
 }
 
 pub fn File.waive(edit self, line: Line) {
@@ -117,4 +128,77 @@ pub fn File.ask(edit self) -> List<Text>? {
   if owed.all(line => @asked.any(earlier => @asks_for(earlier, line))) { return none }
   @asked.append(owed)
   owed.map(line => copy line.text).sorted()
+}
+
+pub table Heading | title: Str {
+  missing         | "Now missing:"
+  waived          | "Waived:"
+  held            | "Held for waived forms:"
+  duplicate       | "Set aside as duplicates:"
+  tray            | "In the tray:"
+}
+
+// A line of a cover or a notice, without the name of its page's file.
+pub data Entry { heading: Heading, text: Text }
+
+// A missing form is the same news whichever of its pages it lacks.
+fn Entry.topic(self) -> Entry {
+  if @heading is not :missing { return self }
+  Entry { ..self, text: @text.cut_text(" of ").1 else @text }
+}
+
+// Returns whether this waiver takes back an earlier line that said that its form was missing.
+fn Entry.settles(self, earlier: Entry) -> Bool {
+  earlier.heading is :missing
+    and Edition.all.any(
+      edition => earlier.topic().text.replace(edition.title, edition.family) == @text
+    )
+}
+
+// Returns what a cover would list besides the forms.
+pub fn File.remarks(self) -> List<Entry> {
+  excused = @absent().filter(want => @waived.has(want))
+  held = @pages.filter(page => excused.has(page.form.want()))
+  excused.map(want => Entry { heading: :waived, text: want.text() })
+    + held.map(page => Entry { heading: :held, text: page.text() })
+    + @duplicates.map(page => Entry { heading: :duplicate, text: page.text() })
+    + List.filled(@in_tray, Entry { heading: :tray, text: "page 1 of W-9 from Fund" })
+}
+
+// Returns what a preparer who has been told these things has yet to hear.
+pub fn File.news(self, told: [Entry]) -> List<Entry> {
+  var news = @remarks(), topics = told.map(entry => entry.topic())
+  for entry in told {
+    if news.find(entry) is some(at) { _ = news.remove(at) }
+  }
+
+  for line in @owed() {
+    entry = Entry { heading: :missing, text: line.text }
+    is_part_of_anyones = line.form.edition.rank == 0
+      and topics.has(Entry { heading: :missing, text: line.want.family })
+      and @missing().has(Want { ..line.want, issuer: none })
+      and @pages.any(page => page.form == line.form)
+    if not topics.has(entry.topic()) and not is_part_of_anyones { news.push(entry) }
+  }
+
+  news
+}
+
+// Adds a notice to what a preparer has been told, and expects none of it to be old.
+pub fn File.hear(self, edit told: List<Entry>, notice: [Entry]) {
+  for waiver in notice.filter(entry => entry.heading is :waived) {
+    told.retain(entry => not waiver.settles(entry))
+  }
+
+  for entry in notice {
+    times = told.count(earlier => earlier.topic() == entry.topic())
+    expect times
+      < if entry.heading is :duplicate | :tray {
+        @remarks().count(each => each == entry)
+      } else {
+        1
+      }
+
+    told.push(entry)
+  }
 }

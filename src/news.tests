@@ -88,6 +88,19 @@ test "a form that lacks fewer pages isn't news, but half of a later edition is" 
   })
 }
 
+test "a form that reopens a file after its waiver was told is news again" {
+  (first, line, reopening) = each(
+    ("Ann/Town/Tax bill/1", "page 2 of Tax bill from Town", ["Ann/Bank/1098/1"][..]),
+    ("Ann/Elm/K-1 final/1", "page 2 of K-1 final from Elm", ["Ann/Elm/K-1/1", "Ann/Elm/K-1/2"][..]),
+  )
+  after_handover(() => {
+    expect notices_after([first]) == ["Now missing:\n  - {line}"]
+    expect run_command("waive o Ann '{first.split('/').list()[2]}'").exit_code == 0
+    expect notices_after([]) is [notice] and notice.starts_with("Waived:")
+    expect notices_after(reopening) == ["Now missing:\n  - {line}"]
+  })
+}
+
 test "after another handover, a form that goes missing again is news again" {
   after_handover(() => {
     for issuer in ["Elm", "Ash"] {
