@@ -115,6 +115,22 @@ pub fn Books.apply(edit self, event: Event) {
     succeeds and @ledger.places[page] is :unreadable(_)
   }
 
+  // A page in the tray is shown to just the client that its reader named, as what it was read as.
+  claim if event is :labeled(page, reading) and succeeds {
+    @ledger.places[page] is :unreadable(_)
+      and @account(Name(reading.client)).tray.get(page) is some(label)
+      and is_read_as(reading, label)
+  }
+
+  claim every client: Name {
+    every page: PageId {
+      @account(client).tray.get(page) == (old self).account(client).tray.get(page)
+        or (event is :labeled(judged, reading)
+          and judged == page
+          and Name(reading.client) == client)
+    }
+  }
+
   // A waiver, a handover, a request or a wait reaches its own client, and nobody else.
   claim every client: Name {
     if event is :waived(named, need) and named == client {
@@ -132,6 +148,33 @@ pub fn Books.apply(edit self, event: Event) {
     } else {
       @account(client).last_handover == (old self).account(client).last_handover
     }
+  }
+
+  // What a preparer has been told starts afresh with each cover, and grows by each notice.
+  claim if event is :covered(client, listed) {
+    @account(client).told.gaps.is_empty() and every remark: Remark {
+      @account(client).told.remarks.has(remark) == listed.has(remark)
+    }
+  }
+
+  claim if event is :notified(client, _, listed) {
+    every remark: Remark {
+      @account(client).told.remarks.has(remark)
+        == (listed.has(remark) or (old self).account(client).told.remarks.has(remark))
+    }
+  }
+
+  claim if event is :notified(client, gaps, listed) {
+    every gap: Gap {
+      @account(client).told.gaps.has(gap)
+        == (gaps.has(gap)
+          or ((old self).account(client).told.gaps.has(gap) and not listed.has(:waived(gap.need))))
+    }
+  }
+
+  claim every client: Name {
+    (event is :released(named, _) | :covered(named, _) | :notified(named, _, _) and named == client)
+      or @account(client).told == (old self).account(client).told
   }
 
   claim every client: Name {

@@ -60,6 +60,8 @@ pub fn send_request(folder: Office, lists: Lists, edit log: Journal, checked: Ch
 }
 
 pub fn send_notice(folder: Office, lists: Lists, edit log: Journal, notice: Notice) {
+  proved require notices.is_due(Practice { lists, books: log.books }, notice)
+
   number = log.books.deliveries.size + 1
   io.save(staged_path(folder, number), papers.notice(Practice { lists, books: log.books }, notice))
   name = "{number.zero_pad(4)}-{notice.client.slug()}-notice.txt"

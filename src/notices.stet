@@ -1,6 +1,6 @@
 // Works out what has happened to a handed-over file that its preparer hasn't been told.
 import ./books { Event }
-import ./checklist { Checklist }
+import ./checklist { Checklist, Need }
 import ./letters { Item }
 import ./names { Name }
 import ./practice { Practice }
@@ -10,6 +10,40 @@ pub data Notice { client: Name, preparer: Name, missing: List<Item>, remarks: Li
 
 // Returns none if the file has never been handed over, or there's nothing new.
 pub fn news(practice: Practice, checked: Checklist) -> Notice? {
+  spec before = practice.books.account(checked.client)
+
+  // A notice goes to whoever has the file, and is never empty.
+  claim if result is some(notice) {
+    notice.client == checked.client
+      and before.last_handover?.preparer == notice.preparer
+      and not (notice.missing.is_empty() and notice.remarks.is_empty())
+  }
+
+  // It has just the remarks that the cover would have now, and that haven't been told.
+  claim if before.last_handover is not none {
+    every remark: Remark {
+      (result is some(notice) and notice.remarks.has(remark))
+        == (remarks.on_file(practice, checked).has(remark) and not before.told.remarks.has(remark))
+    }
+  }
+
+  // It calls nothing missing that isn't, or that has been told.
+  claim if result is some(notice) {
+    every item in notice.missing {
+      checked.missing.has(item.need) and not before.told.gaps.has(item.gap())
+    }
+  }
+
+  // A preparer never takes a reopened file for complete. Each form that it lacks has been called
+  // missing, or is now.
+  claim if before.last_handover is not none {
+    every need in checked.missing {
+      (any gap in before.told.gaps { may_be_one_form(gap.need, need) })
+        or (result is some(notice)
+          and any item in notice.missing { may_be_one_form(item.need, need) })
+    }
+  }
+
   account = try practice.books.accounts.get(checked.client)
   handover = try account.last_handover
   notice = Notice {
@@ -27,4 +61,15 @@ pub fn news(practice: Practice, checked: Checklist) -> Notice? {
 // Returns what the books keep of it.
 pub fn Notice.event(self) -> Event {
   :notified(@client, @missing.map(item => item.gap()), @remarks)
+}
+
+// A file that's due again goes out with a new cover, in place of a notice.
+pub spec fn is_due(practice: Practice, notice: Notice) -> Bool {
+  practice.standing(notice.client) is not :due(_, _)
+    and news(practice, practice.checklist(notice.client)) == notice
+}
+
+spec fn may_be_one_form(one: Need, other: Need) -> Bool {
+  one.original == other.original
+    and (one.issuer == other.issuer or one.issuer is none or other.issuer is none)
 }

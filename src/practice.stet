@@ -10,6 +10,7 @@ import ./ledger { FormId, Label, Ledger, PageId }
 import ./letters { Item }
 import ./lists { Lists }
 import ./names { Name }
+import ./remarks { Remark }
 import ./waivers
 
 pub data Practice { lists: read Lists, books: read Books }

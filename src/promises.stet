@@ -112,3 +112,55 @@ pub proof fn old_waiver_drops_no_form(now: Practice, client: Name, id: FormId) {
     prove checklist.is_met(now.books.ledger, now.lists.types, client, need)
   }
 }
+
+// No page that was filed for a client is kept from their preparer. It's handed over, or a
+// correction of its form is, or else the cover lists it. No page is both handed over and listed.
+pub proof fn no_page_goes_unmentioned(
+  now: Practice,
+  page: PageId,
+  label: Label,
+  file: CompleteFile,
+  handover: Handover,
+  listed: [Remark],
+) {
+  require now.has_slots() and now.books.ledger.places.get(page) == :in_form(label)
+  require now.standing(label.form.client) == :due(file, handover)
+  require listed == remarks.on_file(now, file.checklist)
+
+  // `catalog.parse` refuses two corrections of one form, so a form's editions have an order.
+  require every name, one in now.lists.types {
+    every other_name, other in now.lists.types {
+      name == other_name or one.original != other.original or one.corrections != other.corrections
+    }
+  }
+
+  claim if listed.has(:held(page)) {
+    not handover.pages.has(page)
+  } else {
+    handover.pages.has(page)
+      or any form in file.forms() { assembly.corrects(now.lists.types, form.id, label.form) }
+  }
+
+  (pages, types, client) = (now.books.ledger, now.lists.types, label.form.client)
+  need = Need { original: types[label.form.form_type].original, issuer: label.form.issuer }
+  prove pages.form_pages.get(label) == page and pages.forms_of(client).has(label.form)
+  prove not now.is_missing(client, need)
+  prove file.checklist.excused.has(need) == not checklist.is_met(pages, types, client, need)
+  prove listed.has(:held(page)) == file.checklist.excused.has(need)
+  prove handover.pages.has(page) == assembly.is_ready(pages, types, label.form)
+  prove if assembly.is_ready(pages, types, label.form) {
+    checklist.is_met(pages, types, client, need)
+  }
+
+  prove every id in pages.forms_of(client) {
+    if assembly.is_ready(pages, types, id) {
+      any form in file.forms() { form.id == id }
+    }
+  }
+
+  prove every id in pages.forms_of(client) {
+    if assembly.is_ready(pages, types, id) and checklist.would_meet(types, id, need) {
+      id == label.form or assembly.corrects(types, id, label.form)
+    }
+  }
+}

@@ -13,6 +13,27 @@ pub type Remark =
 
 // Returns the remarks that the file's cover would have now, whether or not the file is complete.
 pub fn on_file(practice: Practice, checked: Checklist) -> List<Remark> {
+  claim every need: Need { result.has(:waived(need)) == checked.excused.has(need) }
+  claim every page: PageId {
+    result.has(:held(page))
+      == (practice.books.ledger.places.get(page) is some(:in_form(label))
+        and label.form.client == checked.client
+        and practice.lists.types.get(label.form.form_type) is some(form_type)
+        and checked.excused.has(Need { original: form_type.original, issuer: label.form.issuer }))
+  }
+
+  claim every page: PageId {
+    result.has(:duplicate(page))
+      == (practice.books.ledger.places.get(page) is some(:duplicate(label))
+        and label.form.client == checked.client)
+  }
+
+  claim every page: PageId {
+    result.has(:in_tray(page))
+      == (practice.books.account(checked.client).tray.get(page) is some(label)
+        and not practice.books.ledger.form_pages.has(label))
+  }
+
   pages = practice.books.account(checked.client).pages
   checked.excused.map(need => Remark.waived(need))
     + pages.filter_map(page => on_page(practice, checked, page))

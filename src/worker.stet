@@ -189,6 +189,9 @@ fn Desk.review(edit self, client: Name) {
 }
 
 fn Desk.notify(edit self, checked: Checklist) {
+  proved require checked == @practice().checklist(checked.client)
+  proved require @practice().standing(checked.client) is not :due(_, _)
+
   notice = notices.news(@practice(), checked) else return
 
   // A page in the tray holds no file, but the rest of its stack may add to the news.
