@@ -30,6 +30,7 @@
 - A file whose pages or preparer change after a handover is handed over again, in a new folder.
 - If a handed-over file isn't due again, but lacks a form or its cover would have a new line under any heading but `Forms:`, the preparer of the last handover gets a notice of just what's new. Nothing is told twice for one handover, except that a form is missing again after a notice of its waiver. A form that lacks fewer pages than before isn't news, but half of a later edition is.
 - A notice is held as an awaited file is. For a notice, a page in the tray that names the client counts as one of their own, so that one stack brings one notice.
+- Where the journal has a handover but not its cover, as older ones do, the cover is taken to have listed just the waivers and duplicates of that moment. A page that such a journal put in the tray names no client.
 - The preparer who last waited for a file keeps it for the season.
 - Only a missing form can be waived, and a waiver can't be undone. It ends when any edition of the form comes whole after all. The form is then treated like any other, so half of a correction holds the file and is asked for, unless that's waived in its turn.
 - A cover lists each page that's held for a waived form, of any edition. Those pages aren't handed over.

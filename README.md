@@ -1,6 +1,6 @@
 # Tax Paper Intake
 
-A worker that turns several scanners' pages into clients' tax files. It has slow helpers read the pages, assembles forms, replaces the corrected ones, and checks them against last year's list. Complete files go to preparers, and each remaining client gets one letter about what's missing.
+A worker that turns several scanners' pages into clients' tax files. It has slow helpers read the pages, assembles forms, replaces the corrected ones, and checks them against last year's list. Complete files go to preparers, who get a notice of any later news, and each remaining client gets one letter about what's missing.
 
 ## Try it
 
@@ -23,7 +23,7 @@ An office is a folder for one season. You write the two lists, and may edit them
 | forms.csv | `form,pages,corrects,implies`. A corrected edition has its own row, as in `W-2c,1,W-2,`. `implies` lists other forms that are then expected, as in `5498-SA; Property tax bill from anyone`. Without "from anyone", they come from the same issuer |
 | last-year.csv | `client,preparer,issuer,form`, with a row for each expected form. An empty issuer means anyone |
 | scanners/NAME/ | Where each scanner puts its pages, one to a file |
-| ready/PREPARER/ | A folder for each complete file, with its pages and a cover sheet. Take them away as you like |
+| ready/PREPARER/ | A folder for each complete file, with its pages and a cover sheet, and notices, as in `0004-ann-lee-notice.txt`. Take them away as you like |
 | requests/ | The letters to send. Take these away too |
 | unreadable/ | The tray. To try a page again, move it to a scanner's folder, where it counts as a new page |
 | pages/, staging/, journal, lock | The worker's own |
@@ -31,6 +31,10 @@ An office is a folder for one season. You write the two lists, and may edit them
 **The reader** is any program that takes a page's path, prints `{"client":"Ann Lee","issuer":"Acme","form":"W-2","page":1}` and exits with 0. If it times out or fails, the page is tried again, up to `--tries` in all. Any other answer, or a page that forms.csv doesn't have, goes straight to the tray.
 
 **If the reader is down,** the worker stops after 10 pages. A page counts if it uses up its tries, and the reader has given no answer to any page, usable or not, since that page's first try. Any answer resets the count, and so does a restart. When the tenth is in the tray, the worker sends nothing more, says so and exits with 1, and the other pages stay unread. Ten bad pages in a row look the same. Move the ten back to a scanner's folder before you start it again, or their clients may be asked for them.
+
+**A cover** lists the file's forms, and then what the preparer doesn't get: waived forms, the pages that are held for them, duplicates, and the pages in the tray that the reader said were this client's. `status` counts those last, as in `handed over (1 in the tray)`.
+
+**A notice** goes to the preparer of the last handover if the file isn't due again, but now lacks a form or has something new for its cover. It lists only what's new.
 
 **What's read first.** Pages that a scanner feeds without a `--pause` are a stack, and an unread page is taken to belong to the same client as its neighbors. While a preparer is waiting, the worker reads pages beside that client's first, starting with the file that lacks the fewest. Next it tries the top of each unknown stack. Otherwise the oldest page goes first.
 
@@ -46,6 +50,12 @@ An office is a folder for one season. You write the two lists, and may edit them
 - A waiver reaches only the client and the type of form that were named, and no other issuer's form. If it names an issuer, it reaches a form that may come from anyone only if the client has begun that issuer's. It ends exactly when that form comes whole afterward, so an older waiver never drops a form from a file.
 - A complete file is due exactly when its pages or its preparer differ from the last handover in the books. The worker begins a handover only for a file that's due.
 
+**Covers and notices**
+- What's chosen for a cover is exactly the forms that are waived and absent, the client's pages in any edition of those, their duplicates, and the tray pages read as theirs that no page in a form has made up for.
+- Each page in one of a client's forms is handed over, or a correction of its form is, or it's listed as held. A held page isn't handed over.
+- The worker begins a notice only for a file that has been handed over and isn't due again. It's for the preparer of the last handover, and is never empty.
+- Besides missing forms, it has exactly the cover's lines that the books don't have as told. It calls no form missing that isn't, or that stands in the books as told. A file that lacks a form calls for a notice, unless the books have that type of form, from that issuer or anyone, as told missing.
+
 **Letters**
 - A letter's items ask for no page that's in a form, no waived need, and no page of an edition that's known to be corrected.
 - A client who sends every item has met every need that was missing, unless another correction has come meanwhile. What they send may imply a new form.
@@ -55,14 +65,15 @@ These take the readers' answers, the parsed lists and the matching of names as g
 
 ## What's only tested
 
-- Parsing the lists and following edits to them, matching names, the wording of letters and cover sheets, and copying the right pages into a handed-over folder.
+- Parsing the lists and following edits to them, matching names, the wording of letters, notices and cover sheets, and copying the right pages into a handed-over folder.
 - That a due file or letter does go out, how long it's held first, and that no letter goes out while a page is unread. Also that half of a correction brings a new letter, and that sending part of what was asked for doesn't, unless it implies another form.
+- That a notice does go out, how long it's held, and that the books record just what each cover and notice said. Also that a form that lacks fewer pages isn't news, that half of a later edition is, and that the reader's answer is kept with a page in the tray.
 - That `waive` accepts a form that's missing.
-- That no page's file is lost, and each file and letter goes out once, through kills, power cuts and a failing disk. That includes a second handover and a second letter.
-- That a damaged journal is refused and a torn one is mended, and that restoring a backup of it destroys no scan.
+- That no page's file is lost, and each file, notice and letter goes out once, through kills, power cuts and a failing disk. That includes a second handover and a second letter. There's one exception: on a disk where a power cut can leave a moved file under both names, a delivery that's taken away before the next run goes out again.
+- That a damaged, converted or edited journal is refused and left alone, that a torn one is mended, even in its first line, and that restoring a backup of it destroys no scan.
 - That the worker stops at the tenth page of a reader outage, and not for bad pages among good ones.
 - The order of reading, on drawn stacks, against a plain ranking of every page, with several readers, retries and restarts.
-- Drawn seasons against a plain model, with two clients, corrections, waivers, waits and kills over twelve days, and several commands at once.
+- Drawn seasons against a plain model, with two clients, corrections, waivers, waits, covers, notices and kills over twelve days, and several commands at once.
 
 ## What's checked at run time
 
