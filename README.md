@@ -54,7 +54,7 @@ An office is a folder for one season. You write the two lists, and may edit them
 - What's chosen for a cover is exactly the forms that are waived and absent, the client's pages in any edition of those, their duplicates, and the tray pages read as theirs that no page in a form has made up for.
 - Each page in one of a client's forms is handed over, or a correction of its form is, or it's listed as held. A held page isn't handed over.
 - The worker begins a notice only for a file that has been handed over and isn't due again. It's for the preparer of the last handover, and is never empty.
-- Besides missing forms, it has exactly the cover's lines that the books don't have as told. It calls no form missing that isn't, or that stands in the books as told. A file that lacks a form calls for a notice, unless the books have that type of form, from that issuer or anyone, as told missing.
+- Besides missing forms, it has exactly the cover's lines that the books don't have as told. It calls no form missing that isn't, or that stands in the books as told. A file that lacks a form calls for a notice, unless a form that could be the same one stands in the books as told missing.
 
 **Letters**
 - A letter's items ask for no page that's in a form, no waived need, and no page of an edition that's known to be corrected.
