@@ -1,4 +1,4 @@
-// Where every scanned page is. A page is unread at first, and then goes to one place for good.
+// Where every scanned page is. A page is unread at first, and then is always in one place.
 import ./names { Name }
 
 // Pages are numbered from 0, in the order that they're taken from the scanners.
@@ -11,6 +11,11 @@ pub data FormId { client: Name, issuer: Name, form_type: Name }
 pub data Label { form: FormId, number: Int }
 
 pub type Place = unread | in_form(Label) | duplicate(Label) | unreadable(reason: Text)
+
+// Returns the slot that a page fills, or is a duplicate for.
+pub fn Place.slot(self) -> Label? {
+  if self is :in_form(label) | :duplicate(label) { label } else { none }
+}
 
 pub type Ledger {
   pub readonly places: List<Place> = [],
@@ -77,6 +82,47 @@ pub fn Ledger.reject(edit self, page: PageId, reason: Str) {
   claim @places[page] is :unreadable(_)
 
   @places[page] = :unreadable(reason)
+}
+
+// Makes a page unread again, so that it can be filed or rejected afresh. `own` has the pages of its
+// client, which saves a search of everyone's.
+pub fn Ledger.take_out(edit self, page: PageId, own: [PageId]) {
+  require page < @places.size
+  proved require every other in own { other < @places.size }
+  proved require every other, place in @places {
+    if place.slot() is some(label) and label.form.client == @places[page].slot()?.form.client {
+      own.has(other)
+    }
+  }
+
+  claim @places.size == old @places.size and @places[page] is :unread
+  claim every other, place in old @places {
+    other == page or @places[other] == place_without(old @places, page, other)
+  }
+
+  :in_form(label) = replace(edit @places[page], :unread) else return
+  if own.filter(other => @places[other] == :duplicate(label)).min() is some(heir) {
+    @places[heir] = :in_form(label)
+    @form_pages[label] = heir
+    return
+  }
+
+  _ = @form_pages.swap_remove(label)
+  if not own.any(other => @places[other] is :in_form(kept) and kept.form == label.form) {
+    @begun[label.form.client].retain(form => form != label.form)
+  }
+}
+
+// Where another page is once `gone` has left. Only the earliest duplicate of its slot moves.
+pub spec fn place_without(places: [Place], gone: PageId, page: PageId) -> Place {
+  place = places.get(page) else return :unread
+  if place is :duplicate(label)
+      and places.get(gone) == :in_form(label)
+      and every earlier in 0..page { places[earlier] != place } {
+    :in_form(label)
+  } else {
+    place
+  }
 }
 
 // Returns the client's forms, whole or not, in the order that they were begun.
