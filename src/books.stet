@@ -134,9 +134,13 @@ pub fn Books.apply(edit self, event: Event) {
   // A waiver, a handover, a request or a wait reaches its own client, and nobody else.
   claim every client: Name {
     if event is :waived(named, need) and named == client {
-      @account(client).waivers
-        == (old self).account(client).waivers
-          + [Waiver { need, pages_before: (old self).account(client).pages }]
+      @account(client).waivers.last() is some(waiver)
+        and @account(client).waivers == (old self).account(client).waivers + [waiver]
+        and waiver.need == need
+        and every label: Label {
+          waiver.always_filled.has(label)
+            == (label.form.client == client and @ledger.form_pages.has(label))
+        }
     } else {
       @account(client).waivers == (old self).account(client).waivers
     }
@@ -215,7 +219,8 @@ pub fn Books.apply(edit self, event: Event) {
     }
     :waived(client, need) => {
       edit account = @accounts.get_or_insert(client, Account {})
-      account.waivers.push(Waiver { need, pages_before: account.pages })
+      filled = account.pages.filter_map(page => @ledger.places[page].slot())
+      account.waivers.push(Waiver { need, always_filled: Set.of(filled) })
     }
     :awaited(client, preparer) => @awaited_by[client] = @spellings.learn(preparer)
     :released(client, handover) => {

@@ -3,11 +3,11 @@
 import ./assembly
 import ./catalog { Catalog }
 import ./checklist { Need }
-import ./ledger { FormId, Ledger, PageId }
+import ./ledger { FormId, Label, Ledger }
 import ./names { Name }
 
-// `pages_before` are the client's pages that had been read when it was given.
-pub data Waiver { need: Need, pages_before: List<PageId> }
+// `always_filled` are the client's slots that have had a page ever since it was given.
+pub data Waiver { need: Need, always_filled: Set<Label> }
 
 // Returns the needs that are still waived.
 pub fn in_force(pages: Ledger, types: Catalog, client: Name, given: [Waiver]) -> List<Need> {
@@ -27,8 +27,12 @@ fn ends(pages: Ledger, types: Catalog, id: FormId, waiver: Waiver) -> Bool {
 
   if not waiver.need.is_for(types, id) { return false }
   form = assembly.assemble(pages, types, id)
-  form.is_whole()
-    and form.pages.any(slot => slot is some(page) and not waiver.pages_before.has(page))
+  if not form.is_whole() { return false }
+  for number in 1..=form.pages.size {
+    if not waiver.always_filled.has(Label { form: id, number }) { return true }
+  }
+
+  false
 }
 
 pub spec fn is_waived(
@@ -48,9 +52,7 @@ pub spec fn is_waived(
 pub spec fn has_come_since(pages: Ledger, types: Catalog, id: FormId, waiver: Waiver) -> Bool {
   checklist.would_meet(types, id, waiver.need)
     and assembly.has_every_page(pages, types, id)
-    and any label, page in pages.form_pages {
-      label.form == id
-        and 1 <= label.number <= types[id.form_type].pages
-        and not waiver.pages_before.has(page)
+    and any number in 1..=types[id.form_type].pages {
+      not waiver.always_filled.has(Label { form: id, number })
     }
 }

@@ -3,7 +3,8 @@ import ./samples
 // Returns whether Oak's K-1 is still waived, if that was done after the first `read_before` pages.
 fn is_still_waived(readings: [(Str, Str, Int)], read_before: Size = 0) -> Bool {
   need = Need { original: Name("K-1"), issuer: Name("Oak") }
-  waiver = Waiver { need, pages_before: List.filled_by(read_before, page => page) }
+  always_filled = Set.of(samples.anns_pages(readings[..read_before]).form_pages.keys())
+  waiver = Waiver { need, always_filled }
   in_force(samples.anns_pages(readings), samples.types(), Name("Ann"), [waiver]) == [need]
 }
 
