@@ -1,5 +1,7 @@
 // Everything that has happened this season. The books hold only facts, and no conclusions, so the
 // practice can change its lists at any time.
+part moves
+
 import json { Json }
 import ./checklist { Need }
 import ./ledger { FormId, Label, Ledger, PageId }
@@ -13,6 +15,9 @@ pub data Scan { source: Text, scanned_at: Moment, taken_at: Moment }
 // A reader's answer.
 pub data Reading { client: Spelling, issuer: Spelling, form: Spelling, page: Int }
 pub Reading is Json
+
+// What a person says that a page is. A field that isn't given stays as it is.
+pub data Fields { client: Spelling?, issuer: Spelling?, form: Spelling?, page: Int? }
 
 // Something that's missing. `begun` is the type of the edition that has only some of its pages.
 pub data Gap { need: Need, begun: Name? }
@@ -31,6 +36,8 @@ pub type Event =
   | notified(client: Name, gaps: List<Gap>, remarks: List<Remark>)
   | requested(client: Name, gaps: List<Gap>)
   | delivered(destination: Text)
+  | refiled(page: PageId, fields: Fields)
+  | put_in_tray(page: PageId)
 
 pub Event is Json { is_saved = true }
 
@@ -39,8 +46,8 @@ pub data Told { remarks: Set<Remark> = Set(), gaps: List<Gap> = [] }
 
 // What has happened to one client.
 pub data Account {
-  pages: List<PageId> = [],          // In forms or duplicates.
-  tray: Map<PageId, Label> = Map(),  // The rejected pages that were read as this client's.
+  pages: List<PageId> = [],  // In forms or duplicates.
+  tray: List<PageId> = [],   // The rejected pages that name this client.
   waivers: List<Waiver> = [],
   last_handover: Handover? = none,
   told: Told = Told {},
@@ -50,6 +57,7 @@ pub data Account {
 pub type Books {
   pub readonly ledger: Ledger,
   pub readonly scans: List<Scan> = [],
+  pub readonly tray_labels: Map<PageId, Label> = Map(),  // Not every page in the tray has one.
   pub readonly accounts: Map<Name, Account> = Map(),
   pub readonly awaited_by: Map<Name, Name> = Map(),  // From a client to a preparer.
   pub readonly deliveries: List<Text> = [],
@@ -58,7 +66,7 @@ pub type Books {
   // Every scanned page has a place in the ledger.
   claim @scans.size == @ledger.places.size
 
-  // An account has just the pages that were read as its client's.
+  // An account has just the pages that are filed as its client's.
   claim every client, account in @accounts {
     every page in account.pages {
       @ledger.places.get(page) is some(:in_form(label) | :duplicate(label))
@@ -71,6 +79,18 @@ pub type Books {
     }
   }
 
+  // It also has just the pages in the tray that name its client.
+  claim every client, account in @accounts {
+    every page in account.tray {
+      @tray_labels.get(page) is some(label) and label.form.client == client
+    }
+  }
+  claim every page, label in @tray_labels {
+    @ledger.places.get(page) is some(:unreadable(_))
+      and @accounts.get(label.form.client) is some(account)
+      and account.tray.has(page)
+  }
+
 // The event is about a page that's in the wrong place for it.
 pub data OutOfTurn { page: PageId }
 
@@ -81,17 +101,25 @@ pub fn Books.account(self, client: Name) -> Account { @accounts.get(client) else
 // Returns the client's pages in the tray, except those that another scan has made up for.
 pub fn Books.in_tray(self, client: Name) -> List<PageId> {
   account = @accounts.get(client) else return []
-  account.tray.keys().filter(page => @ledger.find(account.tray[page]) is none)
+  account.tray.filter(page => @ledger.find(@tray_labels[page]) is none)
+}
+
+// Returns a page's fields, wherever it is.
+pub fn Books.label(self, page: PageId) -> Label? {
+  place = try @ledger.places.get(page)
+  place.slot() else @tray_labels.get(page)
 }
 
 pub fn Books.apply(edit self, event: Event) {
-  // No page is forgotten, and one that has its place stays there.
+  // No page is forgotten, and one that has its place stays there until a person moves a page.
   claim @ledger.places.size >= old @ledger.places.size
   claim every page, place in old @ledger.places {
-    place is :unread or @ledger.places[page] == place
+    place is :unread
+      or @ledger.places[page] == place
+      or (moved_by(event) is not none and @ledger.places[page] is not :unread)
   }
 
-  // Only a scan adds a page, and only a verdict on a page moves it.
+  // Only a scan adds a page, and only a verdict on a page moves it, or its slot's being vacated.
   claim if event is :scanned(_) {
     succeeds and @ledger.places == old @ledger.places + [:unread]
   } else {
@@ -101,6 +129,7 @@ pub fn Books.apply(edit self, event: Event) {
   claim every page, place in old @ledger.places {
     @ledger.places[page] == place
       or (event is :identified(judged, _) | :rejected(judged, _) and judged == page)
+      or (moved_by(event) is some(moved) and (moved == page or @fills_in(old @ledger, moved, page)))
   }
 
   // A page goes just where its reader said, and is a duplicate only if that slot was taken.
@@ -118,17 +147,25 @@ pub fn Books.apply(edit self, event: Event) {
   // A page in the tray is shown to just the client that its reader named, as what it was read as.
   claim if event is :labeled(page, reading) and succeeds {
     @ledger.places[page] is :unreadable(_)
-      and @account(Name(reading.client)).tray.get(page) is some(label)
+      and @tray_labels.get(page) is some(label)
       and is_read_as(reading, label)
   }
 
-  claim every client: Name {
-    every page: PageId {
-      @account(client).tray.get(page) == (old self).account(client).tray.get(page)
-        or (event is :labeled(judged, reading)
-          and judged == page
-          and Name(reading.client) == client)
-    }
+  claim every page: PageId {
+    @tray_labels.get(page) == (old @tray_labels).get(page)
+      or (event is :labeled(judged, _) and judged == page)
+      or moved_by(event) == page
+  }
+
+  // A page goes just where a person says.
+  claim if event is :refiled(page, fields)
+      and (old self).is_read(page)
+      and fields.over((old self).label(page)) is some(label) {
+    succeeds and @has_filed(old @ledger, page, label)
+  }
+
+  claim if event is :put_in_tray(page) and (old self).is_read(page) {
+    succeeds and @ledger.places[page] is :unreadable(_) and @label(page) is none
   }
 
   // A waiver, a handover, a request or a wait reaches its own client, and nobody else.
@@ -141,6 +178,8 @@ pub fn Books.apply(edit self, event: Event) {
           waiver.always_filled.has(label)
             == (label.form.client == client and @ledger.form_pages.has(label))
         }
+    } else if moved_by(event) is not none {
+      @keeps_waivers((old self).account(client).waivers, client)
     } else {
       @account(client).waivers == (old self).account(client).waivers
     }
@@ -205,17 +244,19 @@ pub fn Books.apply(edit self, event: Event) {
     :identified(page, reading) => {
       if not @ledger.is_unread(page) { fail OutOfTurn { page } }
       label = label_of(reading, edit @spellings)
-      @ledger.file(page, label)
-      @accounts.get_or_insert(label.form.client, Account {}).pages.push(page)
+      @file(page, label)
     }
     :rejected(page, reason) => {
       if not @ledger.is_unread(page) { fail OutOfTurn { page } }
       @ledger.reject(page, reason)
     }
     :labeled(page, reading) => {
-      if @ledger.places.get(page) is not some(:unreadable(_)) { fail OutOfTurn { page } }
+      if @ledger.places.get(page) is not some(:unreadable(_)) or @tray_labels.has(page) {
+        fail OutOfTurn { page }
+      }
+
       label = label_of(reading, edit @spellings)
-      @accounts.get_or_insert(label.form.client, Account {}).tray[page] = label
+      @label_in_tray(page, label)
     }
     :waived(client, need) => {
       edit account = @accounts.get_or_insert(client, Account {})
@@ -241,7 +282,21 @@ pub fn Books.apply(edit self, event: Event) {
     }
     :requested(client, gaps) => @accounts.get_or_insert(client, Account {}).requested.extend(gaps)
     :delivered(destination) => @deliveries.push(destination)
+    :refiled(page, fields) => @refile(page, fields)
+    :put_in_tray(page) => @put_in_tray(page)
   }
+}
+
+fn Books.file(edit self, page: PageId, label: Label) {
+  @ledger.file(page, label)
+  @accounts.get_or_insert(label.form.client, Account {}).pages.push(page)
+}
+
+fn Books.label_in_tray(edit self, page: PageId, label: Label) {
+  require @ledger.places.get(page) is some(:unreadable(_)) and not @tray_labels.has(page)
+
+  @tray_labels[page] = label
+  @accounts.get_or_insert(label.form.client, Account {}).tray.push(page)
 }
 
 // Older journals have no `covered` after a handover. Their covers listed waivers and duplicates.

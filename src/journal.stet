@@ -55,7 +55,7 @@ pub fn Journal.decide<E>(edit self, choose: fn(Books) -> List<Event> fails E) {
   events = choose(@books)
   if not events.is_empty() {
     for event in events {
-      @books.apply(event) catch e { panic("page {e.page} was given to two readers") }
+      @books.apply(event) catch e { panic("page {e.page} is in the wrong place for this") }
     }
 
     body = "{@end} {json.encode(events)}"

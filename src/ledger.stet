@@ -96,7 +96,7 @@ pub fn Ledger.take_out(edit self, page: PageId, own: [PageId]) {
   }
 
   claim @places.size == old @places.size and @places[page] is :unread
-  claim every other, place in old @places {
+  claim every other in 0..@places.size {
     other == page or @places[other] == place_without(old @places, page, other)
   }
 

@@ -95,24 +95,24 @@ pub fn cover(practice: Practice, file: CompleteFile, listed: [Remark]) -> Text {
 
   text
     + section("Forms:", file.forms().map(form => describe_form(practice, form.id)))
-    + remark_sections(practice, client, listed)
+    + remark_sections(practice, listed)
 }
 
 pub fn notice(practice: Practice, news: Notice) -> Text {
   "Notice about the tax file of {practice.spell(news.client)}, for {practice.spell(news.preparer)}\n"
     + "This is new since the file was handed over.\n"
     + section("Now missing:", news.missing.map(item => describe_item(practice, item)))
-    + remark_sections(practice, news.client, news.remarks)
+    + remark_sections(practice, news.remarks)
 }
 
-fn remark_sections(practice: Practice, client: Name, listed: [Remark]) -> Text {
+fn remark_sections(practice: Practice, listed: [Remark]) -> Text {
   var waived = List<Text>(), held = List<Text>(), duplicates = List<Text>(), tray = List<Text>()
   for remark in listed {
     match remark {
       :waived(need) => waived.push(describe_need(practice, need))
       :held(page) => held.push(describe_stored_page(practice, page))
       :duplicate(page) => duplicates.push(describe_stored_page(practice, page))
-      :in_tray(page) => tray.push(describe_tray_page(practice, client, page))
+      :in_tray(page) => tray.push(describe_tray_page(practice, page))
     }
   }
 
@@ -164,8 +164,8 @@ fn describe_stored_page(practice: Practice, page: PageId) -> Text {
   "{describe_page(practice, label)} (pages/{shelves.file_name(practice.books, page)})"
 }
 
-fn describe_tray_page(practice: Practice, client: Name, page: PageId) -> Text {
-  label = practice.books.accounts[client].tray[page]
+fn describe_tray_page(practice: Practice, page: PageId) -> Text {
+  label = practice.books.tray_labels[page]
   "{describe_page(practice, label)} (unreadable/{shelves.file_name(practice.books, page)})"
 }
 

@@ -30,7 +30,8 @@ pub fn on_file(practice: Practice, checked: Checklist) -> List<Remark> {
 
   claim every page: PageId {
     result.has(:in_tray(page))
-      == (practice.books.account(checked.client).tray.get(page) is some(label)
+      == (practice.books.tray_labels.get(page) is some(label)
+        and label.form.client == checked.client
         and not practice.books.ledger.form_pages.has(label))
   }
 

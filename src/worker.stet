@@ -196,7 +196,7 @@ fn Desk.notify(edit self, checked: Checklist) {
 
   // A page in the tray holds no file, but the rest of its stack may add to the news.
   account = @log.books.account(checked.client)
-  if not @may_have_more(account.pages + account.tray.keys()) {
+  if not @may_have_more(account.pages + account.tray) {
     delivery.send_notice(@folder, @live.lists, edit @log, notice)
   }
 }

@@ -1,0 +1,65 @@
+import ./samples
+import ./waivers
+
+const k1 = Need { original: Name("K-1"), issuer: Name("Oak") }
+
+fn Books.scan(edit self) -> PageId {
+  @apply(:scanned(Scan { source: "a", scanned_at: Moment.epoch(), taken_at: Moment.epoch() }))
+  @scans.size - 1
+}
+
+fn Books.read_page(edit self, client: Str, form: Str, number: Int) {
+  page = @scan()
+  @apply(:identified(page, Reading { client, issuer: "Oak", form, page: number }))
+}
+
+fn Books.give(edit self, page: PageId, client: Str) {
+  @apply(:refiled(page, Fields { client, issuer: none, form: none, page: none }))
+}
+
+fn Books.is_k1_waived(self) -> Bool {
+  waivers.in_force(@ledger, samples.types(), Name("Ann"), @account(Name("Ann")).waivers).has(k1)
+}
+
+test "a page that's refiled as what it is keeps its slot from an earlier duplicate" {
+  var records = Books()
+  for client in ["Bo", "Ann"] { records.read_page(client, "W-2", 1) }
+  records.give(0, "Ann")
+  records.give(1, "ANN")
+  expect records.ledger.places is [:duplicate(_), :in_form(_)]
+  expect records.account(Name("Bo")).pages.is_empty()
+}
+
+test "only a page that has been read and has all four fields can be refiled" {
+  var records = Books()
+  records.read_page("Ann", "W-2", 1)
+  unread = records.scan()
+  expect records.apply(:put_in_tray(unread)) fails OutOfTurn { .. }
+  expect records.give(unread, "Bo") fails OutOfTurn { .. }
+  records.apply(:put_in_tray(0))
+  expect records.give(0, "Bo") fails OutOfTurn { .. }
+}
+
+test "a move ends a waiver by making its form whole, and revives it by taking that away" {
+  var records = Books()
+  records.read_page("Ann", "K-1", 1)
+  records.read_page("Bo", "K-1", 2)
+  records.apply(:waived(Name("Ann"), k1))
+  records.give(1, "Ann")
+  expect not records.is_k1_waived()
+  records.apply(:put_in_tray(each(0, 1)))
+  expect records.is_k1_waived()
+}
+
+test "a waiver of half a correction outlasts a move only if the original stays whole" {
+  has_duplicate = each(false, true)
+  var records = Books()
+  for number in [1, 2] { records.read_page("Ann", "K-1", number) }
+  records.read_page("Ann", "K-1 amended", 1)
+  records.apply(:waived(Name("Ann"), k1))
+  if has_duplicate { records.read_page("Ann", "K-1", 1) }
+  records.give(0, "Bo")
+  expect records.is_k1_waived()
+  records.give(0, "Ann")
+  expect records.is_k1_waived() == has_duplicate
+}
