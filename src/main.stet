@@ -3,11 +3,14 @@ import cli
 import io
 import sockets
 import tasks
+import ./books { Event, Fields }
+import ./mending
 import ./names { Name, Spelling }
 import ./office { Office }
 import ./papers
 import ./practice { Practice }
 import ./reader { Reader }
+import ./shelves
 import ./worker
 
 // Turns scanned pages into clients' tax files.
@@ -22,6 +25,8 @@ type Intake =
   | wait(office: cli.File, client: Spelling, preparer: Spelling)
   // let a file go without a form
   | waive(office: cli.File, client: Spelling, form: Spelling, Waiver)
+  // put right what a page was read as
+  | refile(office: cli.File, page: Text, Refiling)
 
 data Run {
   reader: cli.Setting,    // the helper, which is given one page's path
@@ -46,10 +51,24 @@ data Waiver {
   issuer: Spelling?,  // whose form, if several of that type are missing
 }
 
+data Refiling {
+  client: Spelling?,  // whose page it is
+  issuer: Spelling?,  // who issued its form
+  form: Spelling?,    // the type of its form
+  number: Int?,       // which page of that form it is
+  tray: Bool,         // send it to the tray instead, and drop its fields
+}
+  where not tray or (client is none and issuer is none and form is none and number is none),
+    "--tray takes no other option"
+
 Intake is cli.Cli
 Run is cli.Cli { reader as "--reader PROGRAM" }
 Listing is cli.Cli { only as "--only" }
 Waiver is cli.Cli { issuer as "--issuer NAME" }
+
+Refiling is cli.Cli {
+  client as "--client NAME", issuer as "--issuer NAME", form as "--form TYPE", number as "--page N"
+}
 
 fn work(folder: Office, run: Run) {
   options = worker.Options {
@@ -94,6 +113,36 @@ fn waive(folder: Office, client: Str, form: Str, waiver: Waiver) {
   })
 }
 
+fn refile(folder: Office, name: Str, refiling: Refiling) {
+  mend(folder, view => {
+    page = shelves.find_read_page(folder, view.books, name)
+    Refiling { client, issuer, form, number, tray } = refiling
+    if tray {
+      shelves.make_room_in_tray(folder, view.books, page)
+      return [:put_in_tray(page)]
+    }
+
+    [mending.refile(view, page, Fields { client, issuer, form, page: number })]
+  })
+}
+
+// Saves the events that `choose` returns, and lists the pages that they moved.
+fn mend<E>(folder: Office, choose: fn(Practice) -> List<Event> fails E) {
+  var (lists, journal) = folder.open()
+  var before = List<papers.Position>()
+  journal.decide(books => {
+    shelves.follow_last_refile(folder, books)
+    view = Practice { lists, books }
+    view.check_catalog()
+    before = papers.positions(books)
+    choose(view)
+  })
+
+  report = papers.moved_pages(Practice { lists, books: journal.books }, before)
+  shelves.finish_refile(folder, edit journal)
+  io.write_stdout(report)
+}
+
 fn carry_out(command: Intake) {
   match command {
     :run(top, run) => work(Office { top: top.path() }, run)
@@ -101,6 +150,7 @@ fn carry_out(command: Intake) {
     :pages(top, listing) => show_pages(Office { top: top.path() }, listing)
     :wait(top, client, preparer) => note_wait(Office { top: top.path() }, client, preparer)
     :waive(top, client, form, waiver) => waive(Office { top: top.path() }, client, form, waiver)
+    :refile(top, page, refiling) => refile(Office { top: top.path() }, page, refiling)
   }
 }
 

@@ -24,12 +24,14 @@ fn Books.refile(edit self, page: PageId, fields: Fields) {
   }
 
   @move(page, label)
+  @last_refiled = page
 }
 
 fn Books.put_in_tray(edit self, page: PageId) {
   if not @is_read(page) { fail OutOfTurn { page } }
   @take_out(page)
   @ledger.reject(page, "put there by hand")
+  @last_refiled = page
 }
 
 fn Books.move(edit self, page: PageId, label: Label) {

@@ -3,6 +3,7 @@ import io
 import ./journal { Journal }
 import ./lists { Lists }
 import ./practice { Practice }
+import ./shelves
 
 pub data Office { top: Path }
 
@@ -28,7 +29,8 @@ pub fn Office.read_lists(self) -> Lists {
 // The lists are read first, so that a mistyped folder doesn't get a journal.
 pub fn Office.open(self) -> (Lists, Journal) {
   current = @read_lists()
-  log = Journal.open(@file("journal"))
+  var log = Journal.open(@file("journal"))
+  shelves.finish_refile(self, edit log)
   Practice { lists: current, books: log.books }.check_catalog()
   (current, log)
 }

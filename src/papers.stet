@@ -1,8 +1,9 @@
 // The reports and letters that people read.
 import unicode
 import ./assembly
+import ./books { Books }
 import ./checklist { Checklist, CompleteFile, Need }
-import ./ledger { FormId, Label, PageId }
+import ./ledger { FormId, Label, PageId, Place }
 import ./letters { Item }
 import ./names { Name }
 import ./notices { Notice }
@@ -53,27 +54,50 @@ fn tray_count(practice: Practice, client: Name) -> Text {
 
 pub type Pile = form | duplicate | unreadable | unread
 
+fn pile_of(place: Place) -> Pile {
+  match place {
+    :in_form(_) => :form
+    :duplicate(_) => :duplicate
+    :unreadable(_) => :unreadable
+    :unread => :unread
+  }
+}
+
 // Lists every page with its place, or only those in one pile.
 pub fn pages(practice: Practice, only: Pile?) -> Text {
+  page_table(practice, page => only is none or only == pile_of(practice.books.ledger.places[page]))
+}
+
+// What a move may change of a page.
+pub data Position { pile: Pile, label: Label? }
+
+pub fn positions(records: Books) -> List<Position> {
+  places = records.ledger.places
+  List.filled_by(places.size, page => Position {
+    pile: pile_of(places[page]),
+    label: records.label(page),
+  })
+}
+
+pub fn moved_pages(practice: Practice, before: [Position]) -> Text {
+  after = positions(practice.books)
+  page_table(practice, page => after[page] != before[page])
+}
+
+fn page_table(practice: Practice, is_listed: fn(PageId) -> Bool) -> Text {
   var rows: List<List<Text>> = [["PAGE", "SCANNED AS", "PLACE", "WHAT"]]
   for page, place in practice.books.ledger.places {
-    (pile, what) = match place {
+    if not is_listed(page) { continue }
+    what: Text = match place {
       :in_form(label) if is_replaced(practice, label.form) =>
-        (Pile.form, "{describe_owned_page(practice, label)} (replaced)")
-      :in_form(label) => (Pile.form, describe_owned_page(practice, label))
-      :duplicate(label) => (Pile.duplicate, describe_owned_page(practice, label))
-      :unreadable(reason) => (Pile.unreadable, copy reason)
-      :unread => (Pile.unread, Text())
+        "{describe_owned_page(practice, label)} (replaced)"
+      :in_form(label) | :duplicate(label) => describe_owned_page(practice, label)
+      :unreadable(reason) => reason
+      :unread => ""
     }
 
-    if only is none or only == pile {
-      rows.push([
-        shelves.file_name(practice.books, page),
-        practice.books.scans[page].source,
-        pile.name,
-        what,
-      ])
-    }
+    name = shelves.file_name(practice.books, page)
+    rows.push([name, practice.books.scans[page].source, pile_of(place).name, what])
   }
 
   unicode.format_table(rows, [])

@@ -64,3 +64,13 @@ pub fn files_in(folder: Str) -> List<Text> {
   paths = main_host().edit_disk(disk => disk.files.keys())
   paths.filter_map(path => copy path.strip_prefix("o/{folder}/")).sorted()
 }
+
+// Runs a command that moves pages, and returns each row that it prints, without its scanner's name.
+pub fn moved(command: Str) -> List<Text> {
+  outcome = run_command(command)
+  expect outcome.exit_code == 0 and outcome.stdout.starts_with("PAGE")
+  outcome.stdout.lines()[1..].map(row => {
+    words = row.words().list()
+    "{words[0]} {words[2..].join(" ")}"
+  })
+}

@@ -1,4 +1,5 @@
 // Moves each page's file from its scanner to pages/, and from there to the tray if it's unreadable.
+// A refile may move it either way between those two.
 //
 // A move is recorded in the journal before it's made, so that `recover` can finish it after a
 // crash.
@@ -27,6 +28,10 @@ pub fn page_path(folder: Office, records: Books, page: PageId) -> Path {
   "{folder.room(:pages)}/{file_name(records, page)}"
 }
 
+fn tray_path(folder: Office, records: Books, page: PageId) -> Path {
+  "{folder.room(:unreadable)}/{file_name(records, page)}"
+}
+
 pub fn take_in(folder: Office, edit log: Journal, sheets: [Sheet]) {
   taken_at = Clock.now()
   first = log.books.scans.size
@@ -49,11 +54,52 @@ pub fn reject(
   var events: List<Event> = [:rejected(page, reason)]
   if reading is some(answer) { events.push(:labeled(page, answer)) }
   log.record(events)
-  move_to_tray(folder, log.books, page)
+  settle(folder, edit log, page)
   Log.line("page {page} is unreadable: {reason}")
 }
 
+// Fails unless the name is that of a page that has been read, and whose file is still here.
+pub fn find_read_page(folder: Office, records: Books, name: Str) -> PageId {
+  page = page_named(records, name) else fail error.other("there's no page {name}")
+  if not records.is_read(page) { fail error.other("page {name} hasn't been read yet") }
+  if not io.exists(page_path(folder, records, page))
+      and not io.exists(tray_path(folder, records, page)) {
+    fail error.other("the file of page {name} is gone")
+  }
+
+  page
+}
+
+fn page_named(records: Books, name: Str) -> PageId? {
+  page = try PageId.of(try name.cut('.').0.to_int())
+  if page < records.scans.size and file_name(records, page) == name { page } else { none }
+}
+
+// Fails if another file has the page's name in the tray.
+pub fn make_room_in_tray(folder: Office, records: Books, page: PageId) {
+  io.make_folders(folder.room(:unreadable))
+  if has_two_files(folder, records, page) {
+    fail unknown_page(file_name(records, page), :unreadable)
+  }
+}
+
+// Has the file of the last refiled page follow it, in case that command was stopped first.
+pub fn finish_refile(folder: Office, edit log: Journal) {
+  if log.books.last_refiled is none { return }
+  log.decide(records => {
+    follow_last_refile(folder, records)
+    []
+  })
+}
+
+// The same, for a caller who has the journal's turn. Each refile begins with this, so no earlier
+// one can be unfinished.
+pub fn follow_last_refile(folder: Office, records: Books) {
+  if records.last_refiled is some(page) { shelve(folder, records, page) }
+}
+
 pub fn recover(folder: Office, edit log: Journal) {
+  in_tray = Set.of(io.list_names(folder.room(:unreadable)))
   stored = Set.of(io.list_names(folder.room(:pages)))
   for name in stored {
     if name.cut('.').0.to_int() is some(page) and page >= log.books.scans.size {
@@ -62,15 +108,16 @@ pub fn recover(folder: Office, edit log: Journal) {
   }
 
   for page in 0..log.books.scans.size {
-    is_stored = stored.has(file_name(log.books, page))
+    name = file_name(log.books, page)
+    is_stored = stored.has(name)
     match log.books.ledger.places[page] {
       :unread => if is_stored {
         remove_leftover(folder, log.books, page)
       } else {
         fetch(folder, edit log, page)
       }
-      :unreadable(_) => if is_stored { move_to_tray(folder, log.books, page) }
-      :in_form(_) | :duplicate(_) => {}
+      :unreadable(_) => if is_stored { settle(folder, edit log, page) }
+      :in_form(_) | :duplicate(_) => if in_tray.has(name) { settle(folder, edit log, page) }
     }
   }
 }
@@ -106,16 +153,33 @@ fn fetch(folder: Office, edit log: Journal, page: PageId) {
   }
 }
 
-fn move_to_tray(folder: Office, records: Books, page: PageId) {
-  stored = page_path(folder, records, page)
-  if not io.exists(stored) { return }  // That's why it's unreadable.
-  name = file_name(records, page)
-  in_tray: Path = "{folder.room(:unreadable)}/{name}"
-  if io.exists(in_tray) and not io.is_same_file(stored, in_tray) {
-    fail unknown_page(name, :unreadable)
-  }
+// Takes a turn at the journal, so that nobody refiles the page while its file is being moved.
+fn settle(folder: Office, edit log: Journal, page: PageId) {
+  log.decide(records => {
+    shelve(folder, records, page)
+    []
+  })
+}
 
-  io.make_folders(folder.room(:unreadable))
-  io.rename(stored, in_tray)
-  io.remove(stored)  // A rename does nothing if a crash has left the file under both names.
+// Puts a page's file where the books say, unless it's there already or is gone.
+fn shelve(folder: Office, records: Books, page: PageId) {
+  (stored, in_tray) = (page_path(folder, records, page), tray_path(folder, records, page))
+  if records.ledger.places[page] is :unreadable(_) {
+    if not io.exists(stored) { return }
+    make_room_in_tray(folder, records, page)
+    move(stored, in_tray)
+  } else if io.exists(in_tray) and not has_two_files(folder, records, page) {
+    move(in_tray, stored)
+  }
+}
+
+// Then the one in pages/ is the page's, and the one in the tray is from before a journal's restore.
+fn has_two_files(folder: Office, records: Books, page: PageId) -> Bool {
+  (stored, in_tray) = (page_path(folder, records, page), tray_path(folder, records, page))
+  io.exists(stored) and io.exists(in_tray) and not io.is_same_file(stored, in_tray)
+}
+
+fn move(from: Path, to: Path) {
+  io.rename(from, to)
+  io.remove(from)  // A rename does nothing if a crash has left the file under both names.
 }
