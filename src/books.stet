@@ -62,6 +62,7 @@ pub type Books {
   pub readonly awaited_by: Map<Name, Name> = Map(),  // From a client to a preparer.
   pub readonly deliveries: List<Text> = [],
   pub readonly spellings: Spellings,
+  pub readonly mends: Size = 0,               // How often a person has put readings right.
   pub readonly last_refiled: PageId? = none,  // Its file may not have followed it yet.
 }
   // Every scanned page has a place in the ledger.

@@ -3,6 +3,7 @@
 //
 // A delivery is made whole in staging/, then recorded in the journal, and then renamed into place.
 // So after a crash, one that's recorded and still staged has to be moved, and any other is dropped.
+// One is also dropped if someone moves a page while it's being made, since it may then be wrong.
 import io
 import ./books { Books, Event, Handover }
 import ./checklist { Checklist, CompleteFile }
@@ -32,18 +33,28 @@ pub fn hand_over(
   view = Practice { lists, books: log.books }
   listed = remarks.on_file(view, file.checklist)
   io.save("{staged}/cover.txt", papers.cover(view, file, listed))
-  for form_index, form in file.forms() {
-    title = "{(form_index + 1).zero_pad(2)}-{form.id.form_type.slug()}-{form.id.issuer.slug()}"
-    for page_index, slot in form.pages {
-      page = slot else panic("a complete file has only whole forms")
-      name = "{title}-p{(page_index + 1).zero_pad(2)}{shelves.extension(log.books.scans[page])}"
-      io.copy_file(shelves.page_path(folder, log.books, page), "{staged}/{name}")
-    }
+  copy_pages(folder, log.books, file, staged) catch e {
+    // A refile may have taken a page's file to the tray.
+    known = log.books.mends
+    log.catch_up()
+    if log.books.mends == known { fail e }
+    return drop_staged(folder, log.books)
   }
 
   client = file.checklist.client
   destination = "ready/{handover.preparer.slug()}/{number.zero_pad(4)}-{client.slug()}"
   commit(folder, edit log, [:released(client, handover), :covered(client, listed)], destination)
+}
+
+fn copy_pages(folder: Office, records: Books, file: CompleteFile, staged: Path) {
+  for form_index, form in file.forms() {
+    title = "{(form_index + 1).zero_pad(2)}-{form.id.form_type.slug()}-{form.id.issuer.slug()}"
+    for page_index, slot in form.pages {
+      page = slot else panic("a complete file has only whole forms")
+      name = "{title}-p{(page_index + 1).zero_pad(2)}{shelves.extension(records.scans[page])}"
+      io.copy_file(shelves.page_path(folder, records, page), "{staged}/{name}")
+    }
+  }
 }
 
 pub fn send_request(folder: Office, lists: Lists, edit log: Journal, checked: Checklist) {
@@ -70,16 +81,23 @@ pub fn send_notice(folder: Office, lists: Lists, edit log: Journal, notice: Noti
 
 pub fn recover(folder: Office, records: Books) {
   if io.exists(staged_path(folder, records.deliveries.size)) { publish_last(folder, records) }
+  drop_staged(folder, records)
+}
+
+fn drop_staged(folder: Office, records: Books) {
   io.remove_tree(staged_path(folder, records.deliveries.size + 1))
 }
 
 fn staged_path(folder: Office, number: Int) -> Path { "{folder.room(:staging)}/{number}" }
 
 fn commit(folder: Office, edit log: Journal, events: [Event], destination: Str) {
-  claim before publish_last(_, _) { Journal.record returned _ }
+  claim before publish_last(_, _) { Journal.record_unless_mended returned true }
 
-  log.record(events + [:delivered(destination)])
-  publish_last(folder, log.books)
+  if log.record_unless_mended(events + [:delivered(destination)]) {
+    publish_last(folder, log.books)
+  } else {
+    drop_staged(folder, log.books)
+  }
 }
 
 fn publish_last(folder: Office, records: Books) {

@@ -40,6 +40,13 @@ pub fn Journal.catch_up(edit self) { @record([]) }
 
 pub fn Journal.record(edit self, events: [Event]) { @decide(_ => copy events) }
 
+// Saves nothing and returns false if someone has moved pages since the books were last read.
+pub fn Journal.record_unless_mended(edit self, events: [Event]) -> Bool {
+  known = @books.mends
+  @decide(records => if records.mends == known { copy events } else { [] })
+  @books.mends == known
+}
+
 // Saves the events that `choose` returns. Nobody else can change the books in between.
 pub fn Journal.decide<E>(edit self, choose: fn(Books) -> List<Event> fails E) {
   var log = io.open_appender(@path, @bookmark.take())

@@ -29,6 +29,12 @@ pub fn LiveLists.load(folder: Office, records: Books) -> LiveLists {
 
 pub fn LiveLists.is_current(self) -> Bool { @freshness is :current }
 
+// A refile goes by the lists on disk, which may have a page that these lack.
+pub fn LiveLists.check_against(edit self, records: Books) {
+  if not @is_current() { return }
+  Practice { lists: @lists, books: records }.check_catalog() catch _ { @freshness = :settling }
+}
+
 // Fails only once for the same trouble, but keeps trying, since not every trouble ends with an
 // edit.
 pub fn LiveLists.refresh(edit self, folder: Office, records: Books) {

@@ -24,6 +24,7 @@ fn Books.refile(edit self, page: PageId, fields: Fields) {
   }
 
   @move(page, label)
+  @mends += 1
   @last_refiled = page
 }
 
@@ -31,6 +32,7 @@ fn Books.put_in_tray(edit self, page: PageId) {
   if not @is_read(page) { fail OutOfTurn { page } }
   @take_out(page)
   @ledger.reject(page, "put there by hand")
+  @mends += 1
   @last_refiled = page
 }
 

@@ -1,6 +1,9 @@
 // How `refile` moves a page and its file.
+import tasks
 import server/scenarios { CommandResult, check_all_or_nothing, check_concurrent, read_file }
-import server/scenarios { remove_file, run_command, start_command, wait, write_file }
+import server/scenarios { main_host, remove_file, run_command, start_command, wait, write_file }
+import ./books { Fields }
+import ./journal { Journal }
 import ./samples
 import ./scene { files_in, in_office, moved, run, run_once, scan, status }
 
@@ -119,4 +122,59 @@ test "whatever fails, a page and its file are refiled wholly or not at all" {
 test "two refiles of one page act as if one ran after the other" {
   set_time_limit(120s)
   after_reading(() => check_concurrent(out_of_tray, "refile o 000003.png --tray"))
+}
+
+test "a running worker waits for the forms.csv that a page was refiled by" {
+  (row, page) = each(("K-1,3,,", "K-1 --page 3"), ("K-1,2,,\n1099-DIV,1,,", "1099-DIV"))
+  in_office(() => {
+    expect run_command("wait o Ann Pat").exit_code == 0
+    scan("a", ["Ann/Acme/W-2/1", "Bo/Oak/K-1/1", "Bo/Oak/K-1/2", "Bo/Oak/W-2/1"])
+    worker = start_command(run)
+    wait(30s)
+    write_file("o/forms.csv", samples.forms_csv.replace("K-1,2,,", row))
+    _ = moved("refile o 000003.png --client Ann --form {page}")
+    for name in ["000001.png", "000002.png"] { _ = moved("refile o {name} --client Ann") }
+    wait(30s)
+    expect files_in("ready/pat/0001-ann").size == 5 and worker.wait_for_exit(1s) is none
+  })
+}
+
+test "a running worker moves the file of a refile that was killed first" {
+  in_office(() => {
+    scan("a", ["Bo/Acme/W-2/1", "doodle"])
+    _ = start_command(run)
+    wait(30s)
+    main_host().run_function(() => {
+      var log = Journal.open("o/journal")
+      log.record([:refiled(1, Fields { client: "Bo", issuer: "Elm", form: "W-2", page: 1 })])
+    })
+
+    wait(5s)
+    expect files_in("unreadable").is_empty()
+    expect read_file("o/ready/sam/0001-bo/02-w-2-elm-p01.png") == "doodle"
+  })
+}
+
+test "people can refile while the worker hands over the same pages" {
+  set_time_limit(120s)
+  in_office(() => {
+    scan("a", ["Bo/Acme/W-2/1", "Ann/Elm/W-2/1", "doodle"])
+    run_once("--readers 1")
+    _ = moved("refile o 000001.png --client Bo")
+    commands: List<(Duration, Text)> = [
+      (0s, "{run} --once"),
+      (2s, "refile o 000001.png --tray"),
+      (2s, "refile o 000002.png --client Bo --issuer Elm --form W-2 --page 1"),
+    ]
+    results = simulate(only: [], () => tasks.map(commands, ((delay, command)) => {
+      wait(delay)
+      run_command(command)
+    }))
+
+    expect results.all(result => result.exit_code == 0)
+    expect files_in("unreadable") == ["000001.png"] and files_in("staging").is_empty()
+    run_once()
+    last = files_in("ready").filter(name => name.ends_with(".png")).last() else panic("it's due")
+    expect read_file("o/ready/{last}") == "doodle"
+  })
 }

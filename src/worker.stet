@@ -103,6 +103,7 @@ type Desk {
   awaited: Awaited = Map(),
   holds: Map<Name, Hold> = Map(),
   busy_readers: Size = 0,
+  mends_followed: Size = 0,
   watch: outage.Watch = outage.Watch(),
   // Pages that forms.csv didn't have. They stay unread until it's known that no edit is pending.
   unlisted: List<(PageId, Reading)> = [],
@@ -124,7 +125,7 @@ fn Desk.work(edit self) {
   while not tasks.is_canceled() {
     if Clock.monotonic() >= next_round {
       has_more = @do_round()
-      if @options.once and @has_read_everything() and @live.is_current() { break }
+      if @options.once and not has_more and @has_read_everything() and @live.is_current() { break }
       next_round = Clock.monotonic() + if has_more { 0s } else { round_interval }
     }
 
@@ -136,12 +137,14 @@ fn Desk.work(edit self) {
   queue.close(jobs)
 }
 
-// Returns whether the scanners may have more finished pages.
+// Returns whether the scanners may have more finished pages, or pages have been moved meanwhile.
 fn Desk.do_round(edit self) -> Bool {
   first = @log.books.scans.size
   sheets = @scanners.poll(pages_per_round)
   shelves.take_in(@folder, edit @log, sheets)  // This also hears of new waits and waivers.
   @queue_pages_from(first)
+  @follow_mends()
+  mends = @log.books.mends
 
   @live.refresh(@folder, @log.books) catch e {
     if @options.once { fail e }
@@ -157,12 +160,24 @@ fn Desk.do_round(edit self) -> Bool {
   @awaited.clear()
   for client in @log.books.awaited_by.keys() { @recount(client) }
 
-  sheets.size == pages_per_round
+  sheets.size == pages_per_round or @log.books.mends != mends
+}
+
+// Any turn at the journal may bring news of moved pages. Nothing may go out until their files have
+// followed them, and the lists have their slots.
+fn Desk.follow_mends(edit self) {
+  if @log.books.mends == @mends_followed { return }
+  shelves.finish_refile(@folder, edit @log)
+  @live.check_against(@log.books)
+  @mends_followed = @log.books.mends
 }
 
 fn Desk.practice(self) -> Practice { Practice { lists: @live.lists, books: @log.books } }
 
 fn Desk.review(edit self, client: Name) {
+  @follow_mends()
+  if not @live.is_current() { return }
+
   is_awaited = @log.books.awaited_by.has(client)
   earlier_hold = @holds.swap_remove(client)
   match @practice().standing(client) {
@@ -318,6 +333,12 @@ fn Desk.judge_unlisted(edit self) {
 // Notes how many pages the client's file lacks, if a preparer is waiting for it.
 fn Desk.recount(edit self, client: Name) {
   if not @log.books.awaited_by.has(client) or not @live.lists.clients.has(client) { return }
+
+  // A page may have been refiled as a type that has only just been added to forms.csv.
+  if @log.books.ledger.forms_of(client).any(id => not @live.lists.types.has(id.form_type)) {
+    return
+  }
+
   match @practice().standing(client) {
     :incomplete(checked) => @awaited[client] = @practice().pages_missing(checked)
     :due(_, _) => @awaited[client] = 0
