@@ -31,7 +31,7 @@
 - An awaited file doesn't wait for other stacks, even though one of them may have a correction.
 - A file whose pages or preparer change after a handover is handed over again, in a new folder. So is a complete file that has a withdrawn page, even with the same pages, or whose preparer was told of a withdrawal that has since been undone.
 - A page of the last handover is withdrawn while it isn't in the slot that it had then, even if it's that slot's duplicate. The next cover lists it, whether or not a notice has. A move that's undone before the preparer is told brings nothing.
-- If a handed-over file isn't due again, but lacks a form or its cover would have a new line under any heading but `Forms:`, the preparer of the last handover gets a notice of just what's new. Nothing is told twice for one handover, except that a form is missing again after a notice of its waiver, since the preparer last heard that it was waived. A page that a move has given other fields makes a new line. A form that lacks fewer pages than before isn't news, but half of a later edition is.
+- If a handed-over file isn't due again, but lacks a form or its cover would have a new line under any heading but `Forms:`, the preparer of the last handover gets a notice of just what's new. Nothing is told twice for one handover, except that a form is missing again after a notice of its waiver, since the preparer last heard that it was waived. A page that a move has given other fields makes a new line, except under `Withdrawn:`. A form that lacks fewer pages than before isn't news, but half of a later edition is.
 - A notice is held as an awaited file is. For a notice, a page in the tray that names the client counts as one of their own, so that one stack brings one notice.
 - Where the journal has a handover but not its cover, as older ones do, the cover is taken to have listed just the waivers and duplicates of that moment. A page that such a journal put in the tray names no client.
 - The preparer who last waited for a file keeps it for the season.

@@ -41,8 +41,11 @@ pub type Event =
 
 pub Event is Json { is_saved = true }
 
+// A remark, with the fields that it shows of its page. Once those change, it's another line.
+pub data Line { remark: Remark, label: Label? }
+
 // What a preparer has heard of a file, from the cover of its last handover and the notices since.
-pub data Told { remarks: Set<Remark> = Set(), gaps: List<Gap> = [] }
+pub data Told { lines: Set<Line> = Set(), gaps: List<Gap> = [] }
 
 // What has happened to one client.
 pub data Account {
@@ -50,6 +53,7 @@ pub data Account {
   tray: List<PageId> = [],   // The rejected pages that name this client.
   waivers: List<Waiver> = [],
   last_handover: Handover? = none,
+  handed_as: Map<PageId, Label> = Map(),  // The slot that each page of that handover had then.
   told: Told = Told {},
   requested: List<Gap> = [],
 }
@@ -98,7 +102,9 @@ pub data OutOfTurn { page: PageId }
 
 pub fn Books.new() -> Books { Books { ledger: Ledger(), spellings: Spellings() } }
 
-pub fn Books.account(self, client: Name) -> Account { @accounts.get(client) else Account {} }
+const new_account = Account {}
+
+pub fn Books.account(self, client: Name) -> read Account { @accounts.get(client) else new_account }
 
 // Returns the client's pages in the tray, except those that another scan has made up for.
 pub fn Books.in_tray(self, client: Name) -> List<PageId> {
@@ -110,6 +116,17 @@ pub fn Books.in_tray(self, client: Name) -> List<PageId> {
 pub fn Books.label(self, page: PageId) -> Label? {
   place = try @ledger.places.get(page)
   place.slot() else @tray_labels.get(page)
+}
+
+pub fn Books.line(self, remark: Remark) -> Line {
+  match remark {
+    :held(page) | :duplicate(page) | :in_tray(page) => Line { remark, label: @label(page) }
+    :waived(_) | :withdrawn(_) => Line { remark, label: none }
+  }
+}
+
+pub fn Books.has_told(self, client: Name, remark: Remark) -> Bool {
+  @account(client).told.lines.has(@line(remark))
 }
 
 pub fn Books.apply(edit self, event: Event) {
@@ -189,23 +206,27 @@ pub fn Books.apply(edit self, event: Event) {
 
   claim every client: Name {
     if event is :released(named, handover) and named == client {
-      @account(client).last_handover == handover
+      @account(client).last_handover == handover and every page: PageId {
+        @account(client).handed_as.get(page)
+          == if handover.pages.has(page) { @label(page) } else { none }
+      }
     } else {
       @account(client).last_handover == (old self).account(client).last_handover
+        and @account(client).handed_as == (old self).account(client).handed_as
     }
   }
 
-  // What a preparer has been told starts afresh with each cover, and grows by each notice.
+  // What a preparer has been told starts afresh with each cover, and grows by each notice. What a
+  // cover withdraws was in the handover before, so it's news if it's withdrawn from this one too.
   claim if event is :covered(client, listed) {
     @account(client).told.gaps.is_empty() and every remark: Remark {
-      @account(client).told.remarks.has(remark) == listed.has(remark)
+      @has_told(client, remark) == (listed.has(remark) and remark is not :withdrawn(_))
     }
   }
 
   claim if event is :notified(client, _, listed) {
     every remark: Remark {
-      @account(client).told.remarks.has(remark)
-        == (listed.has(remark) or (old self).account(client).told.remarks.has(remark))
+      @has_told(client, remark) == (listed.has(remark) or (old self).has_told(client, remark))
     }
   }
 
@@ -267,20 +288,22 @@ pub fn Books.apply(edit self, event: Event) {
     }
     :awaited(client, preparer) => @awaited_by[client] = @spellings.learn(preparer)
     :released(client, handover) => {
+      (told, handed_as) = (@told_by_cover(@old_remarks(client)), @labels_of(handover.pages))
       edit account = @accounts.get_or_insert(client, Account {})
-      account.told = told_by_old_cover(account, @ledger)
-      account.last_handover = handover
+      (account.last_handover, account.handed_as, account.told) = (handover, handed_as, told)
     }
-    :covered(client, listed) => @accounts.get_or_insert(client, Account {}).told = Told {
-      remarks: Set.of(listed),
+    :covered(client, listed) => {
+      told = @told_by_cover(listed)
+      @accounts.get_or_insert(client, Account {}).told = told
     }
     :notified(client, gaps, listed) => {
+      lines = listed.map(remark => @line(remark))
       edit told = @accounts.get_or_insert(client, Account {}).told
 
       // Once a form is known to be waived, it's news again if it reopens the file.
       told.gaps.retain(gap => not listed.has(:waived(gap.need)))
       told.gaps.extend(gaps)
-      told.remarks.extend(listed)
+      told.lines.extend(lines)
     }
     :requested(client, gaps) => @accounts.get_or_insert(client, Account {}).requested.extend(gaps)
     :delivered(destination) => @deliveries.push(destination)
@@ -301,12 +324,30 @@ fn Books.label_in_tray(edit self, page: PageId, label: Label) {
   @accounts.get_or_insert(label.form.client, Account {}).tray.push(page)
 }
 
+fn Books.labels_of(self, pages: [PageId]) -> Map<PageId, Label> {
+  claim every page: PageId {
+    result.get(page) == if pages.has(page) { @label(page) } else { none }
+  }
+
+  var labels = Map<PageId, Label>()
+  for page in pages {
+    if @label(page) is some(label) { labels[page] = label }
+  }
+
+  labels
+}
+
+fn Books.told_by_cover(self, listed: [Remark]) -> Told {
+  lasting = listed.filter(remark => remark is not :withdrawn(_))
+  Told { lines: Set.of(lasting.map(remark => @line(remark))) }
+}
+
 // Older journals have no `covered` after a handover. Their covers listed waivers and duplicates.
-fn told_by_old_cover(account: Account, pages: Ledger) -> Told {
-  duplicates = account.pages.filter(page => pages.places[page] is :duplicate(_))
-  listed = account.waivers.map(waiver => Remark.waived(waiver.need))
+fn Books.old_remarks(self, client: Name) -> List<Remark> {
+  account = @account(client)
+  duplicates = account.pages.filter(page => @ledger.places[page] is :duplicate(_))
+  account.waivers.map(waiver => Remark.waived(waiver.need))
     + duplicates.map(page => Remark.duplicate(page))
-  Told { remarks: Set.of(listed) }
 }
 
 fn label_of(reading: Reading, edit spellings: Spellings) -> Label {

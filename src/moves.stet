@@ -55,7 +55,43 @@ fn Books.take_out(edit self, page: PageId) {
   }
 }
 
+pub fn Books.withdrawn(self, client: Name) -> List<PageId> {
+  claim every page: PageId { result.has(page) == @is_withdrawn(client, page) }
+
+  handed_as = @account(client).handed_as
+  handed_as.keys().filter(page => @ledger.find(handed_as[page]) != page)
+}
+
+// Returns whether the preparer has just this file, and no reason to doubt it.
+pub fn Books.has_handed_over(self, client: Name, handover: Handover) -> Bool {
+  claim result == @stands_as_handed(client, handover)
+
+  account = @account(client)
+  last = account.last_handover else return false
+
+  // A form that's moved away and back comes later in the file.
+  has_same_pages = last.pages == handover.pages or Set.of(last.pages) == Set.of(handover.pages)
+  last.preparer == handover.preparer
+    and has_same_pages
+    and @withdrawn(client).is_empty()
+    and not account.told.lines.any(line => line.remark is :withdrawn(_))
+}
+
 // The terms of the claims.
+
+pub spec fn Books.is_withdrawn(self, client: Name, page: PageId) -> Bool {
+  @account(client).handed_as.get(page) is some(label)
+    and @ledger.places.get(page) != :in_form(label)
+}
+
+pub spec fn Books.stands_as_handed(self, client: Name, handover: Handover) -> Bool {
+  @account(client).last_handover is some(last)
+    and last.preparer == handover.preparer
+    and (every page: PageId {
+      last.pages.has(page) == handover.pages.has(page) and not @is_withdrawn(client, page)
+    })
+    and every line in @account(client).told.lines { line.remark is not :withdrawn(_) }
+}
 
 spec fn moved_by(event: Event) -> PageId? {
   if event is :refiled(page, _) | :put_in_tray(page) { page } else { none }

@@ -23,7 +23,8 @@ pub fn news(practice: Practice, checked: Checklist) -> Notice? {
   claim if before.last_handover is not none {
     every remark: Remark {
       (result is some(notice) and notice.remarks.has(remark))
-        == (remarks.on_file(practice, checked).has(remark) and not before.told.remarks.has(remark))
+        == (remarks.on_file(practice, checked).has(remark)
+          and not practice.books.has_told(checked.client, remark))
     }
   }
 
@@ -52,7 +53,7 @@ pub fn news(practice: Practice, checked: Checklist) -> Notice? {
     missing: letters.items(practice.lists.types, checked)
       .filter(item => item.is_new(account.told.gaps, checked.missing)),
     remarks: remarks.on_file(practice, checked)
-      .filter(remark => not account.told.remarks.has(remark)),
+      .filter(remark => not practice.books.has_told(checked.client, remark)),
   }
 
   if notice.missing.is_empty() and notice.remarks.is_empty() { none } else { notice }

@@ -7,6 +7,7 @@ import ./ledger { FormId, Label, PageId, Place }
 import ./letters { Item }
 import ./names { Name }
 import ./notices { Notice }
+import ./office { Room }
 import ./practice { Practice }
 import ./remarks { Remark }
 import ./shelves
@@ -119,28 +120,34 @@ pub fn cover(practice: Practice, file: CompleteFile, listed: [Remark]) -> Text {
 
   text
     + section("Forms:", file.forms().map(form => describe_form(practice, form.id)))
-    + remark_sections(practice, listed)
+    + remark_sections(practice, client, listed)
 }
 
 pub fn notice(practice: Practice, news: Notice) -> Text {
   "Notice about the tax file of {practice.spell(news.client)}, for {practice.spell(news.preparer)}\n"
     + "This is new since the file was handed over.\n"
     + section("Now missing:", news.missing.map(item => describe_item(practice, item)))
-    + remark_sections(practice, news.remarks)
+    + remark_sections(practice, news.client, news.remarks)
 }
 
-fn remark_sections(practice: Practice, listed: [Remark]) -> Text {
+fn remark_sections(practice: Practice, client: Name, listed: [Remark]) -> Text {
   var waived = List<Text>(), held = List<Text>(), duplicates = List<Text>(), tray = List<Text>()
+  var withdrawn = List<Text>()
   for remark in listed {
     match remark {
       :waived(need) => waived.push(describe_need(practice, need))
       :held(page) => held.push(describe_stored_page(practice, page))
       :duplicate(page) => duplicates.push(describe_stored_page(practice, page))
-      :in_tray(page) => tray.push(describe_tray_page(practice, page))
+      :in_tray(page) => tray.push(describe_stored_page(practice, page))
+      :withdrawn(page) => {
+        label = practice.books.account(client).handed_as[page]
+        withdrawn.push(describe_page_as(practice, page, label))
+      }
     }
   }
 
-  section("Waived:", waived)
+  section("Withdrawn:", withdrawn)
+    + section("Waived:", waived)
     + section("Held for waived forms:", held)
     + section("Set aside as duplicates:", duplicates)
     + section("In the tray:", tray)
@@ -183,14 +190,18 @@ fn describe_page(practice: Practice, label: Label) -> Text {
 }
 
 fn describe_stored_page(practice: Practice, page: PageId) -> Text {
-  :in_form(label) | :duplicate(label) =
-    practice.books.ledger.places[page] else panic("an account has only pages that were filed")
-  "{describe_page(practice, label)} (pages/{shelves.file_name(practice.books, page)})"
+  label = practice.books.label(page) else panic("an account has only pages that have fields")
+  describe_page_as(practice, page, label)
 }
 
-fn describe_tray_page(practice: Practice, page: PageId) -> Text {
-  label = practice.books.tray_labels[page]
-  "{describe_page(practice, label)} (unreadable/{shelves.file_name(practice.books, page)})"
+fn describe_page_as(practice: Practice, page: PageId, label: Label) -> Text {
+  room: Room = if practice.books.ledger.places[page] is :unreadable(_) {
+    :unreadable
+  } else {
+    :pages
+  }
+
+  "{describe_page(practice, label)} ({room.name}/{shelves.file_name(practice.books, page)})"
 }
 
 fn describe_owned_page(practice: Practice, label: Label) -> Text {

@@ -84,10 +84,10 @@ pub fn Practice.standing(self, client: Name) -> Standing {
   }
 
   // It goes to whoever last waited for it, or else to last year's preparer. It goes out again
-  // exactly when that or its pages have changed.
+  // exactly when that or its pages have changed, or a page is withdrawn or was said to be.
   claim if result is :due(_, handover) | :handed_over(_, handover) {
     handover.preparer == (@books.awaited_by.get(client) else @lists.clients[client].preparer)
-      and (result is :due(_, _)) == (@books.account(client).last_handover != handover)
+      and (result is :due(_, _)) == not @books.stands_as_handed(client, handover)
   }
 
   checked = @checklist(client)
@@ -115,7 +115,7 @@ pub fn Practice.standing(self, client: Name) -> Standing {
   }
 
   handover = Handover { preparer: @preparer(client), pages: file.pages() }
-  if @books.account(client).last_handover == handover {
+  if @books.has_handed_over(client, handover) {
     :handed_over(file, handover)
   } else {
     :due(file, handover)

@@ -1,5 +1,5 @@
-// What a cover says about a file besides its forms: what was waived, and the client's paper that
-// isn't handed over.
+// What a cover says about a file besides its forms: what was waived, what's withdrawn, and the
+// client's paper that isn't handed over.
 import ./checklist { Checklist, Need }
 import ./ledger { PageId }
 import ./practice { Practice }
@@ -10,6 +10,7 @@ pub type Remark =
   // What looks like a second scan may be a second form, which only a person can tell.
   | duplicate(PageId)
   | in_tray(PageId)
+  | withdrawn(PageId)  // It has left the slot that it was last handed over in.
 
 // Returns the remarks that the file's cover would have now, whether or not the file is complete.
 pub fn on_file(practice: Practice, checked: Checklist) -> List<Remark> {
@@ -35,8 +36,13 @@ pub fn on_file(practice: Practice, checked: Checklist) -> List<Remark> {
         and not practice.books.ledger.form_pages.has(label))
   }
 
+  claim every page: PageId {
+    result.has(:withdrawn(page)) == practice.books.is_withdrawn(checked.client, page)
+  }
+
   pages = practice.books.account(checked.client).pages
-  checked.excused.map(need => Remark.waived(need))
+  practice.books.withdrawn(checked.client).map(page => Remark.withdrawn(page))
+    + checked.excused.map(need => Remark.waived(need))
     + pages.filter_map(page => on_page(practice, checked, page))
     + practice.books.in_tray(checked.client).map(page => Remark.in_tray(page))
 }
