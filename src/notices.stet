@@ -1,5 +1,5 @@
 // Works out what has happened to a handed-over file that its preparer hasn't been told.
-import ./books { Event }
+import ./books { Books, Event }
 import ./checklist { Checklist, Need }
 import ./letters { Item }
 import ./names { Name }
@@ -59,15 +59,48 @@ pub fn news(practice: Practice, checked: Checklist) -> Notice? {
   if notice.missing.is_empty() and notice.remarks.is_empty() { none } else { notice }
 }
 
+// Returns a notice of just the withdrawn pages, for a preparer who will get no other news.
+pub fn withdrawals(records: Books, client: Name) -> Notice? {
+  spec last = records.account(client).last_handover
+  claim if result is some(notice) {
+    notice.client == client
+      and last?.preparer == notice.preparer
+      and notice.missing.is_empty()
+      and not notice.remarks.is_empty()
+  }
+
+  claim if last is not none {
+    every remark: Remark {
+      (result is some(notice) and notice.remarks.has(remark))
+        == (remark is :withdrawn(page)
+          and records.is_withdrawn(client, page)
+          and not records.has_told(client, remark))
+    }
+  }
+
+  handover = try records.account(client).last_handover
+  untold = records.withdrawn(client)
+    .map(page => Remark.withdrawn(page))
+    .filter(remark => not records.has_told(client, remark))
+  if untold.is_empty() { return none }
+  Notice { client, preparer: handover.preparer, missing: [], remarks: untold }
+}
+
 // Returns what the books keep of it.
 pub fn Notice.event(self) -> Event {
   :notified(@client, @missing.map(item => item.gap()), @remarks)
 }
 
-// A file that's due again goes out with a new cover, in place of a notice.
+// A file that's due again goes out with a new cover, in place of a notice. If no cover is going to
+// reach the preparer who has the file, they're still told what's withdrawn.
 pub spec fn is_due(practice: Practice, notice: Notice) -> Bool {
-  practice.standing(notice.client) is not :due(_, _)
-    and news(practice, practice.checklist(notice.client)) == notice
+  is_of_withdrawals = withdrawals(practice.books, notice.client) == notice
+  if not practice.lists.clients.has(notice.client) { return is_of_withdrawals }
+  if practice.standing(notice.client) is :due(_, handover) {
+    is_of_withdrawals and handover.preparer != notice.preparer
+  } else {
+    news(practice, practice.checklist(notice.client)) == notice
+  }
 }
 
 spec fn may_be_one_form(one: Need, other: Need) -> Bool {

@@ -89,3 +89,22 @@ test "a page that comes back as its slot's duplicate is withdrawn" {
       == ["{both_forms} {withdrawn} (pages/000001.png) {duplicate}"]
   })
 }
+
+test "the preparer who has a file hears of a withdrawal, even if it's due to another" {
+  after_handover(() => {
+    expect run_command("wait o Bo Kim").exit_code == 0
+    line = "Withdrawn: - page 1 of W-2 from Acme (pages/000000.png)"
+    expect papers_after(["000000.png --issuer Elm"])
+      == ["kim Forms: - K-1 from Oak - W-2 from Elm {line}", "sam {line}"]
+  })
+}
+
+test "the preparer who has a file hears of a withdrawal, even if its client has left the list" {
+  after_handover(() => {
+    write_file("o/last-year.csv", "client,preparer,issuer,form\nAnn,Pat,Oak,K-1")
+    scan("a", ["Bo/Acme/W-2/1"])
+    expect papers_after([]).is_empty()
+    expect papers_after(["000001.png --client Ann"]) == ["sam {withdrawn} (pages/000001.png)"]
+    expect papers_after([]).is_empty()
+  })
+}

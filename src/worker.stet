@@ -14,7 +14,7 @@ import ./journal { Journal }
 import ./ledger { PageId }
 import ./live_lists { LiveLists }
 import ./names { Name }
-import ./notices
+import ./notices { Notice }
 import ./office { Office }
 import ./outage
 import ./practice { Practice }
@@ -154,6 +154,7 @@ fn Desk.do_round(edit self) -> Bool {
   if @live.is_current() {
     @judge_unlisted()
     for client in @live.lists.clients.keys() { @review(client) }
+    for client in @log.books.accounts.keys() { @review_stranger(client) }
   }
 
   // Reading goes on even while nothing may go out.
@@ -187,30 +188,41 @@ fn Desk.review(edit self, client: Name) {
         return @review(client)  // A notice may be due too, and the books may have changed.
       }
 
-      @notify(checked)
+      @notify(notices.news(@practice(), checked))
     }
     :due(file, handover) => {
       hold = @advance(earlier_hold else :taking_in(Clock.monotonic()))
       is_held =
         @may_have_more(@log.books.account(client).pages) or (not is_awaited and not @is_over(hold))
-      if not is_held {
-        return delivery.hand_over(@folder, @live.lists, edit @log, file, handover)
+      if is_held {
+        @holds[client] = hold
+      } else if notices.withdrawals(@log.books, client) is some(notice)
+          and notice.preparer != handover.preparer {
+        delivery.send_notice(@folder, @live.lists, edit @log, notice)
+        @holds[client] = hold
+        @review(client)
+      } else {
+        delivery.hand_over(@folder, @live.lists, edit @log, file, handover)
       }
-
-      @holds[client] = hold
     }
-    :handed_over(file, _) => @notify(file.checklist)
+    :handed_over(file, _) => @notify(notices.news(@practice(), file.checklist))
   }
 }
 
-fn Desk.notify(edit self, checked: Checklist) {
-  proved require checked == @practice().checklist(checked.client)
-  proved require @practice().standing(checked.client) is not :due(_, _)
+// A client may have left last-year.csv since their file was handed over.
+fn Desk.review_stranger(edit self, client: Name) {
+  @follow_mends()
+  if not @live.is_current() or @live.lists.clients.has(client) { return }
+  @notify(notices.withdrawals(@log.books, client))
+}
 
-  notice = notices.news(@practice(), checked) else return
+fn Desk.notify(edit self, news: Notice?) {
+  proved require if news is some(notice) { notices.is_due(@practice(), notice) }
+
+  notice = news else return
 
   // A page in the tray holds no file, but the rest of its stack may add to the news.
-  account = @log.books.account(checked.client)
+  account = @log.books.account(notice.client)
   if not @may_have_more(account.pages + account.tray) {
     delivery.send_notice(@folder, @live.lists, edit @log, notice)
   }
