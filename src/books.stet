@@ -4,7 +4,7 @@ part moves
 
 import json { Json }
 import ./checklist { Need }
-import ./ledger { FormId, Label, Ledger, PageId }
+import ./ledger { Column, FormId, Label, Ledger, PageId }
 import ./names { Name, Spelling, Spellings }
 import ./remarks { Remark }
 import ./waivers { Waiver }
@@ -38,6 +38,8 @@ pub type Event =
   | delivered(destination: Text)
   | refiled(page: PageId, fields: Fields)
   | put_in_tray(page: PageId)
+  | aliased(column: Column, other: Name, name: Spelling)
+  | renamed(page: PageId, column: Column, name: Name)  // What an alias did to one page.
 
 pub Event is Json { is_saved = true }
 
@@ -62,6 +64,9 @@ pub type Books {
   pub readonly ledger: Ledger,
   pub readonly scans: List<Scan> = [],
   pub readonly tray_labels: Map<PageId, Label> = Map(),  // Not every page in the tray has one.
+  // The names that the reader gave, except those that a refile has set or dropped.
+  pub readonly read_as: Map<(PageId, Column), Name> = Map(),
+  pub readonly aliases: Map<(Column, Name), Name> = Map(),
   pub readonly accounts: Map<Name, Account> = Map(),
   pub readonly awaited_by: Map<Name, Name> = Map(),  // From a client to a preparer.
   pub readonly deliveries: List<Text> = [],
@@ -187,6 +192,26 @@ pub fn Books.apply(edit self, event: Event) {
     succeeds and @ledger.places[page] is :unreadable(_) and @label(page) is none
   }
 
+  // An alias changes just one name, and takes no page into or out of the tray.
+  claim if event is :renamed(page, column, name) and (old self).label(page) is some(had) {
+    succeeds
+      and if (old @ledger).places[page] is :unreadable(_) {
+        @ledger.places == old @ledger.places and @label(page) == had.with_name(column, name)
+      } else {
+        @has_filed(old @ledger, page, had.with_name(column, name))
+      }
+  }
+
+  // The name that the reader gave is kept until a refile sets or drops it, and never comes back.
+  claim if succeeds {
+    every page: PageId {
+      every column: Column {
+        @read_as.get((page, column))
+          == name_read(event, page, column, (old @read_as).get((page, column)))
+      }
+    }
+  }
+
   // A waiver, a handover, a request or a wait reaches its own client, and nobody else.
   claim every client: Name {
     if event is :waived(named, need) and named == client {
@@ -268,6 +293,7 @@ pub fn Books.apply(edit self, event: Event) {
       if not @ledger.is_unread(page) { fail OutOfTurn { page } }
       label = label_of(reading, edit @spellings)
       @file(page, label)
+      @note_reading(page, label)
     }
     :rejected(page, reason) => {
       if not @ledger.is_unread(page) { fail OutOfTurn { page } }
@@ -280,6 +306,7 @@ pub fn Books.apply(edit self, event: Event) {
 
       label = label_of(reading, edit @spellings)
       @label_in_tray(page, label)
+      @note_reading(page, label)
     }
     :waived(client, need) => {
       edit account = @accounts.get_or_insert(client, Account {})
@@ -309,7 +336,17 @@ pub fn Books.apply(edit self, event: Event) {
     :delivered(destination) => @deliveries.push(destination)
     :refiled(page, fields) => @refile(page, fields)
     :put_in_tray(page) => @put_in_tray(page)
+    :aliased(column, other, name) => {
+      @aliases[(column, other)] = @spellings.learn(name)
+      @mends += 1
+    }
+    :renamed(page, column, name) => @rename(page, column, name)
   }
+}
+
+fn Books.note_reading(edit self, page: PageId, label: Label) {
+  @read_as[(page, :client)] = label.form.client
+  @read_as[(page, :issuer)] = label.form.issuer
 }
 
 fn Books.file(edit self, page: PageId, label: Label) {

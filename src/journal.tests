@@ -196,6 +196,7 @@ test "a journal that reads a page that was never scanned is refused" {
     `0 [{"rejected":[0,"blank"]}]`,
     `0 [{"labeled":[0,{"client":"Ann","issuer":"Oak","form":"K-1","page":1}]}]`,
     `0 [{"put_in_tray":0}]`,
+    `0 [{"renamed":[0,"client",{"key":"ann"}]}]`,
     `0 [{"refiled":[0,{"client":"Ann","issuer":"Oak","form":"K-1","page":1}]}]`,
   )
   io.save("journal", "{checksum(body)} {body}\n")

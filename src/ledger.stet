@@ -10,6 +10,20 @@ pub data FormId { client: Name, issuer: Name, form_type: Name }
 // What a reader says that a page is.
 pub data Label { form: FormId, number: Int }
 
+// The names in a label that can have an alias. Each is a column of last-year.csv.
+pub type Column = client | issuer
+
+pub fn Label.name(self, column: Column) -> Name {
+  if column is :client { @form.client } else { @form.issuer }
+}
+
+pub fn Label.with_name(self, column: Column, name: Name) -> Label {
+  match column {
+    :client => Label { ..self, form: FormId { ..@form, client: name } }
+    :issuer => Label { ..self, form: FormId { ..@form, issuer: name } }
+  }
+}
+
 pub type Place = unread | in_form(Label) | duplicate(Label) | unreadable(reason: Text)
 
 // Returns the slot that a page fills, or is a duplicate for.

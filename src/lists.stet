@@ -3,6 +3,7 @@
 import csv
 import ./catalog { Catalog, Mistake }
 import ./checklist { Need }
+import ./ledger { Column }
 import ./names { Name, Spelling, Spellings }
 
 pub const forms_file = "forms.csv"
@@ -13,6 +14,13 @@ pub data Lists { types: Catalog, clients: Map<Name, Client>, spellings: Spelling
 
 data Row { client: Spelling, preparer: Spelling, issuer: Spelling?, form: Spelling }
 Row is csv.Csv
+
+pub fn Lists.has(self, column: Column, name: Name) -> Bool {
+  match column {
+    :client => @clients.has(name)
+    :issuer => @clients.any((_, client) => client.listed.any(need => need.issuer == name))
+  }
+}
 
 pub fn parse(forms_csv: Str, last_year_csv: Str) -> Lists {
   var spellings = Spellings()

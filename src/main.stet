@@ -4,6 +4,7 @@ import io
 import sockets
 import tasks
 import ./books { Event, Fields }
+import ./ledger { Column }
 import ./mending
 import ./names { Name, Spelling }
 import ./office { Office }
@@ -27,6 +28,8 @@ type Intake =
   | waive(office: cli.File, client: Spelling, form: Spelling, Waiver)
   // put right what a page was read as
   | refile(office: cli.File, page: Text, Refiling)
+  // say that the reader's name for a client or an issuer means another
+  | alias(office: cli.File, column: Column, other: Spelling, name: Spelling)
 
 data Run {
   reader: cli.Setting,    // the helper, which is given one page's path
@@ -151,6 +154,8 @@ fn carry_out(command: Intake) {
     :wait(top, client, preparer) => note_wait(Office { top: top.path() }, client, preparer)
     :waive(top, client, form, waiver) => waive(Office { top: top.path() }, client, form, waiver)
     :refile(top, page, refiling) => refile(Office { top: top.path() }, page, refiling)
+    :alias(top, column, other, name) =>
+      mend(Office { top: top.path() }, view => mending.alias(view, column, other, name))
   }
 }
 

@@ -2,7 +2,8 @@
 import error
 import ./books { Event, Fields }
 import ./catalog
-import ./ledger { PageId }
+import ./ledger { Column, PageId }
+import ./names { Name, Spelling }
 import ./practice { Practice }
 
 pub fn refile(practice: Practice, page: PageId, fields: Fields) -> Event {
@@ -23,4 +24,41 @@ pub fn refile(practice: Practice, page: PageId, fields: Fields) -> Event {
   }
 
   :refiled(page, fields)
+}
+
+pub fn alias(practice: Practice, column: Column, other: Str, name: Spelling) -> List<Event> {
+  claim succeeds
+    == (Name(other) == Name(name)
+      or (practice.lists.has(column, Name(name)) and not practice.lists.has(column, Name(other))))
+
+  // It renames just the pages that the reader gave that name, and does nothing else.
+  claim if succeeds {
+    every event: Event {
+      result.has(event)
+        == (event == :aliased(column, Name(other), name)
+          or (event is :renamed(page, changed, new)
+            and changed == column
+            and new == Name(name)
+            and page < practice.books.scans.size
+            and practice.books.read_as.get((page, column)) == Name(other)))
+    }
+  }
+
+  (from, to) = (Name(other), Name(name))
+  if from != to and practice.lists.has(column, from) {
+    fail error.other("{other} is in the {column.name} column of last-year.csv")
+  }
+
+  if from != to and not practice.lists.has(column, to) {
+    fail error.other("{name} isn't in the {column.name} column of last-year.csv")
+  }
+
+  var events: List<Event> = [:aliased(column, from, name)]
+  for page in 0..practice.books.scans.size {
+    if practice.books.read_as.get((page, column)) == from {
+      events.push(:renamed(page, column, to))
+    }
+  }
+
+  events
 }

@@ -24,6 +24,8 @@ fn Books.refile(edit self, page: PageId, fields: Fields) {
   }
 
   @move(page, label)
+  if fields.client is not none { _ = @read_as.swap_remove((page, :client)) }
+  if fields.issuer is not none { _ = @read_as.swap_remove((page, :issuer)) }
   @mends += 1
   @last_refiled = page
 }
@@ -32,8 +34,19 @@ fn Books.put_in_tray(edit self, page: PageId) {
   if not @is_read(page) { fail OutOfTurn { page } }
   @take_out(page)
   @ledger.reject(page, "put there by hand")
+  _ = @read_as.swap_remove((page, :client))
+  _ = @read_as.swap_remove((page, :issuer))
   @mends += 1
   @last_refiled = page
+}
+
+fn Books.rename(edit self, page: PageId, column: Column, name: Name) {
+  had = @label(page) else fail OutOfTurn { page }
+  label = had.with_name(column, name)
+  :unreadable(reason) = copy @ledger.places[page] else return @move(page, label)
+  @take_out(page)
+  @ledger.reject(page, reason)
+  @label_in_tray(page, label)
 }
 
 fn Books.move(edit self, page: PageId, label: Label) {
@@ -94,7 +107,25 @@ pub spec fn Books.stands_as_handed(self, client: Name, handover: Handover) -> Bo
 }
 
 spec fn moved_by(event: Event) -> PageId? {
-  if event is :refiled(page, _) | :put_in_tray(page) { page } else { none }
+  if event is :refiled(page, _) | :put_in_tray(page) | :renamed(page, _, _) { page } else { none }
+}
+
+// The reader's name for a page, as far as aliases go, after an event.
+spec fn name_read(event: Event, page: PageId, column: Column, before: Name?) -> Name? {
+  match event {
+    :identified(judged, reading) | :labeled(judged, reading) if judged == page => if column
+        is :client {
+      Name(reading.client)
+    } else {
+      Name(reading.issuer)
+    }
+    :refiled(moved, fields) if moved == page => {
+      is_set = if column is :client { fields.client is not none } else { fields.issuer is not none }
+      if is_set { none } else { before }
+    }
+    :put_in_tray(moved) if moved == page => none
+    else => before
+  }
 }
 
 // The page is in that slot, or is a duplicate just if another page had it.
