@@ -1,7 +1,8 @@
 // How `alias` gives pages another name.
+import tasks
 import server/scenarios { CommandResult, check_all_or_nothing, check_concurrent, read_file }
-import server/scenarios { run_command }
-import ./scene { files_in, in_office, moved, run_once, scan, status }
+import server/scenarios { run_command, start_command, wait, write_file }
+import ./scene { files_in, in_office, last_year, moved, run, run_once, scan, status }
 
 with scenarios
 
@@ -88,5 +89,61 @@ test "an alias and a refile at once act as if one ran after the other" {
   set_time_limit(120s)
   after_reading(() => {
     check_concurrent("alias o client Annie Ann", "refile o 000000.png --tray", reads: ["pages o"])
+  })
+}
+
+test "pages that are read later get the name too, and follow a new alias" {
+  in_office(() => {
+    _ = moved("alias o client Annie Bo")
+    _ = moved("alias o issuer 'Oak Inc.' Oak")
+    scan("a", ["annie/OAK INC./K-1/1", "Bo/Oak/K-1/1", "Annie/Oak Inc./W-9/1"])
+    run_once("--readers 1")
+    expect moved("pages o --only duplicate") == ["000001.png duplicate Bo: page 1 of K-1 from Oak"]
+    expect status().contains("page 2 of K-1 from Oak (1 in the tray)")
+    expect moved("alias o client Annie Ann") == [
+      "000000.png form Ann: page 1 of K-1 from Oak",
+      "000001.png form Bo: page 1 of K-1 from Oak",
+      "000002.png unreadable forms.csv has no page 1 of W-9",
+    ]
+  })
+}
+
+test "whenever last-year.csv was saved, a later page gets its alias just if OTHER isn't in it" {
+  (edited_after, is_added) = (1s * each(0..7), each(false, true))
+  with_annie = "{last_year}\nAnnie,Pat,Acme,W-2"
+  in_office(() => {
+    _ = moved("alias o client Annie Ann")
+    if not is_added { write_file("o/last-year.csv", with_annie) }
+    _ = start_command(run)
+    wait(5s)
+    scan("a", ["Annie/Acme/W-2/1"])
+    wait(edited_after + 500ms)
+    write_file("o/last-year.csv", if is_added { with_annie } else { last_year })
+    wait(15s)
+    client = if is_added { "Annie" } else { "Ann" }
+    expect moved("pages o") == ["000000.png form {client}: page 1 of W-2 from Acme"]
+  })
+}
+
+test "an alias misses no page that the worker is reading meanwhile" {
+  set_time_limit(120s)
+  delay = each(7s, 8s)
+  in_office(() => {
+    scan("a", ["Bob/Acme/W-2/1", "Bob/Elm Inc./W-2/1"])
+    commands: List<(Duration, Text)> = [
+      (0s, "{run} --once"),
+      (delay, "alias o client Bob Bo"),
+      (delay, "alias o issuer 'Elm Inc.' Elm"),
+    ]
+    results = simulate(only: [], () => tasks.map(commands, ((after, command)) => {
+      wait(after)
+      run_command(command)
+    }))
+
+    expect results.all(result => result.exit_code == 0)
+    expect moved("pages o") == [
+      "000000.png form Bo: page 1 of W-2 from Acme",
+      "000001.png form Bo: page 1 of W-2 from Elm",
+    ]
   })
 }

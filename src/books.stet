@@ -16,6 +16,10 @@ pub data Scan { source: Text, scanned_at: Moment, taken_at: Moment }
 pub data Reading { client: Spelling, issuer: Spelling, form: Spelling, page: Int }
 pub Reading is Json
 
+pub fn Reading.name(self, column: Column) -> Name {
+  Name(if column is :client { @client } else { @issuer })
+}
+
 // What a person says that a page is. A field that isn't given stays as it is.
 pub data Fields { client: Spelling?, issuer: Spelling?, form: Spelling?, page: Int? }
 
@@ -121,6 +125,10 @@ pub fn Books.in_tray(self, client: Name) -> List<PageId> {
 pub fn Books.label(self, page: PageId) -> Label? {
   place = try @ledger.places.get(page)
   place.slot() else @tray_labels.get(page)
+}
+
+pub fn Books.has_alias_for(self, reading: Reading) -> Bool {
+  Column.all.any(column => @aliases.has((column, reading.name(column))))
 }
 
 pub fn Books.line(self, remark: Remark) -> Line {

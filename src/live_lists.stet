@@ -29,6 +29,11 @@ pub fn LiveLists.load(folder: Office, records: Books) -> LiveLists {
 
 pub fn LiveLists.is_current(self) -> Bool { @freshness is :current }
 
+// Also looks for an edit since the last refresh. It's for the next one to report any trouble.
+pub fn LiveLists.is_still_current(self, folder: Office) -> Bool {
+  @is_current() and (stat_lists(folder) catch _ { return false }) == @stats
+}
+
 // A refile goes by the lists on disk, which may have a page that these lack.
 pub fn LiveLists.check_against(edit self, records: Books) {
   if not @is_current() { return }

@@ -1,6 +1,6 @@
 // Decides whether a person's correction of a reading is allowed, and which events make it.
 import error
-import ./books { Event, Fields }
+import ./books { Event, Fields, Reading }
 import ./catalog
 import ./ledger { Column, PageId }
 import ./names { Name, Spelling }
@@ -61,4 +61,21 @@ pub fn alias(practice: Practice, column: Column, other: Str, name: Spelling) -> 
   }
 
   events
+}
+
+// Returns the events that give a page its aliases, to be saved along with its reading.
+pub fn follow_aliases(practice: Practice, page: PageId, reading: Reading) -> List<Event> {
+  claim every event: Event {
+    result.has(event)
+      == (event is :renamed(renamed, column, name)
+        and renamed == page
+        and practice.books.aliases.get((column, reading.name(column))) == name
+        and not practice.lists.has(column, reading.name(column)))
+  }
+
+  Column.all.filter_map(column => {
+    other = reading.name(column)
+    name = try practice.books.aliases.get((column, other))
+    if practice.lists.has(column, other) { none } else { Event.renamed(page, column, name) }
+  })
 }

@@ -44,16 +44,13 @@ pub fn take_in(folder: Office, edit log: Journal, sheets: [Sheet]) {
   for page in first..log.books.scans.size { fetch(folder, edit log, page) }
 }
 
-pub fn reject(
-  folder: Office,
-  edit log: Journal,
-  page: PageId,
-  reason: Str,
-  reading: Reading? = none,
-) {
-  var events: List<Event> = [:rejected(page, reason)]
-  if reading is some(answer) { events.push(:labeled(page, answer)) }
-  log.record(events)
+pub fn reject(folder: Office, edit log: Journal, page: PageId, reason: Str) {
+  log.record([:rejected(page, reason)])
+  send_to_tray(folder, edit log, page, reason)
+}
+
+// Takes a page whose rejection has been recorded.
+pub fn send_to_tray(folder: Office, edit log: Journal, page: PageId, reason: Str) {
   settle(folder, edit log, page)
   Log.line("page {page} is unreadable: {reason}")
 }

@@ -6,13 +6,14 @@ import io
 import queue
 import tasks
 import ./backlog { Backlog }
-import ./books { Reading }
+import ./books { Event, Reading }
 import ./catalog
 import ./checklist { Checklist }
 import ./delivery
 import ./journal { Journal }
 import ./ledger { PageId }
 import ./live_lists { LiveLists }
+import ./mending
 import ./names { Name }
 import ./notices { Notice }
 import ./office { Office }
@@ -105,8 +106,9 @@ type Desk {
   busy_readers: Size = 0,
   mends_followed: Size = 0,
   watch: outage.Watch = outage.Watch(),
-  // Pages that forms.csv didn't have. They stay unread until it's known that no edit is pending.
-  unlisted: List<(PageId, Reading)> = [],
+  // Pages that forms.csv didn't have, or whose aliases were in doubt. They stay unread until it's
+  // known that no edit of a list is pending.
+  postponed: List<(PageId, Reading)> = [],
 }
 
 fn Desk.recover(edit self) {
@@ -152,7 +154,7 @@ fn Desk.do_round(edit self) -> Bool {
   }
 
   if @live.is_current() {
-    @judge_unlisted()
+    @judge_postponed()
     for client in @live.lists.clients.keys() { @review(client) }
     for client in @log.books.accounts.keys() { @review_stranger(client) }
   }
@@ -276,7 +278,7 @@ fn Desk.queue_pages_from(edit self, first: PageId) {
 }
 
 fn Desk.has_read_everything(self) -> Bool {
-  @scanners.are_empty() and @backlog.is_empty() and @busy_readers == 0 and @unlisted.is_empty()
+  @scanners.are_empty() and @backlog.is_empty() and @busy_readers == 0 and @postponed.is_empty()
 }
 
 fn Desk.start_readers(edit self) {
@@ -300,7 +302,11 @@ fn Desk.record(edit self, answer: Answer) {
   page = answer.page
   if answer.outcome is not :failed(_) { @watch.note_answer(page) }
   match answer.outcome {
-    :answered(reading) => if not @file(page, reading) { @unlisted.push((page, reading)) }
+    :answered(reading) => if @is_listed(reading) {
+      @file(page, reading)
+    } else {
+      @postponed.push((page, reading))
+    }
     :illegible(reason) => @reject(page, reason)
     :failed(reason) => {
       if @backlog.retry(@stacks.stack_of(page), page, @options.tries, Clock.monotonic()) {
@@ -323,23 +329,39 @@ fn Desk.give_up(edit self, page: PageId, reason: Str) {
   }
 }
 
-// Returns false if forms.csv has no such page.
-fn Desk.file(edit self, page: PageId, reading: Reading) -> Bool {
-  if not catalog.has_page(@live.lists.types, Name(reading.form), reading.page) { return false }
-  @log.record([:identified(page, reading)])
-
-  // The reader that has come free gets its next page at once, which is before the next round.
-  @recount(Name(reading.client))
-  true
+fn Desk.is_listed(self, reading: Reading) -> Bool {
+  catalog.has_page(@live.lists.types, Name(reading.form), reading.page)
 }
 
-fn Desk.judge_unlisted(edit self) {
-  for (page, reading) in replace(edit @unlisted, []) {
-    if not @file(page, reading) {
+fn Desk.file(edit self, page: PageId, reading: Reading) {
+  @save_verdict(page, reading, [:identified(page, reading)])
+
+  // The reader that has come free gets its next page at once, which is before the next round.
+  if @log.books.label(page) is some(label) { @recount(label.form.client) }
+}
+
+fn Desk.judge_postponed(edit self) {
+  for (page, reading) in replace(edit @postponed, []) {
+    if @is_listed(reading) {
+      @file(page, reading)
+    } else {
       reason = "forms.csv has no page {reading.page} of {names.tidy(reading.form)}"
-      shelves.reject(@folder, edit @log, page, reason, reading)
+      @save_verdict(page, reading, [:rejected(page, reason), :labeled(page, reading)])
+      if @log.books.is_read(page) { shelves.send_to_tray(@folder, edit @log, page, reason) }
     }
   }
+}
+
+// The aliases are looked up during the journal's turn, so that one that's being given just now
+// can't miss the page. They depend on last-year.csv, so the page is postponed while that's in
+// doubt.
+fn Desk.save_verdict(edit self, page: PageId, reading: Reading, verdict: [Event]) {
+  @log.decide(records => {
+    if records.has_alias_for(reading) and not @live.is_still_current(@folder) { return [] }
+    verdict + mending.follow_aliases(Practice { lists: @live.lists, books: records }, page, reading)
+  })
+
+  if @log.books.ledger.is_unread(page) { @postponed.push((page, reading)) }
 }
 
 // Notes how many pages the client's file lacks, if a preparer is waiting for it.
