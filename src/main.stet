@@ -28,7 +28,7 @@ type Intake =
   | waive(office: cli.File, client: Spelling, form: Spelling, Waiver)
   // put right what a page was read as
   | refile(office: cli.File, page: Text, Refiling)
-  // say that the reader's name for a client or an issuer means another
+  // say that the reader's OTHER means NAME, where COLUMN is client or issuer
   | alias(office: cli.File, column: Column, other: Spelling, name: Spelling)
 
 data Run {
