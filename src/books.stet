@@ -189,27 +189,6 @@ pub fn Books.apply(edit self, event: Event) {
       or moved_by(event) == page
   }
 
-  // A page goes just where a person says.
-  claim if event is :refiled(page, fields)
-      and (old self).is_read(page)
-      and fields.over((old self).label(page)) is some(label) {
-    succeeds and @has_filed(old @ledger, page, label)
-  }
-
-  claim if event is :put_in_tray(page) and (old self).is_read(page) {
-    succeeds and @ledger.places[page] is :unreadable(_) and @label(page) is none
-  }
-
-  // An alias changes just one name, and takes no page into or out of the tray.
-  claim if event is :renamed(page, column, name) and (old self).label(page) is some(had) {
-    succeeds
-      and if (old @ledger).places[page] is :unreadable(_) {
-        @ledger.places == old @ledger.places and @label(page) == had.with_name(column, name)
-      } else {
-        @has_filed(old @ledger, page, had.with_name(column, name))
-      }
-  }
-
   // The name that the reader gave is kept until a refile sets or drops it, and never comes back.
   claim if succeeds {
     every page: PageId {
@@ -231,7 +210,7 @@ pub fn Books.apply(edit self, event: Event) {
             == (label.form.client == client and @ledger.form_pages.has(label))
         }
     } else if moved_by(event) is not none {
-      @keeps_waivers((old self).account(client).waivers, client)
+      @keeps_waivers(old self, client)
     } else {
       @account(client).waivers == (old self).account(client).waivers
     }
@@ -317,9 +296,8 @@ pub fn Books.apply(edit self, event: Event) {
       @note_reading(page, label)
     }
     :waived(client, need) => {
-      edit account = @accounts.get_or_insert(client, Account {})
-      filled = account.pages.filter_map(page => @ledger.places[page].slot())
-      account.waivers.push(Waiver { need, always_filled: Set.of(filled) })
+      waiver = Waiver { need, always_filled: @filled_slots(client) }
+      @accounts.get_or_insert(client, Account {}).waivers.push(waiver)
     }
     :awaited(client, preparer) => @awaited_by[client] = @spellings.learn(preparer)
     :released(client, handover) => {
@@ -342,13 +320,11 @@ pub fn Books.apply(edit self, event: Event) {
     }
     :requested(client, gaps) => @accounts.get_or_insert(client, Account {}).requested.extend(gaps)
     :delivered(destination) => @deliveries.push(destination)
-    :refiled(page, fields) => @refile(page, fields)
-    :put_in_tray(page) => @put_in_tray(page)
+    :refiled(page, _) | :put_in_tray(page) | :renamed(page, _, _) => @apply_move(page, event)
     :aliased(column, other, name) => {
       @aliases[(column, other)] = @spellings.learn(name)
       @mends += 1
     }
-    :renamed(page, column, name) => @rename(page, column, name)
   }
 }
 
@@ -367,6 +343,14 @@ fn Books.label_in_tray(edit self, page: PageId, label: Label) {
 
   @tray_labels[page] = label
   @accounts.get_or_insert(label.form.client, Account {}).tray.push(page)
+}
+
+fn Books.filled_slots(self, client: Name) -> Set<Label> {
+  claim every label: Label {
+    result.has(label) == (label.form.client == client and @ledger.form_pages.has(label))
+  }
+
+  Set.of(@account(client).pages.filter_map(page => @ledger.places[page].slot()))
 }
 
 fn Books.labels_of(self, pages: [PageId]) -> Map<PageId, Label> {

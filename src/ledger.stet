@@ -114,6 +114,14 @@ pub fn Ledger.take_out(edit self, page: PageId, own: [PageId]) {
     other == page or @places[other] == place_without(old @places, page, other)
   }
 
+  claim every label: Label {
+    if (old @places)[page] == :in_form(label) {
+      @form_pages.has(label) == (old @places).has(:duplicate(label))
+    } else {
+      @form_pages.get(label) == (old @form_pages).get(label)
+    }
+  }
+
   :in_form(label) = replace(edit @places[page], :unread) else return
   if own.filter(other => @places[other] == :duplicate(label)).min() is some(heir) {
     @places[heir] = :in_form(label)

@@ -16,13 +16,79 @@ pub fn Fields.over(self, had: Label?) -> Label? {
   Label { form, number: try number }
 }
 
-fn Books.refile(edit self, page: PageId, fields: Fields) {
-  if not @is_read(page) { fail OutOfTurn { page } }
-  label = fields.over(@label(page)) else fail OutOfTurn { page }
-  for given in [fields.client, fields.issuer, fields.form] {
-    if given is some(spelling) { _ = @spellings.learn(spelling) }
+fn Books.apply_move(edit self, page: PageId, event: Event) {
+  proved require moved_by(event) == page
+
+  // A page goes just where a person says.
+  claim if event is :refiled(_, fields)
+      and (old self).is_read(page)
+      and fields.over((old self).label(page)) is some(label) {
+    succeeds and @has_filed(old @ledger, page, label)
   }
 
+  claim if event is :put_in_tray(_) and (old self).is_read(page) {
+    succeeds and @ledger.places[page] is :unreadable(_) and @label(page) is none
+  }
+
+  // An alias changes just one name, and takes no page into or out of the tray.
+  claim if event is :renamed(_, column, name) and (old self).label(page) is some(had) {
+    succeeds
+      and if (old @ledger).places[page] is :unreadable(_) {
+        @ledger.places == old @ledger.places and @label(page) == had.with_name(column, name)
+      } else {
+        @has_filed(old @ledger, page, had.with_name(column, name))
+      }
+  }
+
+  // No other page moves, except the duplicate that takes the slot that this one has left.
+  claim @ledger.places.size == old @ledger.places.size
+  claim every other, place in old @ledger.places {
+    @ledger.places[other] == place
+      or (@ledger.places[other] is not :unread
+        and (other == page or @fills_in(old @ledger, page, other)))
+  }
+
+  claim every other: PageId {
+    other == page or @tray_labels.get(other) == (old @tray_labels).get(other)
+  }
+
+  claim if succeeds {
+    every other: PageId {
+      every column: Column {
+        @read_as.get((other, column))
+          == name_read(event, other, column, (old @read_as).get((other, column)))
+      }
+    }
+  }
+
+  claim identical(@awaited_by, old @awaited_by)
+  claim every client: Name { @keeps_waivers(old self, client) }
+  claim every client: Name {
+    @account(client).last_handover == (old self).account(client).last_handover
+      and @account(client).handed_as == (old self).account(client).handed_as
+      and @account(client).told == (old self).account(client).told
+      and @account(client).requested == (old self).account(client).requested
+  }
+
+  if not @is_read(page) { fail OutOfTurn { page } }
+  if event is :refiled(_, fields) {
+    @refile(page, fields)
+  } else if event is :renamed(_, column, name) {
+    @rename(page, column, name)
+  } else {
+    @put_in_tray(page)
+  }
+}
+
+fn Fields.teach(self, edit spellings: Spellings) {
+  for given in [@client, @issuer, @form] {
+    if given is some(spelling) { _ = spellings.learn(spelling) }
+  }
+}
+
+fn Books.refile(edit self, page: PageId, fields: Fields) {
+  label = fields.over(@label(page)) else fail OutOfTurn { page }
+  fields.teach(edit @spellings)
   @move(page, label)
   if fields.client is not none { _ = @read_as.swap_remove((page, :client)) }
   if fields.issuer is not none { _ = @read_as.swap_remove((page, :issuer)) }
@@ -31,7 +97,6 @@ fn Books.refile(edit self, page: PageId, fields: Fields) {
 }
 
 fn Books.put_in_tray(edit self, page: PageId) {
-  if not @is_read(page) { fail OutOfTurn { page } }
   @take_out(page)
   @ledger.reject(page, "put there by hand")
   _ = @read_as.swap_remove((page, :client))
@@ -50,6 +115,10 @@ fn Books.rename(edit self, page: PageId, column: Column, name: Name) {
 }
 
 fn Books.move(edit self, page: PageId, label: Label) {
+  claim @has_filed(old @ledger, page, label)
+  claim every client: Name { @keeps_deliveries(old self, client) }
+  claim every client: Name { @keeps_waivers(old self, client) }
+
   // Taking a page out of its own slot would lose that to a duplicate.
   if @ledger.places[page].slot() == label { return }
   @take_out(page)
@@ -57,15 +126,29 @@ fn Books.move(edit self, page: PageId, label: Label) {
 }
 
 fn Books.take_out(edit self, page: PageId) {
+  require page < @ledger.places.size
+  claim every client: Name { @keeps_deliveries(old self, client) }
+  claim every client: Name { @keeps_waivers(old self, client) }
+
   label = @label(page) else return @ledger.take_out(page, [])
+  had_slot = @ledger.places[page] is :in_form(_)
   edit account = @accounts[label.form.client]
   @ledger.take_out(page, account.pages)
   _ = @tray_labels.swap_remove(page)
   account.pages.retain(other => other != page)
   account.tray.retain(other => other != page)
-  if @ledger.find(label) is none {
-    for edit waiver in account.waivers { _ = waiver.always_filled.swap_remove(label) }
+  if had_slot and @ledger.find(label) is none { note_vacancy(edit account.waivers, label) }
+}
+
+fn note_vacancy(edit given: List<Waiver>, slot: Label) {
+  claim given.size == old given.size
+  claim every at, waiver in old given {
+    given[at].need == waiver.need and every label: Label {
+      given[at].always_filled.has(label) == (waiver.always_filled.has(label) and label != slot)
+    }
   }
+
+  for edit waiver in given { _ = waiver.always_filled.swap_remove(slot) }
 }
 
 pub fn Books.withdrawn(self, client: Name) -> List<PageId> {
@@ -113,11 +196,9 @@ spec fn moved_by(event: Event) -> PageId? {
 // The reader's name for a page, as far as aliases go, after an event.
 spec fn name_read(event: Event, page: PageId, column: Column, before: Name?) -> Name? {
   match event {
-    :identified(judged, reading) | :labeled(judged, reading) if judged == page => if column
-        is :client {
-      Name(reading.client)
-    } else {
-      Name(reading.issuer)
+    :identified(judged, reading) | :labeled(judged, reading) if judged == page => {
+      spelling = if column is :client { reading.client } else { reading.issuer }
+      Name(spelling)
     }
     :refiled(moved, fields) if moved == page => {
       is_set = if column is :client { fields.client is not none } else { fields.issuer is not none }
@@ -140,13 +221,25 @@ spec fn Books.fills_in(self, before: Ledger, moved: PageId, page: PageId) -> Boo
   @ledger.places.get(page) == ledger.place_without(before.places, moved, page)
 }
 
-// The client has the same waivers, and each has lost just the slots that are empty now.
-spec fn Books.keeps_waivers(self, before: [Waiver], client: Name) -> Bool {
-  now = @account(client).waivers
-  now.size == before.size and every at, waiver in before {
+// Nothing has changed of what has gone out to the client or their preparer.
+spec fn Books.keeps_deliveries(self, before: Books, client: Name) -> Bool {
+  (was, now) = (before.account(client), @account(client))
+  now.last_handover == was.last_handover
+    and now.handed_as == was.handed_as
+    and now.told == was.told
+    and now.requested == was.requested
+}
+
+// The client has the same waivers, and each has lost just the slot of theirs that has been emptied.
+spec fn Books.keeps_waivers(self, before: Books, client: Name) -> Bool {
+  (given, now) = (before.account(client).waivers, @account(client).waivers)
+  now.size == given.size and every at, waiver in given {
     now[at].need == waiver.need and every label: Label {
-      now[at].always_filled.has(label) == waiver.always_filled.has(label)
-        or (waiver.always_filled.has(label) and not @ledger.form_pages.has(label))
+      now[at].always_filled.has(label)
+        == (waiver.always_filled.has(label)
+          and (label.form.client != client
+            or @ledger.form_pages.has(label)
+            or not before.ledger.form_pages.has(label)))
     }
   }
 }

@@ -1,6 +1,7 @@
 // Works out what has happened to a handed-over file that its preparer hasn't been told.
-import ./books { Books, Event }
+import ./books { Books, Event, Handover }
 import ./checklist { Checklist, Need }
+import ./ledger { Label, PageId }
 import ./letters { Item }
 import ./names { Name }
 import ./practice { Practice }
@@ -106,4 +107,28 @@ pub spec fn is_due(practice: Practice, notice: Notice) -> Bool {
 spec fn may_be_one_form(one: Need, other: Need) -> Bool {
   one.original == other.original
     and (one.issuer == other.issuer or one.issuer is none or other.issuer is none)
+}
+
+// A preparer is never left to work from a page that has been moved since it was handed over. The
+// file doesn't stand as handed over, its cover would list the page, and so does a notice unless
+// they've been told.
+pub proof fn no_page_leaves_unannounced(
+  now: Practice,
+  client: Name,
+  page: PageId,
+  had: Label,
+  checked: Checklist,
+  listed: [Remark],
+  notice: Notice?,
+) {
+  require now.books.account(client).last_handover is not none
+  require now.books.account(client).handed_as.get(page) == had
+  require now.books.ledger.places.get(page) != :in_form(had)
+  require checked.client == client
+  require news(now, checked) == notice
+  require remarks.on_file(now, checked) == listed
+  claim every handover: Handover { not now.books.stands_as_handed(client, handover) }
+  claim listed.has(:withdrawn(page))
+  claim now.books.has_told(client, :withdrawn(page))
+    or (notice is some(sent) and sent.remarks.has(:withdrawn(page)))
 }
