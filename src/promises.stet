@@ -146,9 +146,6 @@ pub proof fn no_page_goes_unmentioned(
   prove pages.form_pages.get(label) == page and pages.forms_of(client).has(label.form)
   prove not now.is_missing(client, need)
   prove file.checklist.excused.has(need) == not checklist.is_met(pages, types, client, need)
-  prove if assembly.is_ready(pages, types, label.form) {
-    checklist.is_met(pages, types, client, need)
-  }
 
   prove every id in pages.forms_of(client) {
     if assembly.is_ready(pages, types, id) {
