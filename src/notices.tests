@@ -49,3 +49,9 @@ test "a cover that the journal doesn't record is taken to have listed waivers an
     and notice.missing.is_empty()
     and notice.remarks == [:held(3), :duplicate(4)]
 }
+
+test "a page is withdrawn from a handover whose cover the journal doesn't record" {
+  var records = released()
+  records.apply(:put_in_tray(0))
+  expect news_in(records) is some(notice) and notice.remarks == [:withdrawn(0), :held(3)]
+}

@@ -178,3 +178,15 @@ test "people can refile while the worker hands over the same pages" {
     expect read_file("o/ready/{last}") == "doodle"
   })
 }
+
+test "a refile that a restored journal doesn't know is undone for the page's file too" {
+  command = each(out_of_tray, "refile o 000000.png --tray")
+  after_reading(() => {
+    backup = read_file("o/journal") else panic("the worker wrote it")
+    before = (files_in("pages"), files_in("unreadable"))
+    _ = moved(command)
+    write_file("o/journal", backup)
+    run_once()
+    expect (files_in("pages"), files_in("unreadable")) == before
+  })
+}

@@ -39,3 +39,13 @@ for client in $(seq "$clients"); do
   for number in 1 2 3 4 5 6 7 8 9; do page 'K-1 amended' $number; done > expected
   cat office/ready/pat/*-c"$client"/*.png | diff expected -
 done
+
+# The issuer is renamed, which withdraws every page that was handed over.
+sed s/Oak/Elm/ office/last-year.csv > renamed
+mv renamed office/last-year.csv
+rm -r office/ready
+"$PROGRAM" alias office issuer Oak Elm > moved
+test "$(grep -c 'from Elm' moved)" -eq $((clients * 19))
+"$PROGRAM" run office --reader cat --once 2>> log || { tail log; exit 1; }
+test "$(cat office/ready/pat/*/cover.txt | grep -c 'amended from Oak (pages/')" -eq $((clients * 9))
+"$PROGRAM" status office | tail -n 1 | tr -d , | diff totals -
