@@ -39,7 +39,7 @@
 - When a page leaves a slot, that slot's earliest-scanned duplicate takes it. What the page's old reading caused is undone: a form that only it began or implied is no longer expected, and an edition that it replaced counts again.
 - A page that's refiled as what it already is keeps its place, but the fields that were given count as set, so no alias changes them. With no option, `refile` files a tray page as it was read.
 - An alias applies to the name that the reader gave, and never to one that another alias or a `refile` gave. A page that was read while OTHER was in last-year.csv keeps that name, until an alias for OTHER is given again.
-- If a refile is killed before its page's file has moved, a running worker or the next command moves it.
+- If a refile is killed before its page's file has moved, a running worker or the next command moves it. Restoring an older journal undoes later refiles, and the worker's next start moves their files back.
 - A cover lists each page that's held for a waived form, of any edition. Those pages aren't handed over.
 - A request is a letter in requests/, for the office to post or mail. A client gets a second only if something goes missing that they haven't been asked for, as when a late form implies another, or half of a correction comes. One who sends only some of what was asked for gets no reminder.
 - If a form may come from anyone, a letter doesn't list it beside the same form from a named issuer. If somebody's has been begun, it asks for the rest of that one, even if that issuer's was waived before.
