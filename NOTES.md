@@ -1,9 +1,9 @@
 # Notes
 
 ## Open questions
-- **Who hears of a withdrawn page if no cover will reach the preparer who has it?** That happens when the file is due to another preparer, or its client has left last-year.csv. By the old rules neither brings a notice, but rule 11 outranks them, so that preparer gets a notice of just the withdrawn pages.
-- **Does a waiver end if a whole original is moved away and back, while half of its correction is waived?** It does, since a move has made the form whole. The rest of the correction is then missing until it's waived again.
-- **Should a preparer hear that a form is no longer missing, when the page that reopened their file is moved away?** They don't, if the file is then just as it was handed over. `status` shows it.
+- **What does a preparer who was told `Now missing:` hear, if the file is complete again but due to another preparer?** The new cover won't reach them, so by rule 14 they get a notice that says that it's complete and who gets it.
+- **Does a notice of a waiver say that a file is complete, if another form that was called missing has just stopped being expected?** It doesn't, since the preparer would still wait for that one. The file is handed over again, and its cover lists the waiver.
+- **Should `retry` clear a tray page whose file is gone, as when it was moved back to a scanner's folder?** It leaves it in the tray and doesn't list it, since there's nothing to read. So such old entries still count as unreadable.
 
 ## Rules that always hold
 1. No page is lost or counted twice. Each ends up in exactly one form, the duplicate list or the unreadable tray, even if the worker is killed or the power fails.
@@ -14,9 +14,12 @@
 6. No command destroys a journal that a crash couldn't have left.
 7. A preparer is told when a handed-over file is reopened, or its client's paper is set aside.
 8. Each notice goes out exactly once, even if the worker is killed.
-9. A page that has been read moves only by `refile` or `alias`. However pages are moved, each is in exactly one place, and no slot that has a duplicate is empty.
-10. A refile or an alias happens wholly or not at all, even if it's killed.
+9. A page that has been read moves only by `refile`, `alias` or `retry`. However pages are moved, each is in exactly one place, and no slot that has a duplicate is empty.
+10. A refile, an alias or a retry happens wholly or not at all, even if it's killed.
 11. The preparer who has a file is told of each page that's withdrawn from it.
+12. `retry` moves no page that has fields or was put in the tray by hand.
+13. A running worker reads the pages that were sent back, without a restart.
+14. A preparer who was told that a form is missing hears when the file is complete again.
 
 ## Other rules
 - Names match whatever their case and spacing, and in no looser way.
@@ -30,16 +33,20 @@
 - A complete file is held while a page beside one of its own is unread, even in a scanner's folder, or its scanner may still be feeding. If nobody is waiting for it, it's also held until every page that was there when it became complete has been read. That includes those in the scanners' folders, unless they were still being written.
 - An awaited file doesn't wait for other stacks, even though one of them may have a correction.
 - A file whose pages or preparer change after a handover is handed over again, in a new folder. So is a complete file that has a withdrawn page, even with the same pages, or whose preparer was told of a withdrawal that has since been undone.
+- A file that's complete again after a notice of `Now missing:` is handed over again, even with the same pages, unless a notice of waivers answers every form that the preparer last heard was missing. A waiver is told only once for a handover, so one that's given a second time brings a new folder.
+- If a file is due to another preparer, or its client has left last-year.csv, the preparer who has it gets a notice of just the withdrawn pages. In the first case, one who last heard that a form was missing is also told that the file is complete, and who gets it.
 - A page of the last handover is withdrawn while it isn't in the slot that it had then, even if it's that slot's duplicate. The next cover lists it, whether or not a notice has. A move that's undone before the preparer is told brings nothing.
 - If a handed-over file isn't due again, but lacks a form or its cover would have a new line under any heading but `Forms:`, the preparer of the last handover gets a notice of just what's new. Nothing is told twice for one handover, except that a form is missing again after a notice of its waiver, since the preparer last heard that it was waived. A page that a move has given other fields makes a new line, except under `Withdrawn:`. A form that lacks fewer pages than before isn't news, but half of a later edition is.
 - A notice is held as an awaited file is. For a notice, a page in the tray that names the client counts as one of their own, so that one stack brings one notice.
 - Where the journal has a handover but not its cover, as older ones do, the cover is taken to have listed just the waivers and duplicates of that moment. A page that such a journal put in the tray names no client.
 - The preparer who last waited for a file keeps it for the season.
 - Only a missing form can be waived, and a waiver can't be undone. It ends when any edition of the form comes whole after all, by a scan or a move, and holds again if a move takes that away. It keeps the names that it was given, whatever the aliases. The form is then treated like any other, so half of a correction holds the file and is asked for, unless that's waived in its turn.
+- A waiver of half of a correction ends if the whole original is moved away and back, since a move has made the form whole. The rest of the correction is then missing until it's waived again.
 - When a page leaves a slot, that slot's earliest-scanned duplicate takes it. What the page's old reading caused is undone: a form that only it began or implied is no longer expected, and an edition that it replaced counts again.
 - A page that's refiled as what it already is keeps its place, but the fields that were given count as set, so no alias changes them. With no option, `refile` files a tray page as it was read.
 - An alias applies to the name that the reader gave, and never to one that another alias or a `refile` gave. A page that was read while OTHER was in last-year.csv keeps that name, until an alias for OTHER is given again.
-- If a refile is killed before its page's file has moved, a running worker or the next command moves it. Restoring an older journal undoes later refiles, and the worker's next start moves their files back.
+- `retry` sends back each tray page that has no fields, wasn't put there by hand and still has its file. That includes one that an older journal rejected without keeping its fields. It's then unread like any other page: it has all its tries, holds letters and the files beside it, and can count toward an outage again.
+- If a refile or a retry is killed before a page's file has moved, a running worker or the next command moves it. Restoring an older journal undoes later refiles and retries, and the worker's next start moves their files back.
 - A cover lists each page that's held for a waived form, of any edition. Those pages aren't handed over.
 - A request is a letter in requests/, for the office to post or mail. A client gets a second only if something goes missing that they haven't been asked for, as when a late form implies another, or half of a correction comes. One who sends only some of what was asked for gets no reminder.
 - If a form may come from anyone, a letter doesn't list it beside the same form from a named issuer. If somebody's has been begun, it asks for the rest of that one, even if that issuer's was waived before.
@@ -47,7 +54,7 @@
 - A letter goes out only when no page is unread, and `--ask-after` has passed since the client's last page. For a client with no pages, that counts from the worker's start or the last edit of a list. So a backlog that never clears, or a page that's never closed, holds every letter.
 - A scanner's file is taken once it has been unchanged for 2 s and, where the system can tell, is closed. Links, hidden files and names that end in ~, .tmp or .part are left alone.
 - A page rests for 20 s between tries, and its tries start over at a restart. A helper that can't be started stops the worker.
-- A page that uses up its tries counts toward a reader outage if the reader has answered no page, usably or not, since that page's first try began. Any answer resets the count, and so does a restart. When the tenth is in the tray, the worker sends nothing more and exits with 1, and the other pages stay unread. Letters don't wait for the pages that an outage has put in the tray, so they may ask for those of a shorter outage, or of one whose ten weren't moved back before the restart.
+- A page that uses up its tries counts toward a reader outage if the reader has answered no page, usably or not, since that page's first try began. Any answer resets the count, and so does a restart. When the tenth is in the tray, the worker sends nothing more and exits with 1, and the other pages stay unread. Letters don't wait for the pages that an outage has put in the tray, so they may ask for those of a shorter outage, or of one whose ten weren't sent back before the restart.
 - The lists count once they've been unchanged for 2 s, even at the start. Until then, or while one has a mistake or can't be read, a running worker goes on reading, but sends nothing out. A page that forms.csv didn't have stays unread meanwhile, and so does one with a name that has an alias.
 - forms.csv may leave out `corrects` or `implies`, but only if it has no column of another name.
 - The worker stops at any other file that it can't read or move, and names it. It never overwrites a page, even after the journal is restored from a backup.
