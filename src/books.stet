@@ -44,6 +44,7 @@ pub type Event =
   | put_in_tray(page: PageId)
   | aliased(column: Column, other: Name, name: Spelling)
   | renamed(page: PageId, column: Column, name: Name)  // What an alias did to one page.
+  | sent_back(page: PageId)                            // From the tray, to be read again.
 
 pub Event is Json { is_saved = true }
 
@@ -77,6 +78,7 @@ pub type Books {
   pub readonly spellings: Spellings,
   pub readonly mends: Size = 0,               // How often a person has put readings right.
   pub readonly last_refiled: PageId? = none,  // Its file may not have followed it yet.
+  pub readonly sent_back: List<PageId> = [],  // In order, and once for each time.
 }
   // Every scanned page has a place in the ledger.
   claim @scans.size == @ledger.places.size
@@ -149,9 +151,10 @@ pub fn Books.apply(edit self, event: Event) {
     place is :unread
       or @ledger.places[page] == place
       or (moved_by(event) is not none and @ledger.places[page] is not :unread)
+      or event == :sent_back(page)
   }
 
-  // Only a scan adds a page, and only a verdict on a page moves it, or its slot's being vacated.
+  // Only a scan adds a page, and only an event about a page moves it, or its slot's being vacated.
   claim if event is :scanned(_) {
     succeeds and @ledger.places == old @ledger.places + [:unread]
   } else {
@@ -160,7 +163,8 @@ pub fn Books.apply(edit self, event: Event) {
 
   claim every page, place in old @ledger.places {
     @ledger.places[page] == place
-      or (event is :identified(judged, _) | :rejected(judged, _) and judged == page)
+      or (event is :identified(judged, _) | :rejected(judged, _) | :sent_back(judged)
+        and judged == page)
       or (moved_by(event) is some(moved) and (moved == page or @fills_in(old @ledger, moved, page)))
   }
 
@@ -174,6 +178,12 @@ pub fn Books.apply(edit self, event: Event) {
 
   claim if event is :rejected(page, _) and (old @ledger).is_unread(page) {
     succeeds and @ledger.places[page] is :unreadable(_)
+  }
+
+  // A page that has fields, or was put in the tray by hand, is never sent back.
+  claim if event is :sent_back(page) {
+    succeeds == (old self).is_failed_page(page)
+      and if succeeds { @ledger.is_unread(page) } else { @ledger.places == old @ledger.places }
   }
 
   // A page in the tray is shown to just the client that its reader named, as what it was read as.
@@ -325,6 +335,7 @@ pub fn Books.apply(edit self, event: Event) {
       @aliases[(column, other)] = @spellings.learn(name)
       @mends += 1
     }
+    :sent_back(page) => @send_back(page)
   }
 }
 

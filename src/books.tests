@@ -40,6 +40,29 @@ test "only a page that has been read and has all four fields can be refiled" {
   expect records.give(0, "Bo") fails OutOfTurn { .. }
 }
 
+test "a page is sent back each time that it fails, and is then read like any other" {
+  var records = Books()
+  page = records.scan()
+  for _ in 0..2 {
+    records.apply(:rejected(page, "the reader timed out"))
+    records.apply(:sent_back(page))
+    expect records.ledger.places == [:unread]
+  }
+
+  records.apply(:identified(page, Reading { client: "Ann", issuer: "Oak", form: "W-2", page: 1 }))
+  expect records.ledger.places is [:in_form(_)]
+}
+
+test "no page is sent back that has fields, was put in the tray by hand or isn't there" {
+  var records = Books()
+  for _ in 0..2 { records.read_page("Ann", "W-2", 1) }
+  (labeled, blank, _unread) = (records.scan(), records.scan(), records.scan())
+  for page in [labeled, blank] { records.apply(:rejected(page, "no use")) }
+  records.apply(:labeled(labeled, Reading { client: "Ann", issuer: "Oak", form: "W-9", page: 1 }))
+  records.apply(:put_in_tray(blank))
+  expect records.apply(:sent_back(each(0..6))) fails OutOfTurn { .. }
+}
+
 test "a move ends a waiver by making its form whole, and revives it by taking that away" {
   var records = Books()
   records.read_page("Ann", "K-1", 1)

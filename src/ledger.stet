@@ -93,7 +93,7 @@ pub fn Ledger.reject(edit self, page: PageId, reason: Str) {
   require @is_unread(page)
   claim @places.size == old @places.size
   claim every other in 0..@places.size { other == page or @places[other] == (old @places)[other] }
-  claim @places[page] is :unreadable(_)
+  claim @places[page] == :unreadable(reason)
 
   @places[page] = :unreadable(reason)
 }

@@ -1,8 +1,20 @@
-// How the books move a page that has been read. It's taken out, and then filed or rejected afresh.
+// How the books move a page that has been read. It's taken out, and then filed or rejected afresh,
+// or left for the reader.
 part of books
+
+const by_hand = "put there by hand"
 
 pub fn Books.is_read(self, page: PageId) -> Bool {
   @ledger.places.get(page) is some(place) and place is not :unread
+}
+
+// Returns whether a page is in the tray only for want of a usable answer.
+pub fn Books.may_send_back(self, page: PageId) -> Bool {
+  claim result == @is_failed_page(page)
+
+  @ledger.places.get(page) is some(:unreadable(reason))
+    and reason != by_hand
+    and not @tray_labels.has(page)
 }
 
 // Returns what a page is with these fields in place of those that it had, or none if one is
@@ -27,7 +39,7 @@ fn Books.apply_move(edit self, page: PageId, event: Event) {
   }
 
   claim if event is :put_in_tray(_) and (old self).is_read(page) {
-    succeeds and @ledger.places[page] is :unreadable(_) and @label(page) is none
+    succeeds and @ledger.places[page] == :unreadable("put there by hand") and @label(page) is none
   }
 
   // An alias changes just one name, and takes no page into or out of the tray.
@@ -98,11 +110,18 @@ fn Books.refile(edit self, page: PageId, fields: Fields) {
 
 fn Books.put_in_tray(edit self, page: PageId) {
   @take_out(page)
-  @ledger.reject(page, "put there by hand")
+  @ledger.reject(page, by_hand)
   _ = @read_as.swap_remove((page, :client))
   _ = @read_as.swap_remove((page, :issuer))
   @mends += 1
   @last_refiled = page
+}
+
+fn Books.send_back(edit self, page: PageId) {
+  if not @may_send_back(page) { fail OutOfTurn { page } }
+  @ledger.take_out(page, [])
+  @sent_back.push(page)
+  @mends += 1
 }
 
 fn Books.rename(edit self, page: PageId, column: Column, name: Name) {
@@ -187,6 +206,12 @@ pub spec fn Books.stands_as_handed(self, client: Name, handover: Handover) -> Bo
       last.pages.has(page) == handover.pages.has(page) and not @is_withdrawn(client, page)
     })
     and every line in @account(client).told.lines { line.remark is not :withdrawn(_) }
+}
+
+pub spec fn Books.is_failed_page(self, page: PageId) -> Bool {
+  @ledger.places.get(page) is some(:unreadable(reason))
+    and reason != "put there by hand"
+    and @label(page) is none
 }
 
 spec fn moved_by(event: Event) -> PageId? {
