@@ -76,8 +76,8 @@ pub type Books {
   pub readonly awaited_by: Map<Name, Name> = Map(),  // From a client to a preparer.
   pub readonly deliveries: List<Text> = [],
   pub readonly spellings: Spellings,
-  pub readonly mends: Size = 0,               // How often a person has put readings right.
-  pub readonly last_refiled: PageId? = none,  // Its file may not have followed it yet.
+  pub readonly mends: Size = 0,  // How often a person has put readings right.
+  last_refiled: PageId? = none,
   pub readonly sent_back: List<PageId> = [],  // In order, and once for each time.
 }
   // Every scanned page has a place in the ledger.

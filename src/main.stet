@@ -30,6 +30,8 @@ type Intake =
   | refile(office: cli.File, page: Text, Refiling)
   // say that the reader's OTHER means NAME, where COLUMN is client or issuer
   | alias(office: cli.File, column: Column, other: Spelling, name: Spelling)
+  // have the tray's failed pages read again
+  | retry(office: cli.File)
 
 data Run {
   reader: cli.Setting,    // the helper, which is given one page's path
@@ -129,12 +131,19 @@ fn refile(folder: Office, name: Str, refiling: Refiling) {
   })
 }
 
+fn retry(folder: Office) {
+  mend(
+    folder,
+    view => mending.retry(view.books, page => shelves.has_file(folder, view.books, page)),
+  )
+}
+
 // Saves the events that `choose` returns, and lists the pages that they moved.
 fn mend<E>(folder: Office, choose: fn(Practice) -> List<Event> fails E) {
   var (lists, journal) = folder.open()
   var before = List<papers.Position>()
   journal.decide(books => {
-    shelves.follow_last_refile(folder, books)
+    shelves.follow_moves(folder, books)
     view = Practice { lists, books }
     view.check_catalog()
     before = papers.positions(books)
@@ -142,7 +151,7 @@ fn mend<E>(folder: Office, choose: fn(Practice) -> List<Event> fails E) {
   })
 
   report = papers.moved_pages(Practice { lists, books: journal.books }, before)
-  shelves.finish_refile(folder, edit journal)
+  shelves.finish_moves(folder, edit journal)
   io.write_stdout(report)
 }
 
@@ -156,6 +165,7 @@ fn carry_out(command: Intake) {
     :refile(top, page, refiling) => refile(Office { top: top.path() }, page, refiling)
     :alias(top, column, other, name) =>
       mend(Office { top: top.path() }, view => mending.alias(view, column, other, name))
+    :retry(top) => retry(Office { top: top.path() })
   }
 }
 

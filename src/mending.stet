@@ -1,6 +1,6 @@
 // Decides whether a person's correction of a reading is allowed, and which events make it.
 import error
-import ./books { Event, Fields, Reading }
+import ./books { Books, Event, Fields, Reading }
 import ./catalog
 import ./ledger { Column, PageId }
 import ./names { Name, Spelling }
@@ -78,4 +78,19 @@ pub fn follow_aliases(practice: Practice, page: PageId, reading: Reading) -> Lis
     name = try practice.books.aliases.get((column, other))
     if practice.lists.has(column, other) { none } else { Event.renamed(page, column, name) }
   })
+}
+
+// A page whose file is gone stays in the tray, since there's nothing to read.
+pub fn retry<E>(records: Books, has_file: fn(PageId) -> Bool fails E) -> List<Event> {
+  // It does nothing but send back pages that have no fields, and weren't put in the tray by hand.
+  claim if succeeds {
+    every event in result { event is :sent_back(page) and records.is_failed_page(page) }
+  }
+
+  var events = List<Event>()
+  for page in 0..records.scans.size {
+    if records.may_send_back(page) and has_file(page) { events.push(:sent_back(page)) }
+  }
+
+  events
 }

@@ -17,6 +17,13 @@ pub fn Books.may_send_back(self, page: PageId) -> Bool {
     and not @tray_labels.has(page)
 }
 
+// Returns the pages whose files may not have followed them yet.
+pub fn Books.lately_moved(self) -> List<PageId> {
+  var pages = @sent_back.filter(page => @ledger.is_unread(page))
+  if @last_refiled is some(page) { pages.push(page) }
+  pages
+}
+
 // Returns what a page is with these fields in place of those that it had, or none if one is
 // lacking.
 pub fn Fields.over(self, had: Label?) -> Label? {

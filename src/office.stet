@@ -30,7 +30,7 @@ pub fn Office.read_lists(self) -> Lists {
 pub fn Office.open(self) -> (Lists, Journal) {
   current = @read_lists()
   var log = Journal.open(@file("journal"))
-  shelves.finish_refile(self, edit log)
+  shelves.finish_moves(self, edit log)
   Practice { lists: current, books: log.books }.check_catalog()
   (current, log)
 }

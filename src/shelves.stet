@@ -1,5 +1,5 @@
 // Moves each page's file from its scanner to pages/, and from there to the tray if it's unreadable.
-// A refile may move it either way between those two.
+// A refile may move it either way between those two, and a retry moves it back.
 //
 // A move is recorded in the journal before it's made, so that `recover` can finish it after a
 // crash.
@@ -11,6 +11,8 @@ import ./journal { Journal }
 import ./ledger { PageId }
 import ./office { Office, Room }
 import ./scanners { Sheet }
+
+const file_is_gone = "someone removed its file"
 
 // Scanners use names again, so a page is kept under its number.
 pub fn file_name(records: Books, page: PageId) -> Text {
@@ -59,12 +61,12 @@ pub fn send_to_tray(folder: Office, edit log: Journal, page: PageId, reason: Str
 pub fn find_read_page(folder: Office, records: Books, name: Str) -> PageId {
   page = page_named(records, name) else fail error.other("there's no page {name}")
   if not records.is_read(page) { fail error.other("page {name} hasn't been read yet") }
-  if not io.exists(page_path(folder, records, page))
-      and not io.exists(tray_path(folder, records, page)) {
-    fail error.other("the file of page {name} is gone")
-  }
-
+  if not has_file(folder, records, page) { fail error.other("the file of page {name} is gone") }
   page
+}
+
+pub fn has_file(folder: Office, records: Books, page: PageId) -> Bool {
+  io.exists(page_path(folder, records, page)) or io.exists(tray_path(folder, records, page))
 }
 
 fn page_named(records: Books, name: Str) -> PageId? {
@@ -80,19 +82,19 @@ pub fn make_room_in_tray(folder: Office, records: Books, page: PageId) {
   }
 }
 
-// Has the file of the last refiled page follow it, in case that command was stopped first.
-pub fn finish_refile(folder: Office, edit log: Journal) {
-  if log.books.last_refiled is none { return }
+// Has files follow their pages after a refile or a retry, in case that command was stopped first.
+pub fn finish_moves(folder: Office, edit log: Journal) {
+  if log.books.lately_moved().is_empty() { return }
   log.decide(records => {
-    follow_last_refile(folder, records)
+    follow_moves(folder, records)
     []
   })
 }
 
 // The same, for a caller who has the journal's turn. Each refile begins with this, so no earlier
 // one can be unfinished.
-pub fn follow_last_refile(folder: Office, records: Books) {
-  if records.last_refiled is some(page) { shelve(folder, records, page) }
+pub fn follow_moves(folder: Office, records: Books) {
+  for page in records.lately_moved() { shelve(folder, records, page) }
 }
 
 pub fn recover(folder: Office, edit log: Journal) {
@@ -110,6 +112,8 @@ pub fn recover(folder: Office, edit log: Journal) {
     match log.books.ledger.places[page] {
       :unread => if is_stored {
         remove_leftover(folder, log.books, page)
+      } else if log.books.sent_back.has(page) {
+        fetch_from_tray(folder, edit log, page)
       } else {
         fetch(folder, edit log, page)
       }
@@ -146,8 +150,14 @@ fn fetch(folder: Office, edit log: Journal, page: PageId) {
   if io.exists(source) {
     file_details.move(source, page_path(folder, log.books, page))
   } else {
-    reject(folder, edit log, page, "someone removed its file")
+    reject(folder, edit log, page, file_is_gone)
   }
+}
+
+// Whatever now has the page's old name in a scanner's folder is another page.
+fn fetch_from_tray(folder: Office, edit log: Journal, page: PageId) {
+  settle(folder, edit log, page)
+  if not has_file(folder, log.books, page) { reject(folder, edit log, page, file_is_gone) }
 }
 
 // Takes a turn at the journal, so that nobody refiles the page while its file is being moved.
@@ -166,6 +176,7 @@ fn shelve(folder: Office, records: Books, page: PageId) {
     make_room_in_tray(folder, records, page)
     move(stored, in_tray)
   } else if io.exists(in_tray) and not has_two_files(folder, records, page) {
+    io.make_folders(folder.room(:pages))
     move(in_tray, stored)
   }
 }

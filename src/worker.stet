@@ -170,7 +170,7 @@ fn Desk.do_round(edit self) -> Bool {
 // followed them, and the lists have their slots.
 fn Desk.follow_mends(edit self) {
   if @log.books.mends == @mends_followed { return }
-  shelves.finish_refile(@folder, edit @log)
+  shelves.finish_moves(@folder, edit @log)
   @live.check_against(@log.books)
   @mends_followed = @log.books.mends
 }
