@@ -19,9 +19,17 @@ pub fn Backlog.new() -> Backlog { Backlog {} }
 
 pub fn Backlog.is_empty(self) -> Bool { @queued.is_empty() and @resting.is_empty() }
 
+// Does nothing if the page is queued already.
 pub fn Backlog.add(edit self, stack: PageId, page: PageId) {
   edit pages = @queued.get_or_insert(stack, [])
-  pages.insert(pages.partition_point(other => other < page), page)
+  at = pages.partition_point(other => other < page)
+  if pages.get(at) != page { pages.insert(at, page) }
+}
+
+// Queues a page that has been sent back from the tray, with all its tries.
+pub fn Backlog.start_over(edit self, stack: PageId, page: PageId) {
+  _ = @failures.swap_remove(page)
+  @add(stack, page)
 }
 
 // Notes a failed try, and returns whether the page gets another.

@@ -1,6 +1,7 @@
 // How `retry` has the tray's failed pages read again.
+import tasks
 import server/scenarios { CommandResult, check_all_or_nothing, check_concurrent, main_host }
-import server/scenarios { read_file, remove_file, run_command, write_file }
+import server/scenarios { read_file, remove_file, run_command, start_command, wait, write_file }
 import ./journal { Journal }
 import ./scene { files_in, in_office, moved, run, run_once, scan, status }
 
@@ -119,4 +120,80 @@ test "a retry and another command act as if one ran after the other" {
     "refile o 000001.png --client Bo --issuer Elm --form W-2 --page 1",
   )
   after_outage(() => check_concurrent("retry o", other))
+}
+
+fn reads() -> Int { Exec.calls.count(call => call[0] == "ocr") }
+
+test "a running worker gives a page all its tries, each time that it's sent back" {
+  in_office(() => {
+    scan("a", ["torn"])
+    _ = start_command(run)
+    for round in 1..=3 {
+      wait(2m)
+      expect reads() == 3 * round and files_in("unreadable") == ["000000.png"]
+      expect moved("retry o") == ["000000.png unread"]
+    }
+  })
+}
+
+test "a running worker reads pages that were sent back once each, even if the retry was killed" {
+  is_killed = each(false, true)
+  after_outage(() => {
+    _ = start_command(run)
+    wait(each(0s, 10s))
+    if is_killed { record_a_retry() } else { _ = moved("retry o") }
+    wait(1m)
+    expect reads() == 4 and files_in("unreadable").is_empty() and files_in("ready/sam").size == 3
+  })
+}
+
+test "nobody is asked for a page that's sent back just as their letter comes due" {
+  set_time_limit(120s)
+  in_office(() => {
+    scan("a", ["torn"])
+    _ = start_command("{run} --tries 1 --ask-after 1m")
+    wait(58s)
+    write_file("o/unreadable/000000.png", "Bo/Acme/W-2/1")
+    _ = moved("retry o")
+    wait(2m)
+    expect files_in("requests").filter(name => name.ends_with("-bo.txt")) is [letter]
+      and read_file("o/requests/{letter}") is some(text)
+      and not text.contains("Acme")
+  })
+}
+
+test "people can retry while the worker starts, and while it puts the same pages in the tray" {
+  set_time_limit(120s)
+  delay = each(0s, 5s)
+  after_outage(() => {
+    write_file("o/unreadable/000001.png", "doodle")
+    if delay > 0s { _ = moved("retry o") }
+    commands: List<(Duration, Text)> = [
+      (0s, "{run} --once"),
+      (delay, "retry o"),
+      (delay, "retry o"),
+    ]
+    results = simulate(only: [], () => tasks.map(commands, ((after, command)) => {
+      wait(after)
+      run_command(command)
+    }))
+
+    expect results.all(result => result.exit_code == 0)
+    run_once()
+    sent_back = results.sum(result => result.stdout.count("unread"))
+      + if delay > 0s { 2 } else { 0 }
+    expect reads() == 2 + sent_back
+    expect files_in("pages") == ["000000.png"] and files_in("unreadable") == ["000001.png"]
+    expect status().ends_with("2 pages: 1 in forms, 0 duplicate, 1 unreadable, 0 unread\n")
+  })
+}
+
+test "after an outage has stopped the worker, a retry and a restart are enough" {
+  in_office(() => {
+    scan("a", List.filled(10, "Bo/Acme/W-2/1") + ["Bo/Elm/W-2/1", "Bo/Elm/W-2/1"])
+    expect run_command("{run} --once --timeout 1s").exit_code == 1 and moved("retry o").size == 10
+    run_once()
+    expect status().ends_with("12 pages: 2 in forms, 10 duplicate, 0 unreadable, 0 unread\n")
+    expect files_in("requests").all(name => name.ends_with("-ann.txt"))
+  })
 }

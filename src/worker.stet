@@ -105,6 +105,7 @@ type Desk {
   holds: Map<Name, Hold> = Map(),
   busy_readers: Size = 0,
   mends_followed: Size = 0,
+  sent_back_followed: Size = 0,
   watch: outage.Watch = outage.Watch(),
   // Pages that forms.csv didn't have, or whose aliases were in doubt. They stay unread until it's
   // known that no edit of a list is pending.
@@ -167,12 +168,17 @@ fn Desk.do_round(edit self) -> Bool {
 }
 
 // Any turn at the journal may bring news of moved pages. Nothing may go out until their files have
-// followed them, and the lists have their slots.
+// followed them, the lists have their slots, and those that were sent back are in the backlog.
 fn Desk.follow_mends(edit self) {
   if @log.books.mends == @mends_followed { return }
   shelves.finish_moves(@folder, edit @log)
   @live.check_against(@log.books)
-  @mends_followed = @log.books.mends
+  for page in @log.books.sent_back[@sent_back_followed..] {
+    // An earlier worker may have read it.
+    if @log.books.ledger.is_unread(page) { @backlog.start_over(@stacks.stack_of(page), page) }
+  }
+
+  (@mends_followed, @sent_back_followed) = (@log.books.mends, @log.books.sent_back.size)
 }
 
 fn Desk.practice(self) -> Practice { Practice { lists: @live.lists, books: @log.books } }
