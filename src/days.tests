@@ -135,7 +135,7 @@ fn Client.check_deliveries(edit self, person: Person, is_quiet_day: Bool) {
   preparer = if @is_awaited { "kim" } else { person.preparer }
   wanted = Folder { preparer, pages: @file.contents().map(page => @file.text_of(page)).sorted() }
   is_complete = @file.owed().is_empty()
-  is_due = is_complete and @handed != wanted
+  is_due = is_complete and (@handed != wanted or @file.is_left_waiting(@told))
   deliveries = take_deliveries(person)
 
   // Only an awaited file may go out before all of the day's paper has been read.
@@ -155,7 +155,8 @@ fn Client.check_deliveries(edit self, person: Person, is_quiet_day: Bool) {
     if is_notice {
       expect @handed?.preparer == folder.preparer and not entries.is_empty()
     } else {
-      expect @handed != folder and folder.preparer == preparer
+      expect @handed != folder or @told.any(entry => entry.heading is :missing)
+      expect folder.preparer == preparer
       pages = @file.pages.filter(page => folder.pages.has(@file.text_of(page)))
       expect pages.size == folder.pages.size and File { ..@file, pages }.contents() == pages
       (@handed, @told) = (folder, [])
@@ -164,7 +165,10 @@ fn Client.check_deliveries(edit self, person: Person, is_quiet_day: Bool) {
     @file.hear(edit @told, entries)
   }
 
-  if is_complete { expect @handed == wanted }
+  if is_complete {
+    expect @handed == wanted and @told.all(entry => entry.heading is not :missing)
+  }
+
   if @handed is not none { expect @file.news(@told) == [] }
 }
 

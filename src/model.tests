@@ -89,6 +89,8 @@ fn File.absent(self) -> List<Want> {
 
 fn File.missing(self) -> List<Want> { @absent().filter(want => not @waived.has(want)) }
 
+pub fn File.excused(self) -> List<Want> { @absent().filter(want => @waived.has(want)) }
+
 pub fn File.owed(self) -> List<Line> {
   missing = @missing()
   missing
@@ -157,7 +159,7 @@ fn Entry.settles(self, earlier: Entry) -> Bool {
 
 // Returns what a cover would list besides the forms.
 pub fn File.remarks(self) -> List<Entry> {
-  excused = @absent().filter(want => @waived.has(want))
+  excused = @excused()
   held = @pages.filter(page => excused.has(page.form.want()))
   excused.map(want => Entry { heading: :waived, text: want.text() })
     + held.map(page => Entry { heading: :held, text: page.text() })
@@ -201,4 +203,10 @@ pub fn File.hear(self, edit told: List<Entry>, notice: [Entry]) {
 
     told.push(entry)
   }
+}
+
+// Returns whether a preparer would still take a form for missing, even after hearing the news.
+pub fn File.is_left_waiting(self, told: [Entry]) -> Bool {
+  waivers = @news(told).filter(entry => entry.heading is :waived)
+  told.any(entry => entry.heading is :missing and not waivers.any(waiver => waiver.settles(entry)))
 }

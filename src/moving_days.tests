@@ -22,8 +22,14 @@ data Sheet { text: Text, said: List<Text?>, slot: Slot?, is_duplicate: Bool = fa
 // `whole` are the forms that have been whole ever since it was given.
 data Waiver { client: Text, want: Want, whole: List<Form> }
 
-// What a preparer was last handed, and which of those pages they've been told are withdrawn.
-data Handed { slots: Map<Size, Slot>, told: List<Size> = [] }
+// What a preparer was last handed, which of those pages they've been told are withdrawn, which
+// forms they take for missing, and which waivers they've heard of.
+data Handed {
+  slots: Map<Size, Slot>,
+  told: List<Size> = [],
+  missing: List<Want> = [],
+  waived: List<Want> = [],
+}
 
 data Season {
   sheets: List<Sheet> = [],
@@ -210,17 +216,22 @@ fn Season.check_client(edit self, client: Str, row: Str) {
 
   last = @handed.get(client) else Handed { slots: Map() }
   gone = last.slots.keys().filter(id => @holder(last.slots[id]) != id)
-  is_due = file.owed().is_empty()
-    and (not @handed.has(client) or last.slots != slots or not last.told.is_empty())
+  new_waivers = file.excused().filter(want => not last.waived.has(want))
+  still_awaited = last.missing.filter(want => not new_waivers.has(want))
+  is_in_doubt = not last.told.is_empty() or not still_awaited.is_empty()
+  is_due =
+    file.owed().is_empty() and (not @handed.has(client) or last.slots != slots or is_in_doubt)
   news = if is_due { gone } else { gone.filter(id => not last.told.has(id)) }
   lines = news.map(id => "  - {last.slots[id].text()} ({@sheets[id].path(id)})")
   folder = if is_due { slots.keys().map(id => @sheets[id].text) + ["a cover"] } else { [] }
   expect take_deliveries(client) == (folder.sorted(), lines.sorted())
 
   if is_due {
-    @handed[client] = Handed { slots }
+    @handed[client] = Handed { slots, waived: file.excused() }
   } else if edit @handed.get(client) is some(handed) {
     handed.told.extend(news)
+    handed.waived.extend(new_waivers)
+    handed.missing = still_awaited + file.owed().map(line => line.want)
   }
 }
 

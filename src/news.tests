@@ -1,7 +1,7 @@
 // How a preparer hears of what happens to a file after its handover.
 import server/scenarios { becomes_true, read_file, remove_file, run_command, start_command }
 import server/scenarios { wait, write_file }
-import ./scene { files_in, in_office, last_year, run, run_once, scan }
+import ./scene { files_in, in_office, last_year, run, run_once, scan, status }
 
 with scenarios
 
@@ -109,6 +109,75 @@ test "after another handover, a form that goes missing again is news again" {
       write_file("o/last-year.csv", last_year)
       expect notices_after(["Ann/{issuer}/W-2/1"]).is_empty()
     }
+  })
+}
+
+fn mend(command: Str) { expect run_command(command).exit_code == 0 }
+
+// Runs the worker twice, and returns the covers that are ready. It expects no notice.
+fn new_covers() -> List<Text> {
+  for _ in 0..2 { expect notices_after([]).is_empty() }
+  covers = files_in("ready").filter(name => name.ends_with("cover.txt"))
+  covers.filter_map(name => read_file("o/ready/{name}"))
+}
+
+test "a file that's complete again is handed over again, even with the same pages" {
+  after_handover(() => {
+    expect notices_after([each("Ann/Elm/K-1/1", "Ann/Oak/K-1 amended/1")]).size == 1
+    mend("refile o 000004.png {each("--tray", "--client Bo")}")
+    expect status().contains("Ann     Pat       complete\n")
+    expect new_covers().size == 1 and files_in("ready/pat").size == 4
+  })
+}
+
+test "a file is handed over again once the form that was called missing is off the list" {
+  after_handover(() => {
+    write_file("o/last-year.csv", "{last_year}\nAnn,Pat,,Tax bill")
+    expect notices_after([]) == ["Now missing:\n  - Tax bill"]
+    write_file("o/last-year.csv", last_year)
+    expect new_covers().size == 1
+  })
+}
+
+test "a file that's reopened and complete again before its preparer is told brings nothing" {
+  after_handover(() => {
+    expect notices_after(["Bo/Oak/K-1/1"]).is_empty()
+    for client in ["Ann", "Bo"] { mend("refile o 000004.png --client {client}") }
+    expect new_covers().is_empty()
+  })
+}
+
+test "a notice of waivers is enough if it answers the last of the forms that were called missing" {
+  after_handover(() => {
+    expect notices_after(["Ann/Elm/K-1/1", "Ann/Town/Tax bill/1"]).size == 1
+    for form in ["K-1", "'Tax bill'"] {
+      mend("waive o Ann {form}")
+      expect notices_after([]) is [notice] and notice.starts_with("Waived:")
+      expect new_covers().is_empty()
+    }
+  })
+}
+
+test "a waiver doesn't answer for another form that was called missing" {
+  (waive, refile) = ("waive o Ann K-1", "refile o 000005.png --tray")
+  (first, second, notices) = each((waive, refile, 1), (refile, waive, 0))
+  after_handover(() => {
+    expect notices_after(["Ann/Elm/K-1/1", "Ann/Town/Tax bill/1"]).size == 1
+    mend(first)
+    expect notices_after([]).size == notices and new_covers().is_empty()
+    mend(second)
+    expect new_covers() is [cover] and cover.contains("Waived:\n  - K-1 from Elm\n")
+  })
+}
+
+test "a second waiver of one form brings a new folder, since it would bring no notice" {
+  after_handover(() => {
+    expect notices_after(["Ann/Elm/K-1 final/1"]).size == 1
+    mend("waive o Ann K-1")
+    expect notices_after([]).size == 1
+    expect notices_after(["Ann/Elm/K-1/1", "Ann/Elm/K-1/2"]).size == 1
+    mend("waive o Ann K-1")
+    expect new_covers().size == 1
   })
 }
 

@@ -84,10 +84,12 @@ pub fn Practice.standing(self, client: Name) -> Standing {
   }
 
   // It goes to whoever last waited for it, or else to last year's preparer. It goes out again
-  // exactly when that or its pages have changed, or a page is withdrawn or was said to be.
+  // exactly when that or its pages have changed, a page is withdrawn or was said to be, or a form
+  // was said to be missing and no notice of its waiver is coming.
   claim if result is :due(_, handover) | :handed_over(_, handover) {
     handover.preparer == (@books.awaited_by.get(client) else @lists.clients[client].preparer)
-      and (result is :due(_, _)) == not @books.stands_as_handed(client, handover)
+      and (result is :due(_, _))
+        == (not @books.stands_as_handed(client, handover) or @has_unanswered_gap(client))
   }
 
   checked = @checklist(client)
@@ -115,11 +117,18 @@ pub fn Practice.standing(self, client: Name) -> Standing {
   }
 
   handover = Handover { preparer: @preparer(client), pages: file.pages() }
-  if @books.has_handed_over(client, handover) {
+  if @books.has_handed_over(client, handover) and @waivers_answer_gaps(file.checklist) {
     :handed_over(file, handover)
   } else {
     :due(file, handover)
   }
+}
+
+// Returns whether each form that the preparer last heard was missing has a waiver that's news.
+fn Practice.waivers_answer_gaps(self, checked: Checklist) -> Bool {
+  @books.account(checked.client).told.gaps.all(
+    gap => checked.excused.has(gap.need) and not @books.has_told(checked.client, :waived(gap.need))
+  )
 }
 
 // Returns whether anything is missing that the client hasn't been asked for.
@@ -232,6 +241,13 @@ spec fn Practice.is_owed_by(self, client: Name, need: Need, issuer: Name?) -> Bo
 spec fn Practice.is_waived(self, client: Name, need: Need) -> Bool {
   @books.accounts.get(client) is some(account)
     and waivers.is_waived(@books.ledger, @lists.types, client, account.waivers, need)
+}
+
+spec fn Practice.has_unanswered_gap(self, client: Name) -> Bool {
+  any gap in @books.account(client).told.gaps {
+    not (@is_absent(client, gap.need) and @is_waived(client, gap.need))
+      or @books.has_told(client, :waived(gap.need))
+  }
 }
 
 spec fn Practice.belongs_in_file(self, client: Name, page: PageId) -> Bool {
