@@ -136,7 +136,7 @@ pub fn Books.has_alias_for(self, reading: Reading) -> Bool {
 pub fn Books.line(self, remark: Remark) -> Line {
   match remark {
     :held(page) | :duplicate(page) | :in_tray(page) => Line { remark, label: @label(page) }
-    :waived(_) | :withdrawn(_) => Line { remark, label: none }
+    :waived(_) | :withdrawn(_) | :complete(_) => Line { remark, label: none }
   }
 }
 
@@ -256,7 +256,9 @@ pub fn Books.apply(edit self, event: Event) {
     every gap: Gap {
       @account(client).told.gaps.has(gap)
         == (gaps.has(gap)
-          or ((old self).account(client).told.gaps.has(gap) and not listed.has(:waived(gap.need))))
+          or ((old self).account(client).told.gaps.has(gap)
+            and not listed.has(:waived(gap.need))
+            and every remark in listed { remark is not :complete(_) }))
     }
   }
 
@@ -323,7 +325,8 @@ pub fn Books.apply(edit self, event: Event) {
       lines = listed.map(remark => @line(remark))
       edit told = @accounts.get_or_insert(client, Account {}).told
 
-      // Once a form is known to be waived, it's news again if it reopens the file.
+      // Once a form is known to be waived or no longer missing, it's news if it reopens the file.
+      if listed.any(remark => remark is :complete(_)) { told.gaps.clear() }
       told.gaps.retain(gap => not listed.has(:waived(gap.need)))
       told.gaps.extend(gaps)
       told.lines.extend(lines)

@@ -146,16 +146,24 @@ fn Client.check_deliveries(edit self, person: Person, is_quiet_day: Bool) {
   }
 
   if is_quiet_day {
-    news = in_order(@file.news(@told))
+    news: List<Entry> = if not is_due {
+      in_order(@file.news(@told))
+    } else if @handed?.preparer != preparer and @awaits_a_form() {
+      [Entry { heading: :complete, text: "the file goes to Kim" }]
+    } else {
+      []
+    }
+
     notices = deliveries.filter(each => each.is_notice).map(each => in_order(each.entries))
-    expect notices == if is_due or @handed is none or news.is_empty() { [] } else { [news] }
+    expect notices == if @handed is none or news.is_empty() { [] } else { [news] }
   }
 
   for Delivery { folder, is_notice, entries } in deliveries {
     if is_notice {
       expect @handed?.preparer == folder.preparer and not entries.is_empty()
     } else {
-      expect @handed != folder or @told.any(entry => entry.heading is :missing)
+      expect @handed != folder or @awaits_a_form()
+      expect @handed?.preparer == preparer or not @awaits_a_form()
       expect folder.preparer == preparer
       pages = @file.pages.filter(page => folder.pages.has(@file.text_of(page)))
       expect pages.size == folder.pages.size and File { ..@file, pages }.contents() == pages
@@ -165,12 +173,12 @@ fn Client.check_deliveries(edit self, person: Person, is_quiet_day: Bool) {
     @file.hear(edit @told, entries)
   }
 
-  if is_complete {
-    expect @handed == wanted and @told.all(entry => entry.heading is not :missing)
-  }
+  if is_complete { expect @handed == wanted and not @awaits_a_form() }
 
   if @handed is not none { expect @file.news(@told) == [] }
 }
+
+fn Client.awaits_a_form(self) -> Bool { @told.any(entry => entry.heading is :missing) }
 
 fn in_order(entries: [Entry]) -> List<Entry> {
   entries.sorted_by(entry => (Int(entry.heading), entry.text[..]))
@@ -234,7 +242,7 @@ fn entries_in(paper: Str, person: Person) -> List<Entry> {
     for line in section.lines()[1..] {
       (text, path) = line.trim_prefix("  - ").cut_text(" (")
       entries.push(Entry { heading, text })
-      if heading is :missing | :waived { continue }
+      if heading is :missing | :waived | :complete { continue }
       page = read_file("o/{(path else "").trim_suffix(")")}") else ""
       expect page.split('/').list() is [client, issuer, form, number]
         and client == person.spelling

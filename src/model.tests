@@ -138,6 +138,7 @@ pub table Heading | title: Str {
   held            | "Held for waived forms:"
   duplicate       | "Set aside as duplicates:"
   tray            | "In the tray:"
+  complete        | "Complete again:"
 }
 
 // A line of a cover or a notice, without the name of its page's file.
@@ -188,6 +189,10 @@ pub fn File.news(self, told: [Entry]) -> List<Entry> {
 
 // Adds a notice to what a preparer has been told, and expects none of it to be old.
 pub fn File.hear(self, edit told: List<Entry>, notice: [Entry]) {
+  if notice.any(entry => entry.heading is :complete) {
+    return told.retain(entry => entry.heading is not :missing)
+  }
+
   for waiver in notice.filter(entry => entry.heading is :waived) {
     told.retain(entry => not waiver.settles(entry))
   }

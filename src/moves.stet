@@ -196,7 +196,7 @@ pub fn Books.has_handed_over(self, client: Name, handover: Handover) -> Bool {
   last.preparer == handover.preparer
     and has_same_pages
     and @withdrawn(client).is_empty()
-    and not account.told.lines.any(line => line.remark is :withdrawn(_))
+    and not account.told.lines.any(line => line.remark is :withdrawn(_) | :complete(_))
 }
 
 // The terms of the claims.
@@ -212,7 +212,9 @@ pub spec fn Books.stands_as_handed(self, client: Name, handover: Handover) -> Bo
     and (every page: PageId {
       last.pages.has(page) == handover.pages.has(page) and not @is_withdrawn(client, page)
     })
-    and every line in @account(client).told.lines { line.remark is not :withdrawn(_) }
+    and every line in @account(client).told.lines {
+      line.remark is not (:withdrawn(_) | :complete(_))
+    }
 }
 
 pub spec fn Books.is_failed_page(self, page: PageId) -> Bool {

@@ -181,6 +181,20 @@ test "a second waiver of one form brings a new folder, since it would bring no n
   })
 }
 
+test "a preparer who was told of a missing form hears that it's complete, even if another gets it" {
+  set_time_limit(120s)
+  command = each("refile o 000004.png --tray", "waive o Ann K-1")
+  after_handover(() => {
+    expect notices_after(["Ann/Elm/K-1/1"]).size == 1
+    mend("wait o Ann Kim")
+    mend(command)
+    _ = simulate(only: [:crash], () => run_command("{run} --once"))
+    taken = take_notices()
+    expect taken + notices_after([]) == ["Complete again:\n  - the file goes to Kim"]
+    expect new_covers().size == 1 and files_in("ready/kim").size == 4
+  })
+}
+
 test "a correction that comes whole in one stack brings a new folder and no notice" {
   top = each("torn", "Ann/Acme/W-2/1", "Ann/Fund/W-9/1")
   (options, gap) = each(("", 0s), ("", 12s), ("--once", 0s))

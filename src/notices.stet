@@ -87,18 +87,52 @@ pub fn withdrawals(records: Books, client: Name) -> Notice? {
   Notice { client, preparer: handover.preparer, missing: [], remarks: untold }
 }
 
+// Returns what the preparer who has a file must hear before it's handed over to `next`.
+pub fn before_handover(records: Books, client: Name, next: Name) -> Notice? {
+  spec before = records.account(client)
+  spec changes_hands = before.last_handover is some(last) and last.preparer != next
+  claim if result is some(notice) {
+    changes_hands
+      and notice.client == client
+      and before.last_handover?.preparer == notice.preparer
+      and notice.missing.is_empty()
+      and not notice.remarks.is_empty()
+  }
+
+  // It has just the untold withdrawals, and that the file is complete if they think that it isn't.
+  claim if changes_hands {
+    every remark: Remark {
+      (result is some(notice) and notice.remarks.has(remark))
+        == if remark is :withdrawn(page) {
+          records.is_withdrawn(client, page) and not records.has_told(client, remark)
+        } else {
+          remark == :complete(next) and not before.told.gaps.is_empty()
+        }
+    }
+  }
+
+  handover = try records.account(client).last_handover
+  if handover.preparer == next { return none }
+  withdrawn = withdrawals(records, client)
+  if records.account(client).told.gaps.is_empty() { return withdrawn }
+  listed = (withdrawn?.remarks else []) + [Remark.complete(next)]
+  Notice { client, preparer: handover.preparer, missing: [], remarks: listed }
+}
+
 // Returns what the books keep of it.
 pub fn Notice.event(self) -> Event {
   :notified(@client, @missing.map(item => item.gap()), @remarks)
 }
 
 // A file that's due again goes out with a new cover, in place of a notice. If no cover is going to
-// reach the preparer who has the file, they're still told what's withdrawn.
+// reach the preparer who has the file, they're still told what's withdrawn, and that it's complete.
 pub spec fn is_due(practice: Practice, notice: Notice) -> Bool {
-  is_of_withdrawals = withdrawals(practice.books, notice.client) == notice
-  if not practice.lists.clients.has(notice.client) { return is_of_withdrawals }
+  if not practice.lists.clients.has(notice.client) {
+    return withdrawals(practice.books, notice.client) == notice
+  }
+
   if practice.standing(notice.client) is :due(_, handover) {
-    is_of_withdrawals and handover.preparer != notice.preparer
+    before_handover(practice.books, notice.client, handover.preparer) == notice
   } else {
     news(practice, practice.checklist(notice.client)) == notice
   }

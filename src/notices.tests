@@ -55,3 +55,18 @@ test "a page is withdrawn from a handover whose cover the journal doesn't record
   records.apply(:put_in_tray(0))
   expect news_in(records) is some(notice) and notice.remarks == [:withdrawn(0), :held(3)]
 }
+
+test "after a notice that a file goes to another, it's still due, and a missing form is news" {
+  var records = released()
+  records.read_page("Oak", "K-1 amended", 1)
+  records.apply((news_in(records) else panic("the file is reopened")).event())
+  records.apply(:put_in_tray(4))
+  notice = before_handover(records, Name("Ann"), Name("Pat")) else panic("Kim is waiting")
+  expect notice.preparer == Name("Kim") and notice.remarks == [:complete(Name("Pat"))]
+
+  records.apply(notice.event())
+  expect before_handover(records, Name("Ann"), Name("Pat")) is none
+  expect not records.has_handed_over(Name("Ann"), Handover { preparer: Name("Kim"), pages: [0, 1] })
+  records.read_page("Oak", "K-1 amended", 1)
+  expect news_in(records) is some(again) and again.missing.size == 1
+}

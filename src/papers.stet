@@ -132,13 +132,14 @@ pub fn notice(practice: Practice, news: Notice) -> Text {
 
 fn remark_sections(practice: Practice, client: Name, listed: [Remark]) -> Text {
   var waived = List<Text>(), held = List<Text>(), duplicates = List<Text>(), tray = List<Text>()
-  var withdrawn = List<Text>()
+  var withdrawn = List<Text>(), complete = List<Text>()
   for remark in listed {
     match remark {
       :waived(need) => waived.push(describe_need(practice, need))
       :held(page) => held.push(describe_stored_page(practice, page))
       :duplicate(page) => duplicates.push(describe_stored_page(practice, page))
       :in_tray(page) => tray.push(describe_stored_page(practice, page))
+      :complete(preparer) => complete.push("the file goes to {practice.spell(preparer)}")
       :withdrawn(page) => {
         label = practice.books.account(client).handed_as[page]
         withdrawn.push(describe_page_as(practice, page, label))
@@ -146,7 +147,8 @@ fn remark_sections(practice: Practice, client: Name, listed: [Remark]) -> Text {
     }
   }
 
-  section("Withdrawn:", withdrawn)
+  section("Complete again:", complete)
+    + section("Withdrawn:", withdrawn)
     + section("Waived:", waived)
     + section("Held for waived forms:", held)
     + section("Set aside as duplicates:", duplicates)

@@ -84,8 +84,8 @@ pub fn Practice.standing(self, client: Name) -> Standing {
   }
 
   // It goes to whoever last waited for it, or else to last year's preparer. It goes out again
-  // exactly when that or its pages have changed, a page is withdrawn or was said to be, or a form
-  // was said to be missing and no notice of its waiver is coming.
+  // exactly when that or its pages have changed, a page is withdrawn or was said to be, it was said
+  // to go to another, or a form was said to be missing and no notice of its waiver is coming.
   claim if result is :due(_, handover) | :handed_over(_, handover) {
     handover.preparer == (@books.awaited_by.get(client) else @lists.clients[client].preparer)
       and (result is :due(_, _))

@@ -2,6 +2,7 @@
 // client's paper that isn't handed over.
 import ./checklist { Checklist, Need }
 import ./ledger { PageId }
+import ./names { Name }
 import ./practice { Practice }
 
 pub type Remark =
@@ -11,6 +12,8 @@ pub type Remark =
   | duplicate(PageId)
   | in_tray(PageId)
   | withdrawn(PageId)  // It has left the slot that it was last handed over in.
+  // Only a notice has this, for a preparer who won't get the next cover.
+  | complete(goes_to: Name)
 
 // Returns the remarks that the file's cover would have now, whether or not the file is complete.
 pub fn on_file(practice: Practice, checked: Checklist) -> List<Remark> {

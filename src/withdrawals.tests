@@ -99,6 +99,17 @@ test "the preparer who has a file hears of a withdrawal, even if it's due to ano
   })
 }
 
+test "one notice says that a file is complete for another preparer, and what's newly withdrawn" {
+  after_handover(() => {
+    expect papers_after(["000001.png --tray"]).size == 1
+    expect run_command("wait o Bo Kim").exit_code == 0
+    expect papers_after(["000002.png --tray"])[1..] == [
+      "sam Complete again: - the file goes to Kim"
+        + " Withdrawn: - page 2 of K-1 from Oak (unreadable/000002.png)",
+    ]
+  })
+}
+
 test "the preparer who has a file hears of a withdrawal, even if its client has left the list" {
   after_handover(() => {
     write_file("o/last-year.csv", "client,preparer,issuer,form\nAnn,Pat,Oak,K-1")

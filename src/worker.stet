@@ -204,8 +204,7 @@ fn Desk.review(edit self, client: Name) {
         @may_have_more(@log.books.account(client).pages) or (not is_awaited and not @is_over(hold))
       if is_held {
         @holds[client] = hold
-      } else if notices.withdrawals(@log.books, client) is some(notice)
-          and notice.preparer != handover.preparer {
+      } else if notices.before_handover(@log.books, client, handover.preparer) is some(notice) {
         delivery.send_notice(@folder, @live.lists, edit @log, notice)
         @holds[client] = hold
         @review(client)
