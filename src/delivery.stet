@@ -26,6 +26,8 @@ pub fn hand_over(
 ) {
   proved require Practice { lists, books: log.books }.standing(file.checklist.client)
     == :due(file, handover)
+  proved require notices.before_handover(log.books, file.checklist.client, handover.preparer)
+    is none
 
   number = log.books.deliveries.size + 1
   staged = staged_path(folder, number)

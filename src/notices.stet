@@ -1,10 +1,10 @@
 // Works out what has happened to a handed-over file that its preparer hasn't been told.
-import ./books { Books, Event, Handover }
+import ./books { Books, Event, Gap, Handover }
 import ./checklist { Checklist, Need }
 import ./ledger { Label, PageId }
 import ./letters { Item }
 import ./names { Name }
-import ./practice { Practice }
+import ./practice { Practice, Standing }
 import ./remarks { Remark }
 
 pub data Notice { client: Name, preparer: Name, missing: List<Item>, remarks: List<Remark> }
@@ -165,4 +165,29 @@ pub proof fn no_page_leaves_unannounced(
   claim listed.has(:withdrawn(page))
   claim now.books.has_told(client, :withdrawn(page))
     or (notice is some(sent) and sent.remarks.has(:withdrawn(page)))
+}
+
+// A preparer who last heard that a form is missing isn't left waiting once nothing is. They're due
+// a new cover, or a notice that says who gets that, or a notice of that form's waiver.
+pub proof fn nobody_waits_for_a_complete_file(
+  now: Practice,
+  client: Name,
+  waiting: Name,
+  gap: Gap,
+  standing: Standing,
+) {
+  require now.books.account(client).last_handover?.preparer == waiting
+  require now.books.account(client).told.gaps.has(gap)
+  require now.standing(client) == standing
+  claim if standing is :due(_, handover) and handover.preparer != waiting {
+    before_handover(now.books, client, handover.preparer) is some(notice)
+      and notice.preparer == waiting
+      and notice.remarks.has(:complete(handover.preparer))
+  }
+
+  claim if standing is :handed_over(file, _) {
+    if news(now, file.checklist) returns found {
+      found is some(notice) and notice.preparer == waiting and notice.remarks.has(:waived(gap.need))
+    }
+  }
 }
