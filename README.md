@@ -13,6 +13,7 @@ A worker that turns several scanners' pages into clients' tax files. It has slow
     tmp/main waive tmp/office "Cy Diaz" 1098
     tmp/main refile tmp/office 000000.txt --tray
     tmp/main alias tmp/office issuer "Acme Inc." Acme
+    tmp/main retry tmp/office
 
 Without `--once`, the worker runs until it's stopped, and the other commands work beside it. It's safe to kill, and `run --help` lists its options. A command exits with 1 if it fails, and 2 for a wrong command line.
 
@@ -27,16 +28,22 @@ An office is a folder for one season. You write the two lists, and may edit them
 | scanners/NAME/ | Where each scanner puts its pages, one to a file |
 | ready/PREPARER/ | A folder for each complete file, with its pages and a cover sheet, and notices, as in `0004-ann-lee-notice.txt`. Take them away as you like |
 | requests/ | The letters to send. Take these away too |
-| unreadable/ | The tray. To try a page again, move it to a scanner's folder, where it counts as a new page. Or leave it here, and `refile` it |
+| unreadable/ | The tray. `retry` has its failed pages read again, and `refile` files one by hand. A file that you move to a scanner's folder counts as a new page, and its old entry stays |
 | pages/, staging/, journal, lock | The worker's own |
 
 **The reader** is any program that takes a page's path, prints `{"client":"Ann Lee","issuer":"Acme","form":"W-2","page":1}` and exits with 0. If it times out or fails, the page is tried again, up to `--tries` in all. Any other answer, or a page that forms.csv doesn't have, goes straight to the tray.
 
-**If the reader is down,** the worker stops after 10 pages. A page counts if it uses up its tries, and the reader has given no answer to any page, usable or not, since that page's first try. Any answer resets the count, and so does a restart. When the tenth is in the tray, the worker sends nothing more, says so and exits with 1, and the other pages stay unread. Ten bad pages in a row look the same. Move the ten back to a scanner's folder before you start it again, or their clients may be asked for them.
+**If the reader is down,** the worker stops after 10 pages. A page counts if it uses up its tries, and the reader has given no answer to any page, usable or not, since that page's first try. Any answer resets the count, and so does a restart. When the tenth is in the tray, the worker sends nothing more, says so and exits with 1, and the other pages stay unread. Ten bad pages in a row look the same.
+
+**To recover from an outage,** mend the reader, run `retry OFFICE`, and then start the worker if it has stopped. If you start it first, clients may be asked for pages that are in the tray.
+
+**`retry`** sends back the tray's pages that have no fields, as when the reader timed out, failed or gave an answer that was no use, and lists them as `pages` would. Each is unread again under the same name, its file leaves unreadable/, and the worker reads it with all its tries, even if it's already running. One that fails again returns to the tray, for a later `retry`. Pages that were `put there by hand` stay, so use `refile --tray` to keep a blank sheet out of it. A page whose file is gone stays too.
 
 **A cover** lists the file's forms, and then the pages that are withdrawn from the last handover, and what the preparer doesn't get: waived forms, the pages that are held for them, duplicates, and the pages in the tray that the reader said were this client's. `status` counts those last, as in `handed over (1 in the tray)`.
 
 **A notice** goes to the preparer of the last handover if the file isn't due again, but now lacks a form or has something new for its cover. It lists only what's new. They also get a notice of withdrawn pages if the file is due to another preparer, or its client has left last-year.csv.
+
+**When a file is complete again** after a notice of `Now missing:`, it's handed over again, even with the same pages, unless a notice of waivers answers all that was called missing. If it goes to another preparer, the one who was told gets a notice of `Complete again:`.
 
 **What's read first.** Pages that a scanner feeds without a `--pause` are a stack, and an unread page is taken to belong to the same client as its neighbors. While a preparer is waiting, the worker reads pages beside that client's first, starting with the file that lacks the fewest. Next it tries the top of each unknown stack. Otherwise the oldest page goes first.
 
@@ -55,23 +62,25 @@ Both list the pages whose place or fields changed, and the worker then sends wha
 ## What's proved
 
 **Pages**
-- In the books, each scanned page is in exactly one place: unread, one slot of one form, the duplicate list or the tray. No slot that has a duplicate is empty. Once a page is read it stays where it is, unless it's refiled or gets an alias, or it's the earliest-scanned duplicate for a slot that such a page has left.
+- In the books, each scanned page is in exactly one place: unread, one slot of one form, the duplicate list or the tray. No slot that has a duplicate is empty. Once a page is read it stays where it is, unless it's refiled, gets an alias or is sent back from the tray, or it's the earliest-scanned duplicate for a slot that such a page has left.
 - A page is first filed under the client, issuer, type and number that its reader gave, and is a duplicate exactly when that slot was taken.
 - A page that's refiled, or gets an alias outside the tray, goes to its new slot, and is a duplicate exactly when another page had that. An alias takes no page into or out of the tray.
 - `alias` moves exactly the pages that the reader gave that name, and whose field no refile has set or dropped. It's refused exactly as described above. `refile` is refused if a field is lacking, a given client isn't listed or forms.csv has no such page.
+- `retry` sends back no page that has fields or was put in the tray by hand. A page that it sends back is unread, and no other page moves.
 - An assembled form has only pages that were read as that edition of that form, each in its own slot. An edition is left out exactly when a later one has been begun.
 
 **Files**
 - A file counts as complete exactly when each form that's on that client's list, begun or implied is whole or waived. Its pages are then those of the client's whole, uncorrected forms, and no others.
 - A waiver reaches only the client and the type of form that were named, and no other issuer's form. If it names an issuer, it reaches a form that may come from anyone only if the client has begun that issuer's. It stops holding exactly while an edition of that form is whole that has lacked a page at some time since the waiver. So an older waiver never drops a form from a file.
-- A complete file is due exactly when its pages or its preparer differ from the last handover in the books, or a page of that is withdrawn, or a notice has said that one was. The worker begins a handover only for a file that's due.
+- A complete file is due exactly when its pages or its preparer differ from the last handover in the books, or a page of that is withdrawn, or a notice has said that one was or that the file goes to another, or a form stands in the books as told missing and has no waiver that's news. The worker begins a handover only for a file that's due.
 
 **Covers and notices**
 - What's chosen for a cover is exactly the pages that have left the slots that they were last handed over in, the forms that are waived and absent, the client's pages in any edition of those, their duplicates, and the tray pages that name them and that no page in a form has made up for.
 - Each page in one of a client's forms is handed over, or a correction of its form is, or it's listed as held. A held page isn't handed over.
-- The worker begins a notice only for a file that has been handed over and isn't due again, or else one of just the withdrawn pages, if the file is due to another preparer or its client isn't listed. It's for the preparer of the last handover, and is never empty.
+- The worker begins a notice only for a file that has been handed over and isn't due again, or else one of just the withdrawn pages, if the file is due to another preparer or its client isn't listed. If it's due to another, that notice also says that it's complete, exactly when a form stands in the books as told missing. A notice is for the preparer of the last handover, and is never empty.
 - Besides missing forms, the first kind has exactly the cover's lines that the books don't have as told. It calls no form missing that isn't, or that stands in the books as told. A file that lacks a form calls for a notice, unless a form that could be the same one stands in the books as told missing.
 - A file with a withdrawn page never counts as handed over, and the page is in the notice for it unless the books have it as told.
+- If a form stands in the books as told missing and the file is complete, then the file is due or calls for a notice of that form's waiver. The worker begins no handover to another preparer while a form stands as told missing.
 
 **Letters**
 - A letter's items ask for no page that's in a form, no waived need, and no page of an edition that's known to be corrected.
@@ -87,7 +96,8 @@ These take the readers' answers, the parsed lists and the matching of names as g
 - That a notice does go out, how long it's held, and that the books record just what each cover and notice said. Also that a form that lacks fewer pages isn't news, that half of a later edition is, and that the reader's answer is kept with a page in the tray.
 - That `waive` accepts a form that's missing.
 - That `refile` keeps the fields that aren't given, refuses an unknown or unread page or one whose file is gone, and has the file follow. That `alias` looks in the right column of last-year.csv, changes the right name, moves pages earliest first and reaches those that are read later. What both print.
-- That a refile or an alias happens wholly or not at all, through kills, power cuts and a failing disk, and beside a running worker or another command. A delivery that one overtakes is dropped and made afresh. If a refile out of the tray is killed, and the page's file is taken from the tray before any command has finished the move, the worker stops at that page's handover until the file is put in pages/.
+- That `retry` sends back every failed page that still has its file, has the files follow, and lists those pages. That the worker reads each once more with all its tries, whether it's running, starting or started later.
+- That a refile, an alias or a retry happens wholly or not at all, through kills, power cuts and a failing disk, and beside a running worker or another command. A delivery that one overtakes is dropped and made afresh. If a refile out of the tray is killed, and the page's file is taken from the tray before any command has finished the move, the worker stops at that page's handover until the file is put in pages/.
 - That no page's file is lost, and each file, notice and letter goes out once, through kills, power cuts and a failing disk. That includes a second handover and a second letter. There's one exception: on a disk where a power cut can leave a moved file under both names, a delivery that's taken away before the next run goes out again.
 - That a damaged, converted or edited journal is refused and left alone, that a torn one is mended, even in its first line, and that restoring a backup of it destroys no scan.
 - That the worker stops at the tenth page of a reader outage, and not for bad pages among good ones.
