@@ -61,33 +61,47 @@ Both list the pages whose place or fields changed, and the worker then sends wha
 
 ## What's proved
 
+The proofs are about **the books**: the worker's record of each page, waiver and delivery, as it last read them from the journal. They stop at the decision, so what's written to disk, and when, is only tested. They take the readers' answers, the parsed lists and the matching of names as given.
+
+A page that's unread or in the tray is in no form. So the proofs don't stop a letter from asking for it, or a file from going out without it, even if it's a correction.
+
 **Pages**
-- In the books, each scanned page is in exactly one place: unread, one slot of one form, the duplicate list or the tray. No slot that has a duplicate is empty. Once a page is read it stays where it is, unless it's refiled, gets an alias or is sent back from the tray, or it's the earliest-scanned duplicate for a slot that such a page has left.
-- A page is first filed under the client, issuer, type and number that its reader gave, and is a duplicate exactly when that slot was taken.
-- A page that's refiled, or gets an alias outside the tray, goes to its new slot, and is a duplicate exactly when another page had that. An alias takes no page into or out of the tray.
+- Each scanned page is in exactly one place: unread, one slot of one form, the duplicate list or the tray. No slot that has a duplicate is empty.
+- A page is first filed under the client, issuer, type and number that its reader gave. It's a duplicate exactly when that slot was taken.
+- Once a page is read, only `refile`, `alias` or `retry` moves it. When a page leaves a slot, the only other page that moves is that slot's earliest-scanned duplicate, which takes it.
+- A page that's refiled, or gets an alias outside the tray, goes to its new slot. It's a duplicate exactly when another page had that. An alias takes no page into or out of the tray.
 - `alias` moves exactly the pages that the reader gave that name, and whose field no refile has set or dropped. It's refused exactly as described above. `refile` is refused if a field is lacking, a given client isn't listed or forms.csv has no such page.
 - `retry` sends back no page that has fields or was put in the tray by hand. A page that it sends back is unread, and no other page moves.
-- An assembled form has only pages that were read as that edition of that form, each in its own slot. An edition is left out exactly when a later one has been begun.
+- A form has only pages that the reader, a refile or an alias filed as that edition, each in its own slot. An edition is left out exactly when a later one has been begun. An edition is a row of forms.csv, so the pages of two different W-2c's from one issuer can still be mixed.
 
 **Files**
-- A file counts as complete exactly when each form that's on that client's list, begun or implied is whole or waived. Its pages are then those of the client's whole, uncorrected forms, and no others.
-- A waiver reaches only the client and the type of form that were named, and no other issuer's form. If it names an issuer, it reaches a form that may come from anyone only if the client has begun that issuer's. It stops holding exactly while an edition of that form is whole that has lacked a page at some time since the waiver. So an older waiver never drops a form from a file.
-- A complete file is due exactly when its pages or its preparer differ from the last handover in the books, or a page of that is withdrawn, or a notice has said that one was or that the file goes to another, or a form stands in the books as told missing and has no waiver that's news. The worker begins a handover only for a file that's due.
+- A file is complete exactly when each form that's on the client's list, begun or implied is whole or waived. It then has the pages of the client's whole, uncorrected forms, and no others.
+- A waiver reaches only the client and the type of form that were named, and no other issuer's form. If it names an issuer, it covers a form from anyone only if the client has begun that issuer's.
+- A waiver ends when an edition of its form becomes whole, and holds again if a move undoes that. While it has ended, no file goes out without that form or a correction of it, unless it's waived again.
+- The worker hands over only a file that's **due**. A complete file is due exactly when one of these holds:
+  - It has never been handed over, or its pages or its preparer have changed since.
+  - A page of the last handover is withdrawn, or a notice has said that one was.
+  - A notice has said that the file goes to another preparer.
+  - The preparer last heard that a form is missing, and there's no new waiver of it to tell them of.
 
 **Covers and notices**
-- What's chosen for a cover is exactly the pages that have left the slots that they were last handed over in, the forms that are waived and absent, the client's pages in any edition of those, their duplicates, and the tray pages that name them and that no page in a form has made up for.
-- Each page in one of a client's forms is handed over, or a correction of its form is, or it's listed as held. A held page isn't handed over.
-- The worker begins a notice only for a file that has been handed over and isn't due again, or else one of just the withdrawn pages, if the file is due to another preparer or its client isn't listed. If it's due to another, that notice also says that it's complete, exactly when a form stands in the books as told missing. A notice is for the preparer of the last handover, and is never empty.
-- Besides missing forms, the first kind has exactly the cover's lines that the books don't have as told. It calls no form missing that isn't, or that stands in the books as told. A file that lacks a form calls for a notice, unless a form that could be the same one stands in the books as told missing.
-- A file with a withdrawn page never counts as handed over, and the page is in the notice for it unless the books have it as told.
-- If a form stands in the books as told missing and the file is complete, then the file is due or calls for a notice of that form's waiver. The worker begins no handover to another preparer while a form stands as told missing.
+
+Here, what a preparer has heard means what the books have of the last cover and the notices since.
+
+- Besides the forms, a cover has a line for exactly these: the withdrawn pages, the forms that are waived and absent, the client's pages in any edition of those, their duplicates, and the tray pages that name them and that no page in a form has made up for.
+- When a file is handed over, each page in the client's forms is in it, or a correction of its form is, or the cover lists it as held. A held page isn't handed over.
+- A notice is for the preparer of the last handover, and is never empty.
+- If the file isn't due, a notice has the missing forms that are news, and exactly the cover's lines that the preparer hasn't heard. It calls no form missing that isn't. Each missing form calls for a notice, unless they've heard that it's missing. For that, a form from anyone and the same type from a named issuer count as one.
+- If the file is due to another preparer, or its client has left last-year.csv, a notice has just the withdrawn pages that are news. In the first case it also says that the file is complete, exactly when the preparer last heard that a form is missing. The file isn't handed to the other preparer before that notice.
+- If the file is due to the same preparer, there's no notice.
+- A file with a withdrawn page never counts as handed over, and its notice has that page unless the preparer has heard of it.
+- If a preparer last heard that a form is missing and the file is complete, then the file is due, or calls for a notice of that form's waiver.
 
 **Letters**
-- A letter's items ask for no page that's in a form, no waived need, and no page of an edition that's known to be corrected.
-- A client who sends every item has met every need that was missing, unless another correction has come meanwhile. What they send may imply a new form.
-- The worker begins a letter only for an incomplete file, and never if each of its items has been in an earlier letter just as it is now.
-
-These take the readers' answers, the parsed lists and the matching of names as given, and are about the books as the worker last read them. They stop at the decision: what's written to disk, and when, is only tested.
+- A letter asks for no page that's in a form, and no page of an edition that's known to be corrected.
+- It asks for nothing that's waived, with one exception. If a form from anyone is missing, it may ask for the rest of one issuer's, even though that issuer's was waived.
+- The worker writes only to a client whose file is incomplete, and never just to repeat earlier requests. The exception above counts as a new request, so it can bring the same letter twice.
+- A client who sends all that a letter asks for has supplied every form that was missing, unless another correction has come meanwhile. What they send may imply a new form.
 
 ## What's only tested
 
