@@ -31,7 +31,7 @@ An office is a folder for one season. You write the two lists, and may edit them
 | unreadable/ | The tray. `retry` has its failed pages read again, and `refile` files one by hand. A file that you move to a scanner's folder counts as a new page, and its old entry stays |
 | pages/, staging/, journal, lock | The worker's own |
 
-**The reader** is any program that takes a page's path, prints `{"client":"Ann Lee","issuer":"Acme","form":"W-2","page":1}` and exits with 0. If it times out or fails, the page is tried again, up to `--tries` in all. Any other answer, or a page that forms.csv doesn't have, goes straight to the tray.
+**The reader** is any program that takes a page's path, prints `{"client":"Ann Lee","issuer":"Acme","form":"W-2","page":1}` and exits with 0. What it has printed by then is its answer. Any process that it has started is stopped when it exits or times out, so it has to wait for one that passes its answer on, as in `| tee`. If it times out or fails, the page is tried again, up to `--tries` in all. Any other answer, or a page that forms.csv doesn't have, goes straight to the tray.
 
 **If the reader is down,** the worker stops after 10 pages. A page counts if it uses up its tries, and the reader has given no answer to any page, usable or not, since that page's first try. Any answer resets the count, and so does a restart. When the tenth is in the tray, the worker sends nothing more, says so and exits with 1, and the other pages stay unread. Ten bad pages in a row look the same.
 
