@@ -1,6 +1,7 @@
 // When the running worker asks clients for what's missing.
 import server/scenarios { move_clock, read_file, remove_file, start_command, wait, write_file }
-import ./scene { files_in, in_office, run, run_once, scan }
+import ./samples
+import ./scene { files_in, in_office, moved, run, run_once, scan }
 
 with scenarios
 
@@ -90,6 +91,44 @@ test "a page that has been read isn't asked for, even if anyone's form would do"
       and letter.contains("  - page 2 of Tax bill from Town\n")
     expect scenarios.run_command("waive o Ann 'Tax bill' --issuer Town").exit_code == 0
     expect not scene.status().contains("Tax bill")
+  })
+}
+
+// Runs the worker, takes away its letters, and returns what each asks for.
+fn letters_after_a_run() -> List<Text> {
+  run_once("--readers 1")
+  files_in("requests").map(name => {
+    letter = read_file("o/requests/{name}") else panic("it was listed")
+    remove_file("o/requests/{name}")
+    letter.lines().filter_map(line => line.strip_prefix("  - ")).join("; ")
+  })
+}
+
+fn after_asking_for_page_2(scene: fn()) {
+  in_office(() => {
+    write_file("o/last-year.csv", "client,preparer,issuer,form\nAnn,Pat,Oak,K-1\nBo,Sam,Oak,K-1")
+    scan("a", ["Ann/Oak/K-1/1", "Bo/Oak/K-1/2"])
+    expect letters_after_a_run() == ["page 2 of K-1 from Oak", "page 1 of K-1 from Oak"]
+    scene()
+  })
+}
+
+test "a client who was asked for one page is asked for another that's refiled away" {
+  after_asking_for_page_2(() => {
+    expect moved("refile o 000000.png --client Bo")
+      == ["000000.png form Bo: page 1 of K-1 from Oak"]
+    scan("a", ["Ann/Oak/K-1/2"])
+    expect letters_after_a_run() == ["page 1 of K-1 from Oak"]
+    expect letters_after_a_run().is_empty()
+  })
+}
+
+test "a client who was asked for one page is asked again when the form gets longer" {
+  after_asking_for_page_2(() => {
+    write_file("o/forms.csv", samples.forms_csv.replace("\nK-1,2", "\nK-1,3"))
+    expect letters_after_a_run() == ["pages 2, 3 of K-1 from Oak", "pages 1, 3 of K-1 from Oak"]
+    scan("a", ["Ann/Oak/K-1/2"])
+    expect letters_after_a_run().is_empty()
   })
 }
 
