@@ -2,7 +2,7 @@
 import random
 import server/scenarios { read_file, remove_file, run_command, start_command, wait, write_file }
 import ./model { Edition, Entry, File, Form, Heading, Page, Want }
-import ./scene { files_in, in_office, run, run_once, scan, status }
+import ./scene { files_in, in_office, run, run_once, scan, status, take_letters }
 
 with scenarios
 
@@ -91,7 +91,8 @@ fn Season.live(edit self, day: Day) {
     @clients[Int(person)].check_deliveries(person, day.deeds.size <= 1)
     expect shown_as_missing(person)
       == @clients[Int(person)].file.owed().map(line => copy line.text).sorted()
-    expect take_letters(person) == [@clients[Int(person)].file.ask()].filter_map(letter => letter)
+    expect take_letters(person.spelling)
+      == [@clients[Int(person)].file.ask()].filter_map(letter => letter)
   }
 
   @check_pages()
@@ -251,13 +252,6 @@ fn entries_in(paper: Str, person: Person) -> List<Entry> {
   }
 
   entries
-}
-
-// Returns the items of each letter.
-fn take_letters(person: Person) -> List<List<Text>> {
-  names = files_in("requests").filter(name => name.ends_with("-{person.name}.txt"))
-  letters = names.map(name => take_file("requests/{name}"))
-  letters.map(letter => letter.lines().filter_map(line => copy line.strip_prefix("  - ")).sorted())
 }
 
 fn live_season(days: [Day]) {

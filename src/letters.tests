@@ -1,7 +1,9 @@
 // When a client gets another letter, judged only by what the last one said and what they sent.
 import random
 import ./books { Books, Reading, Scan }
+import ./ledger { FormId, Label }
 import ./lists
+import ./papers
 import ./practice { Practice }
 
 // No form implies another, since that may rightly bring a letter.
@@ -78,4 +80,55 @@ test "whatever else they send, a client who has answered in full is asked for wh
   }
 
   expect client.is_due_a_letter() == not client.owed().is_empty()
+}
+
+// Returns whether a line of these letters asks for the page, or for the whole of its form.
+fn Client.reads_of(self, lines: [Text], page: Label) -> Bool {
+  form = "{@view().spell(page.form.form_type)} from {@view().spell(page.form.issuer)}"
+  lines.any(line => {
+    (numbers, some(named)) = line.cut_text(" of ") else return line == form
+    named == form and numbers.words().any(word => word.trim_suffix(",") == "{page.number}")
+  })
+}
+
+// Every need has to name its issuer.
+fn Client.missing_pages(self) -> List<Label> {
+  @view().checklist(Name("Ann")).missing.flat_map(need => {
+    issuer = need.issuer else panic("it names one")
+    correction = FormId { client: Name("Ann"), issuer, form_type: Name("Ac") }
+    is_corrected =
+      need.original == Name("A") and @records.ledger.forms_of(Name("Ann")).has(correction)
+    form = if is_corrected { correction } else { FormId { ..correction, form_type: need.original } }
+    List
+      .filled_by(@current.types[form.form_type].pages, index => Label { form, number: index + 1 })
+      .filter(page => @records.ledger.find(page) is none)
+  })
+}
+
+test "however pages come and go, a letter is due just when none has asked for a missing one" (
+  seed: u32,
+) {
+  last_year = "client,preparer,issuer,form\nAnn,Pat,Oak,A\nAnn,Pat,Elm,B"
+  var rng = random.new(seed), lines = List<Text>()
+  var client = Client { current: lists.parse(forms_csv, last_year) }
+  for _ in 0..40 {
+    scanned = client.records.scans.size
+    if scanned > 0 and rng.chance(0.4) {
+      client.records.apply(:put_in_tray(rng.below(scanned)))
+    } else if rng.chance(0.1) {
+      client.current.types[Name(["A", "Ac", "B"][rng.below(3)])].pages += 1
+    } else {
+      client.bring_any_page(edit rng)
+    }
+
+    is_due = client.is_due_a_letter()
+    expect is_due == not client.missing_pages().all(page => client.reads_of(lines, page))
+    if is_due and rng.chance(0.5) {
+      letter = papers.request(client.view(), client.view().checklist(Name("Ann")))
+      listed = letter.lines().filter_map(line => copy line.strip_prefix("  - "))
+      expect client.missing_pages().all(page => client.reads_of(listed, page))
+      lines.append(listed)
+      _ = client.ask(edit rng)
+    }
+  }
 }

@@ -117,9 +117,11 @@ pub fn File.waive(edit self, line: Line) {
 }
 
 // A line that names no issuer asks for the rest of anybody's form, until one has come whole.
-fn File.asks_for(self, earlier: Line, line: Line) -> Bool {
+fn File.asks_for(self, earlier: Line, line: Line, number: Int) -> Bool {
   is_open_to_anyone = earlier.issuer is none and @missing().has(earlier.want)
   earlier.form.edition == line.form.edition
+    and earlier.numbers.has(number)
+    and (earlier.issuer is none or earlier.issuer == line.issuer)
     and (earlier.want == line.want
       or (is_open_to_anyone and @pages.any(page => page.form == line.form)))
 }
@@ -127,7 +129,10 @@ fn File.asks_for(self, earlier: Line, line: Line) -> Bool {
 // Returns the lines of the letter that's due, if one is.
 pub fn File.ask(edit self) -> List<Text>? {
   owed = @owed()
-  if owed.all(line => @asked.any(earlier => @asks_for(earlier, line))) { return none }
+  is_all_asked = owed.all(
+    line => line.numbers.all(number => @asked.any(earlier => @asks_for(earlier, line, number)))
+  )
+  if is_all_asked { return none }
   @asked.append(owed)
   owed.map(line => copy line.text).sorted()
 }

@@ -2,8 +2,8 @@
 // rules.
 import random
 import server/scenarios { read_file, remove_file, run_command, write_file }
-import ./model { Edition, File, Form, Page, Want }
-import ./scene { files_in, in_office, moved, run_once, scan, status }
+import ./model { Edition, File, Form, Line, Page, Want }
+import ./scene { files_in, in_office, moved, run_once, scan, status, take_letters }
 
 with scenarios
 
@@ -36,6 +36,7 @@ data Season {
   aliases: Map<Text, Text> = Map(),
   waivers: List<Waiver> = [],
   handed: Map<Text, Handed> = Map(),
+  asked: Map<Text, List<Line>> = Map(),
 }
 
 fn name_of(id: Size) -> Text { "{id.zero_pad(6)}.png" }
@@ -235,6 +236,12 @@ fn Season.check_client(edit self, client: Str, row: Str) {
   }
 }
 
+fn Season.check_letters(edit self, client: Str) {
+  var file = File { ..@file(client), asked: @asked.get(client) else [] }
+  expect take_letters(client) == [file.ask()].filter_map(letter => letter)
+  @asked[client] = file.asked
+}
+
 test "however pages are moved, the office agrees with a plain model" (seed: u32) {
   set_time_limit(120s)
   in_office(() => {
@@ -253,7 +260,10 @@ test "however pages are moved, the office agrees with a plain model" (seed: u32)
       expect files_in("pages").size + files_in("unreadable").size == season.sheets.size
       for id, sheet in season.sheets { expect read_file("o/{sheet.path(id)}") == sheet.text }
       report = status()
-      for at, client in clients[..2] { season.check_client(client, report.lines()[at + 1]) }
+      for at, client in clients[..2] {
+        season.check_client(client, report.lines()[at + 1])
+        season.check_letters(client)
+      }
     }
   })
 }

@@ -1,7 +1,7 @@
 // When the running worker asks clients for what's missing.
 import server/scenarios { move_clock, read_file, remove_file, start_command, wait, write_file }
 import ./samples
-import ./scene { files_in, in_office, moved, run, run_once, scan }
+import ./scene { files_in, in_office, moved, run, run_once, scan, take_letters }
 
 with scenarios
 
@@ -97,11 +97,7 @@ test "a page that has been read isn't asked for, even if anyone's form would do"
 // Runs the worker, takes away its letters, and returns what each asks for.
 fn letters_after_a_run() -> List<Text> {
   run_once("--readers 1")
-  files_in("requests").map(name => {
-    letter = read_file("o/requests/{name}") else panic("it was listed")
-    remove_file("o/requests/{name}")
-    letter.lines().filter_map(line => line.strip_prefix("  - ")).join("; ")
-  })
+  (take_letters("Ann") + take_letters("Bo")).map(items => items.join("; "))
 }
 
 fn after_asking_for_page_2(scene: fn()) {

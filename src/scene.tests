@@ -2,7 +2,7 @@
 import io
 import json
 import tasks
-import server/scenarios { main_host, run_command, wait, write_file }
+import server/scenarios { main_host, read_file, remove_file, run_command, wait, write_file }
 import ./main
 import ./samples
 
@@ -72,5 +72,14 @@ pub fn moved(command: Str) -> List<Text> {
   outcome.stdout.lines()[1..].map(row => {
     words = row.words().list()
     "{words[0]} {words[2..].join(" ")}"
+  })
+}
+
+// Takes away a client's letters, and returns the items of each.
+pub fn take_letters(client: Str) -> List<List<Text>> {
+  files_in("requests").filter(name => name.ends_with("-{client.lower_ascii()}.txt")).map(name => {
+    letter = read_file("o/requests/{name}") else panic("it was listed")
+    remove_file("o/requests/{name}")
+    letter.lines().filter_map(line => copy line.strip_prefix("  - ")).sorted()
   })
 }
