@@ -20,6 +20,7 @@
 12. `retry` moves no page that has fields or was put in the tray by hand.
 13. A running worker reads the pages that were sent back, without a restart.
 14. A preparer who was told that a form is missing hears when the file is complete again.
+15. Every page that's missing from a listed client's file is asked for, once letters are due. Sending only part of what was asked for brings no reminder.
 
 ## Other rules
 - Names match whatever their case and spacing, and in no looser way.
@@ -48,7 +49,7 @@
 - `retry` sends back each tray page that has no fields, wasn't put there by hand and still has its file. That includes one that an older journal rejected without keeping its fields. It's then unread like any other page: it has all its tries, holds letters and the files beside it, and can count toward an outage again.
 - If a refile or a retry is killed before a page's file has moved, a running worker or the next command moves it. Restoring an older journal undoes later refiles and retries, and the worker's next start moves their files back.
 - A cover lists each page that's held for a waived form, of any edition. Those pages aren't handed over.
-- A request is a letter in requests/, for the office to post or mail. A client gets a second only if something goes missing that they haven't been asked for, as when a late form implies another, or half of a correction comes. One who sends only some of what was asked for gets no reminder.
+- A request is a letter in requests/, for the office to post or mail. A client gets another, with all that's missing, only if a page is missing that no letter has asked for, as when a late form implies another, half of a correction comes, a page is refiled away or a form gets longer. Asking for a whole form asks for all its pages, however many, but not for a correction's. Where an older journal doesn't have the pages that a letter asked for, the client is asked for the rest of that form once more.
 - If a form may come from anyone, a letter doesn't list it beside the same form from a named issuer. If somebody's has been begun, it asks for the rest of that one, even if that issuer's was waived before.
 - Waiving with `--issuer` leaves a form from anyone missing, unless that issuer's is the one that has been begun. Without `--issuer`, both are waived.
 - A letter goes out only when no page is unread, and `--ask-after` has passed since the client's last page. For a client with no pages, that counts from the worker's start or the last edit of a list. So a backlog that never clears, or a page that's never closed, holds every letter.

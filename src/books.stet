@@ -26,6 +26,10 @@ pub data Fields { client: Spelling?, issuer: Spelling?, form: Spelling?, page: I
 // Something that's missing. `begun` is the type of the edition that has only some of its pages.
 pub data Gap { need: Need, begun: Name? }
 
+// What a line of a letter asked for: a whole form, or the pages `numbers` of the edition that was
+// begun. Older journals don't have those, or its `issuer`.
+pub data Ask { need: Need, begun: Name?, issuer: Name? = none, numbers: Set<Int> = Set() }
+
 pub data Handover { preparer: Name, pages: List<PageId> }
 
 pub type Event =
@@ -38,7 +42,7 @@ pub type Event =
   | released(client: Name, handover: Handover)
   | covered(client: Name, remarks: List<Remark>)  // What the cover of that handover said.
   | notified(client: Name, gaps: List<Gap>, remarks: List<Remark>)
-  | requested(client: Name, gaps: List<Gap>)
+  | requested(client: Name, asks: List<Ask>)
   | delivered(destination: Text)
   | refiled(page: PageId, fields: Fields)
   | put_in_tray(page: PageId)
@@ -62,7 +66,7 @@ pub data Account {
   last_handover: Handover? = none,
   handed_as: Map<PageId, Label> = Map(),  // The slot that each page of that handover had then.
   told: Told = Told {},
-  requested: List<Gap> = [],
+  requested: List<Ask> = [],
 }
 
 pub type Books {
@@ -268,8 +272,8 @@ pub fn Books.apply(edit self, event: Event) {
   }
 
   claim every client: Name {
-    if event is :requested(named, gaps) and named == client {
-      @account(client).requested == (old self).account(client).requested + gaps
+    if event is :requested(named, asks) and named == client {
+      @account(client).requested == (old self).account(client).requested + asks
     } else {
       @account(client).requested == (old self).account(client).requested
     }
@@ -331,7 +335,7 @@ pub fn Books.apply(edit self, event: Event) {
       told.gaps.extend(gaps)
       told.lines.extend(lines)
     }
-    :requested(client, gaps) => @accounts.get_or_insert(client, Account {}).requested.extend(gaps)
+    :requested(client, asks) => @accounts.get_or_insert(client, Account {}).requested.extend(asks)
     :delivered(destination) => @deliveries.push(destination)
     :refiled(page, _) | :put_in_tray(page) | :renamed(page, _, _) => @apply_move(page, event)
     :aliased(column, other, name) => {

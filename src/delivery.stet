@@ -68,7 +68,7 @@ pub fn send_request(folder: Office, lists: Lists, edit log: Journal, checked: Ch
   view = Practice { lists, books: log.books }
   io.save(staged_path(folder, number), papers.request(view, checked))
   event =
-    Event.requested(checked.client, letters.items(lists.types, checked).map(item => item.gap()))
+    Event.requested(checked.client, letters.items(lists.types, checked).map(item => item.ask()))
   commit(folder, edit log, [event], "requests/{number.zero_pad(4)}-{checked.client.slug()}.txt")
 }
 

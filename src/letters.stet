@@ -1,6 +1,6 @@
 // Works out what to ask a client for, and whether they've been asked for it already.
 import ./assembly { Form }
-import ./books { Gap }
+import ./books { Ask, Gap }
 import ./catalog { Catalog }
 import ./checklist { Checklist, Need }
 import ./names { Name }
@@ -63,34 +63,93 @@ pub fn Item.page_count(self, types: Catalog) -> Int {
   if @begun is some(form) { form.missing_numbers().size } else { types[@need.original].pages }
 }
 
-// Returns what the books keep of it.
+// Returns the type of the edition that the letter names.
+pub fn Item.edition(self) -> Name { @begun?.id.form_type else @need.original }
+
+// Returns what the books keep of it, as a line of a letter.
+pub fn Item.ask(self) -> Ask {
+  form = @begun else return Ask { need: @need, begun: none }
+  numbers = Set.of(form.missing_numbers())
+  Ask { need: @need, begun: form.id.form_type, issuer: form.id.issuer, numbers }
+}
+
+// Returns whether these lines of letters have asked for each page that this lacks.
+pub fn Item.is_asked_for(self, types: Catalog, asked: [Ask], missing: [Need]) -> Bool {
+  claim result == every number: Int {
+    if @lacks(types, number) {
+      any ask in asked { asks_for(ask, self, number, missing) }
+    }
+  }
+
+  is_asked_whole = @edition() == @need.original
+    and asked.any(
+      ask => ask.begun is none
+        and (ask.need == @need or (ask.need == @need.from_anyone() and @begins_anyones(missing)))
+    )
+  if is_asked_whole { return true }
+
+  parts =
+    asked.filter(ask => ask.need == @need and ask.begun == @edition() and ask.issuer == @issuer())
+  numbers = @begun?.missing_numbers() else List.filled_by(@page_count(types), index => index + 1)
+  numbers.all(number => parts.any(ask => ask.numbers.has(number)))
+}
+
+// Returns what the books keep of it, as a line of a notice.
 pub fn Item.gap(self) -> Gap { Gap { need: @need, begun: @begun?.id.form_type } }
 
-// Returns whether this says more than the items that were sent before.
+// Returns whether this says more than the notices that were sent before. Those go by editions,
+// whichever pages they lack.
 pub fn Item.is_new(self, sent: [Gap], missing: [Need]) -> Bool {
   not @is_among(sent) and not @continues_an_answer(sent, missing)
 }
 
-// Asking for a form asks for each of its pages, but not for those of a later correction.
-pub fn Item.is_among(self, requested: [Gap]) -> Bool {
-  claim if requested.has(@gap()) { result }
+// Calling a form missing covers each of its pages, but not those of a later correction.
+pub fn Item.is_among(self, sent: [Gap]) -> Bool {
+  claim if sent.has(@gap()) { result }
   claim if result {
-    any gap in requested { gap.need == @need }
+    any gap in sent { gap.need == @need }
   }
 
-  edition = @begun?.id.form_type else @need.original
-  requested.any(gap => gap.need == @need and (gap.begun else gap.need.original) == edition)
+  sent.any(gap => gap.need == @need and (gap.begun else gap.need.original) == @edition())
 }
 
-// Returns whether this is the rest of a form that the client began in answer to a request for
-// anyone's. Once another form has met that need, the request no longer asks for this one.
-pub fn Item.continues_an_answer(self, requested: [Gap], missing: [Need]) -> Bool {
+pub fn Item.continues_an_answer(self, sent: [Gap], missing: [Need]) -> Bool {
   claim if result { @begun is not none and missing.has(@need.from_anyone()) }
   claim if result {
-    any gap in requested { gap.need == @need.from_anyone() }
+    any gap in sent { gap.need == @need.from_anyone() }
   }
 
-  @begun?.id.form_type == @need.original
-    and missing.has(@need.from_anyone())
-    and requested.has(Gap { need: @need.from_anyone(), begun: none })
+  @begins_anyones(missing) and sent.has(Gap { need: @need.from_anyone(), begun: none })
+}
+
+// Returns whether this is the rest of a form that the client may have begun in answer to a request
+// for anyone's. Once another form has met that need, the request no longer asks for this one.
+fn Item.begins_anyones(self, missing: [Need]) -> Bool {
+  @begun?.id.form_type == @need.original and missing.has(@need.from_anyone())
+}
+
+// The terms of the claims.
+
+pub spec fn Item.lacks(self, types: Catalog, number: Int) -> Bool {
+  if @begun is some(form) {
+    1 <= number <= form.pages.size and form.pages[number - 1] is none
+  } else {
+    catalog.has_page(types, @need.original, number)
+  }
+}
+
+// The line named that very page, or asked for the whole of its form, which isn't a correction.
+pub spec fn asks_for(ask: Ask, item: Item, number: Int, missing: [Need]) -> Bool {
+  if ask.begun is some(edition) {
+    ask.need == item.need
+      and edition == item.edition()
+      and ask.issuer == item.issuer()
+      and ask.numbers.has(number)
+  } else {
+    item.edition() == item.need.original
+      and (ask.need == item.need
+        or (item.begun is not none
+          and ask.need == item.need.from_anyone()
+          and missing.has(ask.need)))
+  }
 }

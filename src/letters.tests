@@ -1,6 +1,7 @@
 // When a client gets another letter, judged only by what the last one said and what they sent.
+import json
 import random
-import ./books { Books, Reading, Scan }
+import ./books { Books, Event, Reading, Scan }
 import ./ledger { FormId, Label }
 import ./lists
 import ./papers
@@ -45,7 +46,7 @@ fn Client.ask(edit self, edit rng: random.Rng) -> List<Reading> {
     for page in numbers { answer.push(Reading { client: "Ann", issuer, form, page }) }
   }
 
-  @records.apply(:requested(Name("Ann"), @owed().map(item => item.gap())))
+  @records.apply(:requested(Name("Ann"), @owed().map(item => item.ask())))
   rng.shuffle(edit answer)
   answer
 }
@@ -131,4 +132,16 @@ test "however pages come and go, a letter is due just when none has asked for a 
       _ = client.ask(edit rng)
     }
   }
+}
+
+test "a letter whose pages an older journal doesn't have is repeated once, unless it was for all" {
+  (begun, is_repeated) = each((`,"begun":{"key":"b"}`, true), ("", false))
+  last_year = "client,preparer,issuer,form\nAnn,Pat,Oak,B"
+  var rng = random.new(1), client = Client { current: lists.parse(forms_csv, last_year) }
+  client.bring(Reading { client: "Ann", issuer: "Oak", form: "B", page: 1 })
+  gap = `{"need":{"original":{"key":"b"},"issuer":{"key":"oak"}}` + begun + "}"
+  client.records.apply(json.decode_saved<Event>(`{"requested":[{"key":"ann"},[` + gap + "]]}"))
+  expect client.is_due_a_letter() == is_repeated
+  _ = client.ask(edit rng)
+  expect not client.is_due_a_letter()
 }

@@ -131,26 +131,25 @@ fn Practice.waivers_answer_gaps(self, checked: Checklist) -> Bool {
   )
 }
 
-// Returns whether anything is missing that the client hasn't been asked for.
+// Returns whether a page is missing that no letter has asked for.
 pub fn Practice.has_new_gap(self, checked: Checklist) -> Bool {
-  // Nobody gets the same letter twice, and an item that was never asked for calls for one.
-  claim if every item in letters.items(@lists.types, checked) {
-    @books.account(checked.client).requested.has(item.gap())
-  } {
+  spec asked = @books.account(checked.client).requested
+
+  // Nobody gets the same letter twice, and a page that was never asked for calls for one.
+  claim if every item in letters.items(@lists.types, checked) { asked.has(item.ask()) } {
     not result
   }
 
-  claim every item in letters.items(@lists.types, checked) {
-    result or any gap in @books.account(checked.client).requested {
-      gap.need == item.need
-        or (item.begun is not none
-          and gap.need == item.need.from_anyone()
-          and checked.missing.has(gap.need))
+  claim result == any item in letters.items(@lists.types, checked) {
+    any number: Int {
+      item.lacks(@lists.types, number)
+        and every ask in asked { not letters.asks_for(ask, item, number, checked.missing) }
     }
   }
 
   requested = @books.account(checked.client).requested
-  letters.items(@lists.types, checked).any(item => item.is_new(requested, checked.missing))
+  letters.items(@lists.types, checked)
+    .any(item => not item.is_asked_for(@lists.types, requested, checked.missing))
 }
 
 pub fn Practice.pages_missing(self, checked: Checklist) -> Int {

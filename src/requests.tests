@@ -128,6 +128,31 @@ test "a client who was asked for one page is asked again when the form gets long
   })
 }
 
+test "a letter for a whole form asks for all its pages, however many there turn out to be" {
+  in_office(() => {
+    expect letters_after_a_run().size == 2
+    scan("a", ["Ann/Oak/K-1/1"])
+    write_file("o/forms.csv", samples.forms_csv.replace("\nK-1,2", "\nK-1,3"))
+    expect letters_after_a_run().is_empty()
+  })
+}
+
+test "a letter for the rest of one issuer's form doesn't ask for another's, or for anyone's" {
+  (how, line) = each(("--issuer City", "page 2 of Tax bill from City"), ("--tray", "Tax bill"))
+  in_office(() => {
+    for issuer in ["Town", "City"] {
+      write_file("o/last-year.csv", "client,preparer,issuer,form\nAnn,Pat,{issuer},Tax bill")
+      expect scenarios.run_command("waive o Ann 'Tax bill'").exit_code == 0
+    }
+
+    write_file("o/last-year.csv", "client,preparer,issuer,form\nAnn,Pat,,Tax bill")
+    scan("a", ["Ann/Town/Tax bill/1"])
+    expect letters_after_a_run() == ["page 2 of Tax bill from Town"]
+    _ = moved("refile o 000000.png {how}")
+    expect letters_after_a_run() == [line]
+  })
+}
+
 test "nobody is asked while any page is unread" {
   in_office(() => {
     scan("front", ["smudged", "Bo/Acme/W-2/1", "Bo/Elm/W-2/1"])
