@@ -21,6 +21,7 @@
 13. A running worker reads the pages that were sent back, without a restart.
 14. A preparer who was told that a form is missing hears when the file is complete again.
 15. Every page that's missing from a listed client's file is asked for, once letters are due. Sending only part of what was asked for brings no reminder.
+16. Nothing goes out by a list that was edited over a second before its delivery began.
 
 ## Other rules
 - Names match whatever their case and spacing, and in no looser way.
@@ -57,6 +58,7 @@
 - A page rests for 20 s between tries, and its tries start over at a restart. A helper that can't be started stops the worker.
 - A page that uses up its tries counts toward a reader outage if the reader has answered no page, usably or not, since that page's first try began. Any answer resets the count, and so does a restart. When the tenth is in the tray, the worker sends nothing more and exits with 1, and the other pages stay unread. Letters don't wait for the pages that an outage has put in the tray, so they may ask for those of a shorter outage, or of one whose ten weren't sent back before the restart.
 - The lists count once they've been unchanged for 2 s, even at the start. Until then, or while one has a mistake or can't be read, a running worker goes on reading, but sends nothing out. A page that forms.csv didn't have stays unread meanwhile, and so does one with a name that has an alias.
+- In a batch of deliveries, an edit or a new scan is noticed within a second, and a delivery that's under way is finished. Pages are taken in and read meanwhile, and the batch then goes on from where it stopped.
 - forms.csv may leave out `corrects` or `implies`, but only if it has no column of another name.
 - The worker stops at any other file that it can't read or move, and names it. It never overwrites a page, even after the journal is restored from a backup.
 - The journal's last line is taken for a crash, and dropped, only if it starts as that line should and is cut short or has holes in it. That goes for the very first line too. Any other damage stops every command, and the journal is left as it is. That includes old data that a power cut leaves at the start of the last line in place of zeros, and someone then has to cut the journal at the byte that the message names.

@@ -1,5 +1,5 @@
 // What counts in the middle of a long batch of deliveries.
-import server/scenarios { read_file, set_disk_fault, start_command, wait, write_file }
+import server/scenarios { read_file, run_command, set_disk_fault, start_command, wait, write_file }
 import ./scene { files_in, in_office, moved, run, run_once, scan, take_letters }
 
 with scenarios
@@ -115,5 +115,20 @@ test "a correction that's scanned in the middle of a batch is read, and goes out
     scan("b", ["Zoe/Acme/W-2c/1"])
     expect worker.wait_for_exit(5m) == 0 and delivered(worker) == clients
     expect files_in("ready").count(name => name.ends_with("-zoe/01-w-2c-acme-p01.png")) == 1
+  })
+}
+
+test "an awaited file goes out even if each round takes seconds to take in its part of a pile" {
+  in_office(() => {
+    write_file("o/last-year.csv", last_year())
+    for command in ["wait o Zoe Kim", "waive o Zoe W-2"] {
+      expect run_command(command).exit_code == 0
+    }
+
+    for page in 0..210 { write_file("o/scanners/a/{page}.png", "smudged") }
+    set_disk_fault(:slow(60ms))
+    worker = start_command(run)
+    expect scenarios.becomes_true(1m, () => delivered(worker) == 1)
+    expect not files_in("scanners").is_empty()
   })
 }

@@ -20,12 +20,18 @@ import ./office { Office }
 import ./outage
 import ./practice { Practice }
 import ./reader { Outcome, Reader }
-import ./scanners { Scanners }
+import ./scanners { Scanners, Sheet }
 import ./shelves
 import ./stacks { Stacks }
 import ./urgency { Awaited }
 
 const round_interval = 1s
+
+// No delivery begins this long after the last look at the scanners and the lists. So a long batch
+// goes out over several rounds, and pages are taken in and read between them.
+const look_lifetime = 500ms
+
+data StaleLook {}
 
 // A large pile is taken in over several rounds, so that the readers aren't left idle meanwhile.
 const pages_per_round = 200
@@ -57,6 +63,7 @@ pub fn run(folder: Office, options: Options) {
     live: LiveLists.load(folder, log.books),
     log,
     scanners: Scanners(folder.room(:scanners)),
+    looked_at: Clock.monotonic(),
     stacks: Stacks(options.pause),
   }
 
@@ -99,10 +106,12 @@ type Desk {
   live: LiveLists,
   log: Journal,
   scanners: Scanners,
+  looked_at: MonotonicTime,
   stacks: Stacks,
   backlog: Backlog = Backlog(),
   awaited: Awaited = Map(),
   holds: Map<Name, Hold> = Map(),
+  unreviewed: Deque<Name> = Deque(),  // The rest of a batch.
   busy_readers: Size = 0,
   mends_followed: Size = 0,
   sent_back_followed: Size = 0,
@@ -140,31 +149,60 @@ fn Desk.work(edit self) {
   queue.close(jobs)
 }
 
-// Returns whether the scanners may have more finished pages, or pages have been moved meanwhile.
+// Returns whether the scanners may have more finished pages, pages have been moved meanwhile, or
+// there are more clients to review.
 fn Desk.do_round(edit self) -> Bool {
   first = @log.books.scans.size
-  sheets = @scanners.poll(pages_per_round)
+  sheets = @look(pages_per_round)
   shelves.take_in(@folder, edit @log, sheets)  // This also hears of new waits and waivers.
   @queue_pages_from(first)
   @follow_mends()
   mends = @log.books.mends
 
+  // A pile may have taken so long that nothing could go out.
+  if not @has_just_looked() { _ = @look(0) }
   @live.refresh(@folder, @log.books) catch e {
     if @options.once { fail e }
     Log.line("nothing will go out until this is mended: {e}")
   }
 
+  var has_more_clients = false
   if @live.is_current() {
     @judge_postponed()
-    for client in @live.lists.clients.keys() { @review(client) }
-    for client in @log.books.accounts.keys() { @review_stranger(client) }
+    has_more_clients = @review_clients()
   }
 
   // Reading goes on even while nothing may go out.
   @awaited.clear()
   for client in @log.books.awaited_by.keys() { @recount(client) }
 
-  sheets.size == pages_per_round or @log.books.mends != mends
+  sheets.size == pages_per_round or @log.books.mends != mends or has_more_clients
+}
+
+// Returns up to `limit` finished pages. The round has to refresh the lists afterward.
+fn Desk.look(edit self, limit: Size) -> List<Sheet> {
+  sheets = @scanners.poll(limit)
+  @looked_at = Clock.monotonic()
+  sheets
+}
+
+fn Desk.has_just_looked(self) -> Bool { Clock.monotonic() - @looked_at < look_lifetime }
+
+// Goes on from where the last round stopped. Returns whether another round should follow at once.
+fn Desk.review_clients(edit self) -> Bool {
+  is_resumed = not @unreviewed.is_empty()
+  if not is_resumed {
+    strangers = @log.books.accounts.keys().filter(client => not @live.lists.clients.has(client))
+    for client in @live.lists.clients.keys() + strangers { @unreviewed.push_back(client) }
+  }
+
+  while @unreviewed.first() is some(client) {
+    @review(client) catch StaleLook(_) { return true }
+    _ = @unreviewed.pop_front()
+  }
+
+  // The batch's first clients may have had news since, which a run mustn't end without sending.
+  is_resumed and @has_read_everything()
 }
 
 // Any turn at the journal may bring news of moved pages. Nothing may go out until their files have
@@ -183,15 +221,20 @@ fn Desk.follow_mends(edit self) {
 
 fn Desk.practice(self) -> Practice { Practice { lists: @live.lists, books: @log.books } }
 
+// Fails with StaleLook in place of a delivery that's too late for this round.
 fn Desk.review(edit self, client: Name) {
   @follow_mends()
   if not @live.is_current() { return }
+
+  // A client may have left last-year.csv since their file was handed over.
+  if not @live.lists.clients.has(client) { return @notify(notices.withdrawals(@log.books, client)) }
 
   is_awaited = @log.books.awaited_by.has(client)
   earlier_hold = @holds.swap_remove(client)
   match @practice().standing(client) {
     :incomplete(checked) => {
       if @has_read_everything() and @has_gone_quiet(client) and @practice().has_new_gap(checked) {
+        if not @has_just_looked() { fail StaleLook {} }
         delivery.send_request(@folder, @live.lists, edit @log, checked)
         return @review(client)  // A notice may be due too, and the books may have changed.
       }
@@ -202,25 +245,19 @@ fn Desk.review(edit self, client: Name) {
       hold = @advance(earlier_hold else :taking_in(Clock.monotonic()))
       is_held =
         @may_have_more(@log.books.account(client).pages) or (not is_awaited and not @is_over(hold))
-      if is_held {
-        @holds[client] = hold
-      } else if notices.before_handover(@log.books, client, handover.preparer) is some(notice) {
+      @holds[client] = hold
+      if is_held { return }
+      if not @has_just_looked() { fail StaleLook {} }
+      if notices.before_handover(@log.books, client, handover.preparer) is some(notice) {
         delivery.send_notice(@folder, @live.lists, edit @log, notice)
-        @holds[client] = hold
         @review(client)
       } else {
+        _ = @holds.swap_remove(client)
         delivery.hand_over(@folder, @live.lists, edit @log, file, handover)
       }
     }
     :handed_over(file, _) => @notify(notices.news(@practice(), file.checklist))
   }
-}
-
-// A client may have left last-year.csv since their file was handed over.
-fn Desk.review_stranger(edit self, client: Name) {
-  @follow_mends()
-  if not @live.is_current() or @live.lists.clients.has(client) { return }
-  @notify(notices.withdrawals(@log.books, client))
 }
 
 fn Desk.notify(edit self, news: Notice?) {
@@ -230,9 +267,9 @@ fn Desk.notify(edit self, news: Notice?) {
 
   // A page in the tray holds no file, but the rest of its stack may add to the news.
   account = @log.books.account(notice.client)
-  if not @may_have_more(account.pages + account.tray) {
-    delivery.send_notice(@folder, @live.lists, edit @log, notice)
-  }
+  if @may_have_more(account.pages + account.tray) { return }
+  if not @has_just_looked() { fail StaleLook {} }
+  delivery.send_notice(@folder, @live.lists, edit @log, notice)
 }
 
 fn Desk.advance(self, hold: Hold) -> Hold {
