@@ -1,0 +1,58 @@
+// How the preparer who has a file hears that it goes to another.
+import server/scenarios { read_file, remove_file, run_command, write_file }
+import ./scene { files_in, in_office, moved, run, run_once, scan }
+
+with scenarios
+
+fn list_under(preparer: Str) {
+  write_file("o/last-year.csv", "client,preparer,issuer,form\nAnn,{preparer},Acme,W-2\nBo,Sam,,K-1")
+}
+
+// Pat has Ann's file, which is delivery 1. Bo's letter is 2.
+fn after_handover(scene: fn()) {
+  in_office(() => {
+    list_under("Pat")
+    scan("a", ["Ann/Acme/W-2/1"])
+    run_once()
+    expect take_papers() == ["pat: the file"]
+    scene()
+  })
+}
+
+// Takes away what's ready, and returns each folder or notice with its preparer, in order.
+fn take_papers() -> List<Text> {
+  files_in("ready").sorted_by(name => name.cut('/').1 else "").filter_map(name => {
+    text = read_file("o/ready/{name}") else panic("it was listed")
+    remove_file("o/ready/{name}")
+    (_, some(body)) = text.cut_text("\n\n") else return none
+    what: Text = if name.ends_with("cover.txt") {
+      "the file"
+    } else {
+      body.words().list().join(" ")
+    }
+
+    "{name.cut('/').0}: {what}"
+  })
+}
+
+fn wait_for_ann(preparer: Str) { expect run_command("wait o Ann {preparer}").exit_code == 0 }
+
+test "a preparer is told before their file goes to another, and then hears no more" {
+  after_handover(() => {
+    wait_for_ann("Kim")
+    run_once()
+    expect read_file("o/ready/pat/0003-ann-notice.txt") == """
+      Notice about the tax file of Ann, for Pat
+      This is new since the file was handed over.
+
+      Reassigned:
+        - the file goes to Kim
+
+      """
+    expect take_papers()[1..] == ["kim: the file"]
+
+    _ = moved("refile o 000000.png --client Bo")
+    run_once()
+    expect take_papers() is [notice] and notice.starts_with("kim: Now missing:")
+  })
+}
