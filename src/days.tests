@@ -149,8 +149,9 @@ fn Client.check_deliveries(edit self, person: Person, is_quiet_day: Bool) {
   if is_quiet_day {
     news: List<Entry> = if not is_due {
       in_order(@file.news(@told))
-    } else if @handed?.preparer != preparer and @awaits_a_form() {
-      [Entry { heading: :complete, text: "the file goes to Kim" }]
+    } else if @handed?.preparer != preparer {
+      heading: Heading = if @awaits_a_form() { :complete } else { :reassigned }
+      [Entry { heading, text: "the file goes to Kim" }]
     } else {
       []
     }
@@ -159,10 +160,13 @@ fn Client.check_deliveries(edit self, person: Person, is_quiet_day: Bool) {
     expect notices == if @handed is none or news.is_empty() { [] } else { [news] }
   }
 
+  var is_warned = false
   for Delivery { folder, is_notice, entries } in deliveries {
     if is_notice {
       expect @handed?.preparer == folder.preparer and not entries.is_empty()
+      is_warned = entries.any(entry => entry.heading is :complete | :reassigned)
     } else {
+      expect replace(edit is_warned, false) == (@handed is some(last) and last.preparer != preparer)
       expect @handed != folder or @awaits_a_form()
       expect @handed?.preparer == preparer or not @awaits_a_form()
       expect folder.preparer == preparer
@@ -243,7 +247,7 @@ fn entries_in(paper: Str, person: Person) -> List<Entry> {
     for line in section.lines()[1..] {
       (text, path) = line.trim_prefix("  - ").cut_text(" (")
       entries.push(Entry { heading, text })
-      if heading is :missing | :waived | :complete { continue }
+      if heading is :missing | :waived | :complete | :reassigned { continue }
       page = read_file("o/{(path else "").trim_suffix(")")}") else ""
       expect page.split('/').list() is [client, issuer, form, number]
         and client == person.spelling

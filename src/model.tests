@@ -144,6 +144,7 @@ pub table Heading | title: Str {
   duplicate       | "Set aside as duplicates:"
   tray            | "In the tray:"
   complete        | "Complete again:"
+  reassigned      | "Reassigned:"
 }
 
 // A line of a cover or a notice, without the name of its page's file.

@@ -1,4 +1,5 @@
 // How the preparer who has a file hears that it goes to another.
+import random
 import server/scenarios { read_file, remove_file, run_command, write_file }
 import ./scene { files_in, in_office, moved, run, run_once, scan }
 
@@ -54,5 +55,42 @@ test "a preparer is told before their file goes to another, and then hears no mo
     _ = moved("refile o 000000.png --client Bo")
     run_once()
     expect take_papers() is [notice] and notice.starts_with("kim: Now missing:")
+  })
+}
+
+// This goes only by what the preparers get, and not by when anything is due.
+test "however a file changes hands, the one who has it is told once, just before" (seed: u32) {
+  after_handover(() => {
+    var rng = random.new(seed), holder: Text = "pat", is_in_tray = false
+    for _ in 0..10 {
+      for _ in 0..rng.between(1, 2) {
+        preparer = ["Pat", "Kim", "Lee"][rng.below(3)]
+        match rng.below(6) {
+          0 => wait_for_ann(preparer)
+          1 | 2 => {
+            fields = "--client Ann --issuer Acme --form W-2 --page 1"
+            _ = moved("refile o 000000.png {if is_in_tray { fields } else { "--tray" }}")
+            is_in_tray = not is_in_tray
+          }
+          else => list_under(preparer)
+        }
+      }
+
+      run_once()
+      var named = List<Text>()
+      for paper in take_papers() {
+        reader = paper.cut(':').0
+        if paper.ends_with(": the file") {
+          expect named == if reader == holder { [] } else { [copy reader] }
+          (holder, named) = (reader, [])
+        } else {
+          expect reader == holder
+          rests = paper.lower_ascii().split_text("the file goes to ")
+          for rest in rests[1..] { named.push(rest.cut(' ').0) }
+        }
+      }
+
+      expect named.is_empty()
+    }
   })
 }
