@@ -22,6 +22,7 @@
 14. A preparer who was told that a form is missing hears when the file is complete again.
 15. Every page that's missing from a listed client's file is asked for, once letters are due. Sending only part of what was asked for brings no reminder.
 16. Nothing goes out by a list that was edited over a second before its delivery began.
+17. No file goes to another preparer before the one who has it is told.
 
 ## Other rules
 - Names match whatever their case and spacing, and in no looser way.
@@ -36,7 +37,8 @@
 - An awaited file doesn't wait for other stacks, even though one of them may have a correction.
 - A file whose pages or preparer change after a handover is handed over again, in a new folder. So is a complete file that has a withdrawn page, even with the same pages, or whose preparer was told of a withdrawal that has since been undone.
 - A file that's complete again after a notice of `Now missing:` is handed over again, even with the same pages, unless a notice of waivers answers every form that the preparer last heard was missing. A waiver is told only once for a handover, so one that's given a second time brings a new folder.
-- If a file is due to another preparer, or its client has left last-year.csv, the preparer who has it gets a notice of just the withdrawn pages. In the first case, one who last heard that a form was missing is also told that the file is complete, and who gets it.
+- Just before a file goes to another preparer, the one who has it gets a notice of who gets it, and of any withdrawn pages that are news. That's under `Reassigned:`, or `Complete again:` if they last heard that a form was missing. Once the file has gone they hear no more, unless it comes back. If something changes between that notice and the handover, they still have the file, so they hear of it as usual: they get the file again if it's theirs after all, and another notice if it goes to a third.
+- If a client has left last-year.csv, the preparer who has their file gets a notice of just the withdrawn pages.
 - A page of the last handover is withdrawn while it isn't in the slot that it had then, even if it's that slot's duplicate. The next cover lists it, whether or not a notice has. A move that's undone before the preparer is told brings nothing.
 - If a handed-over file isn't due again, but lacks a form or its cover would have a new line under any heading but `Forms:`, the preparer of the last handover gets a notice of just what's new. Nothing is told twice for one handover, except that a form is missing again after a notice of its waiver, since the preparer last heard that it was waived. A page that a move has given other fields makes a new line, except under `Withdrawn:`. A form that lacks fewer pages than before isn't news, but half of a later edition is.
 - A notice is held as an awaited file is. For a notice, a page in the tray that names the client counts as one of their own, so that one stack brings one notice.

@@ -56,7 +56,8 @@ pub Event is Json { is_saved = true }
 pub data Line { remark: Remark, label: Label? }
 
 // What a preparer has heard of a file, from the cover of its last handover and the notices since.
-pub data Told { lines: Set<Line> = Set(), gaps: List<Gap> = [] }
+// `goes_to` is who they last heard is getting it.
+pub data Told { lines: Set<Line> = Set(), gaps: List<Gap> = [], goes_to: Name? = none }
 
 // What has happened to one client.
 pub data Account {
@@ -140,7 +141,7 @@ pub fn Books.has_alias_for(self, reading: Reading) -> Bool {
 pub fn Books.line(self, remark: Remark) -> Line {
   match remark {
     :held(page) | :duplicate(page) | :in_tray(page) => Line { remark, label: @label(page) }
-    :waived(_) | :withdrawn(_) | :complete(_) => Line { remark, label: none }
+    :waived(_) | :withdrawn(_) | :complete(_) | :reassigned(_) => Line { remark, label: none }
   }
 }
 
@@ -266,6 +267,19 @@ pub fn Books.apply(edit self, event: Event) {
     }
   }
 
+  // A preparer is taken to know who gets their file only once a notice has said so.
+  claim if event is :released(client, _) | :covered(client, _) {
+    @account(client).told.goes_to is none
+  }
+
+  claim if event is :notified(client, _, listed) {
+    if @account(client).told.goes_to is some(next) {
+      listed.has(:complete(next))
+        or listed.has(:reassigned(next))
+        or (old self).account(client).told.goes_to == next
+    }
+  }
+
   claim every client: Name {
     (event is :released(named, _) | :covered(named, _) | :notified(named, _, _) and named == client)
       or @account(client).told == (old self).account(client).told
@@ -333,6 +347,7 @@ pub fn Books.apply(edit self, event: Event) {
       if listed.any(remark => remark is :complete(_)) { told.gaps.clear() }
       told.gaps.retain(gap => not listed.has(:waived(gap.need)))
       told.gaps.extend(gaps)
+      told.goes_to = listed.filter_map(remark => remark.goes_to()).last() else told.goes_to
       told.lines.extend(lines)
     }
     :requested(client, asks) => @accounts.get_or_insert(client, Account {}).requested.extend(asks)

@@ -29,6 +29,12 @@ pub fn hand_over(
   proved require notices.before_handover(log.books, file.checklist.client, handover.preparer)
     is none
 
+  // No file goes to another preparer before the one who has it is told.
+  proved require if log.books.account(file.checklist.client).last_handover is some(last) {
+    last.preparer == handover.preparer
+      or log.books.account(file.checklist.client).told.goes_to == handover.preparer
+  }
+
   number = log.books.deliveries.size + 1
   staged = staged_path(folder, number)
   io.make_folders(staged)

@@ -196,7 +196,9 @@ pub fn Books.has_handed_over(self, client: Name, handover: Handover) -> Bool {
   last.preparer == handover.preparer
     and has_same_pages
     and @withdrawn(client).is_empty()
-    and not account.told.lines.any(line => line.remark is :withdrawn(_) | :complete(_))
+    and not account.told.lines.any(
+      line => line.remark is :withdrawn(_) | :complete(_) | :reassigned(_)
+    )
 }
 
 // The terms of the claims.
@@ -213,7 +215,7 @@ pub spec fn Books.stands_as_handed(self, client: Name, handover: Handover) -> Bo
       last.pages.has(page) == handover.pages.has(page) and not @is_withdrawn(client, page)
     })
     and every line in @account(client).told.lines {
-      line.remark is not (:withdrawn(_) | :complete(_))
+      line.remark is not (:withdrawn(_) | :complete(_) | :reassigned(_))
     }
 }
 

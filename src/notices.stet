@@ -99,14 +99,17 @@ pub fn before_handover(records: Books, client: Name, next: Name) -> Notice? {
       and not notice.remarks.is_empty()
   }
 
-  // It has just the untold withdrawals, and that the file is complete if they think that it isn't.
+  // It has just the untold withdrawals, and who gets the file unless they've heard. If they think
+  // that the file isn't complete, it says that it is.
   claim if changes_hands {
     every remark: Remark {
       (result is some(notice) and notice.remarks.has(remark))
         == if remark is :withdrawn(page) {
           records.is_withdrawn(client, page) and not records.has_told(client, remark)
+        } else if before.told.gaps.is_empty() {
+          remark == :reassigned(next) and before.told.goes_to != next
         } else {
-          remark == :complete(next) and not before.told.gaps.is_empty()
+          remark == :complete(next)
         }
     }
   }
@@ -114,8 +117,10 @@ pub fn before_handover(records: Books, client: Name, next: Name) -> Notice? {
   handover = try records.account(client).last_handover
   if handover.preparer == next { return none }
   withdrawn = withdrawals(records, client)
-  if records.account(client).told.gaps.is_empty() { return withdrawn }
-  listed = (withdrawn?.remarks else []) + [Remark.complete(next)]
+  told = records.account(client).told
+  if told.gaps.is_empty() and told.goes_to == next { return withdrawn }
+  leaving: Remark = if told.gaps.is_empty() { :reassigned(next) } else { :complete(next) }
+  listed = (withdrawn?.remarks else []) + [leaving]
   Notice { client, preparer: handover.preparer, missing: [], remarks: listed }
 }
 
@@ -125,7 +130,7 @@ pub fn Notice.event(self) -> Event {
 }
 
 // A file that's due again goes out with a new cover, in place of a notice. If no cover is going to
-// reach the preparer who has the file, they're still told what's withdrawn, and that it's complete.
+// reach the preparer who has the file, they're still told what's withdrawn, and who gets it.
 pub spec fn is_due(practice: Practice, notice: Notice) -> Bool {
   if not practice.lists.clients.has(notice.client) {
     return withdrawals(practice.books, notice.client) == notice

@@ -70,3 +70,10 @@ test "after a notice that a file goes to another, it's still due, and a missing 
   records.read_page("Oak", "K-1 amended", 1)
   expect news_in(records) is some(again) and again.missing.size == 1
 }
+
+test "a file that changed hands with no notice, as in an older journal, brings none" {
+  var records = released()
+  records.apply(:released(Name("Ann"), Handover { preparer: Name("Pat"), pages: [0, 1] }))
+  expect before_handover(records, Name("Ann"), Name("Pat")) is none
+  expect news_in(records)?.preparer == Name("Pat")
+}

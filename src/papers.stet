@@ -132,7 +132,7 @@ pub fn notice(practice: Practice, news: Notice) -> Text {
 
 fn remark_sections(practice: Practice, client: Name, listed: [Remark]) -> Text {
   var waived = List<Text>(), held = List<Text>(), duplicates = List<Text>(), tray = List<Text>()
-  var withdrawn = List<Text>(), complete = List<Text>()
+  var withdrawn = List<Text>(), complete = List<Text>(), reassigned = List<Text>()
   for remark in listed {
     match remark {
       :waived(need) => waived.push(describe_need(practice, need))
@@ -140,6 +140,7 @@ fn remark_sections(practice: Practice, client: Name, listed: [Remark]) -> Text {
       :duplicate(page) => duplicates.push(describe_stored_page(practice, page))
       :in_tray(page) => tray.push(describe_stored_page(practice, page))
       :complete(preparer) => complete.push("the file goes to {practice.spell(preparer)}")
+      :reassigned(preparer) => reassigned.push("the file goes to {practice.spell(preparer)}")
       :withdrawn(page) => {
         label = practice.books.account(client).handed_as[page]
         withdrawn.push(describe_page_as(practice, page, label))
@@ -148,6 +149,7 @@ fn remark_sections(practice: Practice, client: Name, listed: [Remark]) -> Text {
   }
 
   section("Complete again:", complete)
+    + section("Reassigned:", reassigned)
     + section("Withdrawn:", withdrawn)
     + section("Waived:", waived)
     + section("Held for waived forms:", held)

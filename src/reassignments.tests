@@ -94,3 +94,35 @@ test "however a file changes hands, the one who has it is told once, just before
     }
   })
 }
+
+const to_kim = "pat: Reassigned: - the file goes to Kim"
+
+test "wherever the worker is killed, the notice goes out once, and before the file" {
+  set_time_limit(120s)
+  after_handover(() => {
+    list_under("Kim")
+    _ = simulate(only: [:crash], () => run_command("{run} --once"))
+    taken = take_papers()
+    run_once()
+    expect taken + take_papers() == [to_kim, "kim: the file"]
+  })
+}
+
+test "if the file doesn't go where its preparer was told, they hear where it does go" {
+  (next, papers) = each(
+    ("Kim", ["kim: the file"][..]),
+    ("Pat", ["pat: the file"][..]),
+    ("Lee", ["pat: Reassigned: - the file goes to Lee", "lee: the file"][..]),
+  )
+  after_handover(() => {
+    // Without its page, the handover fails just after the notice.
+    remove_file("o/pages/000000.png")
+    wait_for_ann("Kim")
+    expect run_command("{run} --once").exit_code == 1 and take_papers() == [to_kim]
+
+    write_file("o/pages/000000.png", "Ann/Acme/W-2/1")
+    wait_for_ann(next)
+    run_once()
+    expect take_papers().join("; ") == papers.join("; ")
+  })
+}

@@ -12,8 +12,13 @@ pub type Remark =
   | duplicate(PageId)
   | in_tray(PageId)
   | withdrawn(PageId)  // It has left the slot that it was last handed over in.
-  // Only a notice has this, for a preparer who won't get the next cover.
+  // Only a notice has one of these, for a preparer who won't get the next cover.
   | complete(goes_to: Name)
+  | reassigned(goes_to: Name)
+
+pub fn Remark.goes_to(self) -> Name? {
+  if self is :complete(preparer) | :reassigned(preparer) { preparer } else { none }
+}
 
 // Returns the remarks that the file's cover would have now, whether or not the file is complete.
 pub fn on_file(practice: Practice, checked: Checklist) -> List<Remark> {

@@ -93,9 +93,10 @@ test "a page that comes back as its slot's duplicate is withdrawn" {
 test "the preparer who has a file hears of a withdrawal, even if it's due to another" {
   after_handover(() => {
     expect run_command("wait o Bo Kim").exit_code == 0
+    reassigned = "Reassigned: - the file goes to Kim"
     line = "Withdrawn: - page 1 of W-2 from Acme (pages/000000.png)"
     expect papers_after(["000000.png --issuer Elm"])
-      == ["kim Forms: - K-1 from Oak - W-2 from Elm {line}", "sam {line}"]
+      == ["kim Forms: - K-1 from Oak - W-2 from Elm {line}", "sam {reassigned} {line}"]
   })
 }
 
