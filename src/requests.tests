@@ -207,3 +207,14 @@ test "a client is asked four hours after their last page" {
     expect files_in("requests") == ["0001-bo.txt", "0002-ann.txt"]
   })
 }
+
+test "scheduled runs write to a client who has sent nothing" {
+  in_office(() => {
+    for _ in 0..4 {
+      run_once("--ask-after 5s")
+      wait(2s)
+    }
+
+    expect files_in("requests") == ["0001-ann.txt", "0002-bo.txt"]
+  })
+}
