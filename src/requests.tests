@@ -218,3 +218,32 @@ test "scheduled runs write to a client who has sent nothing" {
     expect files_in("requests") == ["0001-ann.txt", "0002-bo.txt"]
   })
 }
+
+test "on any schedule, the first run that's four hours after a list's last edit sends the letters" {
+  (interval, edited_after_run) = (each(45m, 3h, 24h), each(0..3))
+  path = "o/{each("forms.csv", "last-year.csv")}"
+  in_office(() => {
+    var since_edit = 0s, is_due = false
+    for number in 0..9 {
+      run_once("--ask-after 4h")
+      is_due = is_due or since_edit >= 4h
+      expect files_in("requests").size == if is_due { 2 } else { 0 }
+      if number == edited_after_run {
+        write_file(path, read_file(path) else panic("it's a list"))
+        since_edit = 0s
+      }
+
+      wait(interval)
+      since_edit += interval
+    }
+  })
+}
+
+test "a worker that keeps running counts the wait from its start, however old the lists are" {
+  in_office(() => {
+    wait(24h)
+    _ = start_command(run)
+    wait(1m)
+    expect files_in("requests").is_empty()
+  })
+}
