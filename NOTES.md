@@ -55,7 +55,7 @@
 - A request is a letter in requests/, for the office to post or mail. A client gets another, with all that's missing, only if a page is missing that no letter has asked for, as when a late form implies another, half of a correction comes, a page is refiled away or a form gets longer. Asking for a whole form asks for all its pages, however many, but not for a correction's. Where an older journal doesn't have the pages that a letter asked for, the client is asked for the rest of that form once more.
 - If a form may come from anyone, a letter doesn't list it beside the same form from a named issuer. If somebody's has been begun, it asks for the rest of that one, even if that issuer's was waived before.
 - Waiving with `--issuer` leaves a form from anyone missing, unless that issuer's is the one that has been begun. Without `--issuer`, both are waived.
-- A letter goes out only when no page is unread, and `--ask-after` has passed since the client's last page. For a client with no pages, that counts from the worker's start or the last edit of a list. So a backlog that never clears, or a page that's never closed, holds every letter.
+- A letter goes out only when no page is unread, and `--ask-after` has passed since the client's last page. For a client with no pages, that counts from the worker's start or the last edit of a list. With `--once`, it counts from the later of the two lists' modification times, or from the run's start if that's in the future. A backlog that never clears, or a page that's never closed, holds every letter.
 - A scanner's file is taken once it has been unchanged for 2 s and, where the system can tell, is closed. Links, hidden files and names that end in ~, .tmp or .part are left alone.
 - A page rests for 20 s between tries, and its tries start over at a restart. A helper that can't be started stops the worker.
 - A page that uses up its tries counts toward a reader outage if the reader has answered no page, usably or not, since that page's first try began. Any answer resets the count, and so does a restart. When the tenth is in the tray, the worker sends nothing more and exits with 1, and the other pages stay unread. Letters don't wait for the pages that an outage has put in the tray, so they may ask for those of a shorter outage, or of one whose ten weren't sent back before the restart.

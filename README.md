@@ -45,6 +45,8 @@ An office is a folder for one season. You write the two lists, and may edit them
 
 **When a file is complete again** after a notice of `Now missing:`, it's handed over again, even with the same pages, unless a notice of waivers answers all that was called missing. If it goes to another preparer, the one who was told gets a notice of `Complete again:`.
 
+**A letter** lists all that a client's file lacks. It goes out when a page is missing that no letter has asked for, no page is unread, and `--ask-after` has passed since the client's last page. For a client with no pages, the wait counts from the worker's start, or with `--once` from when a list was last changed. Either way, an edit of either list starts it over.
+
 **What's read first.** Pages that a scanner feeds without a `--pause` are a stack, and an unread page is taken to belong to the same client as its neighbors. While a preparer is waiting, the worker reads pages beside that client's first, starting with the file that lacks the fewest. Next it tries the top of each unknown stack. Otherwise the oldest page goes first.
 
 ## Putting a reading right

@@ -29,6 +29,13 @@ pub fn LiveLists.load(folder: Office, records: Books) -> LiveLists {
 
 pub fn LiveLists.is_current(self) -> Bool { @freshness is :current }
 
+// Returns when a list was last changed, even if that was before the worker started. A file that's
+// dated in the future counts from when it was first seen.
+pub fn LiveLists.changed_at(self) -> Moment {
+  dates = [@stats.0, @stats.1].filter_map(stat => stat?.modified.moment())
+  min(dates.max() else @edited_at, @edited_at)
+}
+
 // Also looks for an edit since the last refresh. It's for the next one to report any trouble.
 pub fn LiveLists.is_still_current(self, folder: Office) -> Bool {
   @is_current() and (stat_lists(folder) catch _ { return false }) == @stats

@@ -1,4 +1,6 @@
 // When the running worker asks clients for what's missing.
+import file_details
+import system
 import server/scenarios { move_clock, read_file, remove_file, start_command, wait, write_file }
 import ./samples
 import ./scene { files_in, in_office, moved, run, run_once, scan, take_letters }
@@ -245,5 +247,17 @@ test "a worker that keeps running counts the wait from its start, however old th
     _ = start_command(run)
     wait(1m)
     expect files_in("requests").is_empty()
+  })
+}
+
+test "a list that's dated far in the future counts from the start of the run" {
+  in_office(() => {
+    future = system.FileTime.from_seconds(13_000_000_000)
+    scenarios.main_host().run_function(() => file_details.set_times("o/forms.csv", future, future))
+    wait(24h)
+    run_once("--ask-after 4h")
+    expect files_in("requests").is_empty()
+    run_once("--ask-after 1s")
+    expect files_in("requests").size == 2
   })
 }

@@ -308,7 +308,8 @@ fn Desk.may_be_feeding(self, last: PageId) -> Bool {
 fn Desk.has_gone_quiet(self, client: Name) -> Bool {
   if @options.ask_after == 0s { return true }
   last_page = @log.books.account(client).pages.max()
-  since = last_page.map(page => @log.books.scans[page].taken_at) else @live.edited_at
+  listed_at = if @options.once { @live.changed_at() } else { @live.edited_at }
+  since = last_page.map(page => @log.books.scans[page].taken_at) else listed_at
   Clock.now() - since >= @options.ask_after
 }
 
