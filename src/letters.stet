@@ -68,6 +68,8 @@ pub fn Item.edition(self) -> Name { @begun?.id.form_type else @need.original }
 
 // Returns what the books keep of it, as a line of a letter.
 pub fn Item.ask(self) -> Ask {
+  claim is_line_for(result, self)
+
   form = @begun else return Ask { need: @need, begun: none }
   numbers = Set.of(form.missing_numbers())
   Ask { need: @need, begun: form.id.form_type, issuer: form.id.issuer, numbers }
@@ -90,8 +92,16 @@ pub fn Item.is_asked_for(self, types: Catalog, asked: [Ask], missing: [Need]) ->
 
   parts =
     asked.filter(ask => ask.need == @need and ask.begun == @edition() and ask.issuer == @issuer())
-  numbers = @begun?.missing_numbers() else List.filled_by(@page_count(types), index => index + 1)
-  numbers.all(number => parts.any(ask => ask.numbers.has(number)))
+  @missing_numbers(types).all(number => parts.any(ask => ask.numbers.has(number)))
+}
+
+fn Item.missing_numbers(self, types: Catalog) -> List<Int> {
+  claim every number: Int { result.has(number) == @lacks(types, number) }
+
+  if @begun is some(form) { return form.missing_numbers() }
+  numbers = List.filled_by(types[@need.original].pages, index => index + 1)
+  prove every number in 1..=numbers.size { numbers[number - 1] == number }
+  numbers
 }
 
 // Returns what the books keep of it, as a line of a notice.
@@ -136,6 +146,18 @@ pub spec fn Item.lacks(self, types: Catalog, number: Int) -> Bool {
   } else {
     catalog.has_page(types, @need.original, number)
   }
+}
+
+// The line has just the pages that the item names, or its whole form.
+pub spec fn is_line_for(ask: Ask, item: Item) -> Bool {
+  ask.need == item.need
+    and ask.begun == item.begun?.id.form_type
+    and if item.begun is some(form) {
+      ask.issuer == form.id.issuer and every number: Int {
+        ask.numbers.has(number)
+          == (1 <= number <= form.pages.size and form.pages[number - 1] is none)
+      }
+    }
 }
 
 // The line named that very page, or asked for the whole of its form, which isn't a correction.

@@ -136,7 +136,9 @@ pub fn Practice.has_new_gap(self, checked: Checklist) -> Bool {
   spec asked = @books.account(checked.client).requested
 
   // Nobody gets the same letter twice, and a page that was never asked for calls for one.
-  claim if every item in letters.items(@lists.types, checked) { asked.has(item.ask()) } {
+  claim if every item in letters.items(@lists.types, checked) {
+    any ask in asked { letters.is_line_for(ask, item) }
+  } {
     not result
   }
 

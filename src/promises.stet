@@ -89,6 +89,51 @@ pub proof fn answering_the_letter_is_enough(
   }
 }
 
+// No return is stuck for a page that nobody was asked for. If no letter is due, then an earlier one
+// named that page, or asked for the whole form from its issuer or from anyone.
+pub proof fn no_missing_page_goes_unasked(
+  now: Practice,
+  page: Label,
+  need: Need,
+  checked: Checklist,
+) {
+  require checked == now.checklist(page.form.client) and not now.has_new_gap(checked)
+  require now.is_missing(page.form.client, need) and need.issuer == page.form.issuer
+  require catalog.has_page(now.lists.types, page.form.form_type, page.number)
+  require not now.books.ledger.form_pages.has(page)
+
+  // It's a page of the latest edition that has been begun, or else of the original.
+  require every id in now.books.ledger.forms_of(page.form.client) {
+    if checklist.would_meet(now.lists.types, id, need) {
+      id == page.form or assembly.is_corrected(now.books.ledger, now.lists.types, id)
+    }
+  }
+
+  require page.form.form_type == need.original or any form in checked.forms {
+    form.id == page.form and checklist.would_meet(now.lists.types, form.id, need)
+  }
+
+  claim any ask in now.books.account(page.form.client).requested {
+    if ask.begun is some(edition) {
+      edition == page.form.form_type
+        and ask.issuer == page.form.issuer
+        and ask.numbers.has(page.number)
+    } else {
+      ask.need.original == page.form.form_type
+        and (ask.need.issuer is none or ask.need.issuer == page.form.issuer)
+    }
+  }
+
+  item = letters.item_for(now.lists.types, checked.forms, need)
+  prove letters.items(now.lists.types, checked).has(item)
+  prove item.edition() == page.form.form_type and item.issuer() == page.form.issuer
+  prove if item.begun is some(form) {
+    form.id == page.form and assembly.is_assembled(now.books.ledger, now.lists.types, form)
+  }
+
+  prove item.lacks(now.lists.types, page.number)
+}
+
 // Once a form has come whole, no file goes out without it or a correction of it, unless someone
 // waives it afterward.
 pub proof fn old_waiver_drops_no_form(now: Practice, client: Name, id: FormId) {
