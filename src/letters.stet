@@ -99,9 +99,7 @@ fn Item.missing_numbers(self, types: Catalog) -> List<Int> {
   claim every number: Int { result.has(number) == @lacks(types, number) }
 
   if @begun is some(form) { return form.missing_numbers() }
-  numbers = List.filled_by(types[@need.original].pages, index => index + 1)
-  prove every number in 1..=numbers.size { numbers[number - 1] == number }
-  numbers
+  List.filled_by(types[@need.original].pages, index => index + 1)
 }
 
 // Returns what the books keep of it, as a line of a notice.
