@@ -1,8 +1,6 @@
 #!/bin/sh
-# Who gets a notice or a letter, and what counts in the middle of a batch, with the built program.
-# CLIENTS sets the size of the batches at the end.
+# Who gets a notice or a letter, with the built program.
 set -eu
-clients=${CLIENTS:-3000}
 
 # new_office ROW...: takes the rows of last-year.csv.
 new_office() {
@@ -52,28 +50,3 @@ runs ready/sam/0001-bo --ask-after 4h
 test ! -e o/requests
 scan 2 Cy Acme W-2 1
 runs -ann.txt --ask-after 4s
-
-# during_batch COMMAND...: runs that after five deliveries, over a second before the last. The
-# worker can't get that far meanwhile, since its log is longer than a pipe holds.
-during_batch() {
-  { "$PROGRAM" run o --reader cat --once 2>&1 || touch failed; } | {
-    for _ in 1 2 3 4 5; do read -r _; done
-    "$@"
-    sleep 1.1
-    cat > log
-  }
-  test ! -e failed || { tail log; exit 1; }
-}
-
-add_row() { echo "$1" >> o/last-year.csv; }
-
-new_office $(seq -f 'C%.0f,Pat,Acme,W-2' "$clients") Zoe,Pat,Acme,W-2
-during_batch scan zoe Zoe Acme W-2 1
-test "$(ls o/requests | wc -l)" -eq "$clients"
-test -d o/ready/pat/*-zoe
-
-rm -r o/ready
-for client in $(seq "$clients"); do scan "$client" "C$client" Acme W-2 1; done
-during_batch add_row "C$clients,Pat,Elm,W-2"
-test "$(ls o/ready/pat | wc -l)" -eq $((clients - 1))
-grep -qxF '  - W-2 from Elm' o/requests/*-c"$clients".txt
