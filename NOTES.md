@@ -1,9 +1,7 @@
 # Notes
 
 ## Open questions
-- **What does a preparer who was told `Now missing:` hear, if the file is complete again but due to another preparer?** The new cover won't reach them, so by rule 14 they get a notice that says that it's complete and who gets it.
-- **Does a notice of a waiver say that a file is complete, if another form that was called missing has just stopped being expected?** It doesn't, since the preparer would still wait for that one. The file is handed over again, and its cover lists the waiver.
-- **Should `retry` clear a tray page whose file is gone, as when it was moved back to a scanner's folder?** It leaves it in the tray and doesn't list it, since there's nothing to read. So such old entries still count as unreadable.
+- **Should a page be asked for again if it was asked for, came, and then went missing?** It isn't, since a letter has asked for it. That includes a client who was asked for a whole form, when a page of it is refiled away or the form gets longer. They may think that they've sent everything, and only `status`, or a notice if the file was handed over, shows what's missing.
 
 ## Rules that always hold
 1. No page is lost or counted twice. Each ends up in exactly one form, the duplicate list or the unreadable tray, even if the worker is killed or the power fails.
@@ -36,7 +34,7 @@
 - A complete file is held while a page beside one of its own is unread, even in a scanner's folder, or its scanner may still be feeding. If nobody is waiting for it, it's also held until every page that was there when it became complete has been read. That includes those in the scanners' folders, unless they were still being written.
 - An awaited file doesn't wait for other stacks, even though one of them may have a correction.
 - A file whose pages or preparer change after a handover is handed over again, in a new folder. So is a complete file that has a withdrawn page, even with the same pages, or whose preparer was told of a withdrawal that has since been undone.
-- A file that's complete again after a notice of `Now missing:` is handed over again, even with the same pages, unless a notice of waivers answers every form that the preparer last heard was missing. A waiver is told only once for a handover, so one that's given a second time brings a new folder.
+- A file that's complete again after a notice of `Now missing:` is handed over again, even with the same pages, unless a notice of waivers answers every form that the preparer last heard was missing. So if one of those was waived and another has just stopped being expected, the file goes out again, and its cover lists the waiver. A waiver is told only once for a handover, so one that's given a second time brings a new folder.
 - Just before a file goes to another preparer, the one who has it gets a notice of who gets it, and of any withdrawn pages that are news. That's under `Reassigned:`, or `Complete again:` if they last heard that a form was missing. Once the file has gone they hear no more, unless it comes back. If something changes between that notice and the handover, they still have the file, so they hear of it as usual: they get the file again if it's theirs after all, and another notice if it goes to a third.
 - If a client has left last-year.csv, the preparer who has their file gets a notice of just the withdrawn pages.
 - A page of the last handover is withdrawn while it isn't in the slot that it had then, even if it's that slot's duplicate. The next cover lists it, whether or not a notice has. A move that's undone before the preparer is told brings nothing.
@@ -50,6 +48,7 @@
 - A page that's refiled as what it already is keeps its place, but the fields that were given count as set, so no alias changes them. With no option, `refile` files a tray page as it was read.
 - An alias applies to the name that the reader gave, and never to one that another alias or a `refile` gave. A page that was read while OTHER was in last-year.csv keeps that name, until an alias for OTHER is given again.
 - `retry` sends back each tray page that has no fields, wasn't put there by hand and still has its file. That includes one that an older journal rejected without keeping its fields. It's then unread like any other page: it has all its tries, holds letters and the files beside it, and can count toward an outage again.
+- `retry` neither clears nor lists a tray page whose file is gone, as when it was moved back to a scanner's folder. Such an entry still counts as unreadable.
 - If a refile or a retry is killed before a page's file has moved, a running worker or the next command moves it. Restoring an older journal undoes later refiles and retries, and the worker's next start moves their files back.
 - A cover lists each page that's held for a waived form, of any edition. Those pages aren't handed over.
 - A request is a letter in requests/, for the office to post or mail. A client gets another, with all that's missing, only if a page is missing that no letter has asked for, as when a late form implies another, half of a correction comes, a page is refiled away or a form gets longer. Asking for a whole form asks for all its pages, however many, but not for a correction's. Where an older journal doesn't have the pages that a letter asked for, the client is asked for the rest of that form once more.
@@ -57,6 +56,7 @@
 - Waiving with `--issuer` leaves a form from anyone missing, unless that issuer's is the one that has been begun. Without `--issuer`, both are waived.
 - A letter goes out only when no page is unread, and `--ask-after` has passed since the client's last page. For a client with no pages, that counts from the worker's start or the last edit of a list. With `--once`, it counts from the later of the two lists' modification times, or from the run's start if that's in the future. A backlog that never clears, or a page that's never closed, holds every letter.
 - A scanner's file is taken once it has been unchanged for 2 s and, where the system can tell, is closed. Links, hidden files and names that end in ~, .tmp or .part are left alone.
+- A reader's page is judged by what it printed and how it ended, whatever it left running. Those processes are killed at once, so a log that one of them keeps may lack its last lines.
 - A page rests for 20 s between tries, and its tries start over at a restart. A helper that can't be started stops the worker.
 - A page that uses up its tries counts toward a reader outage if the reader has answered no page, usably or not, since that page's first try began. Any answer resets the count, and so does a restart. When the tenth is in the tray, the worker sends nothing more and exits with 1, and the other pages stay unread. Letters don't wait for the pages that an outage has put in the tray, so they may ask for those of a shorter outage, or of one whose ten weren't sent back before the restart.
 - The lists count once they've been unchanged for 2 s, even at the start. Until then, or while one has a mistake or can't be read, a running worker goes on reading, but sends nothing out. A page that forms.csv didn't have stays unread meanwhile, and so does one with a name that has an alias.

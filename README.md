@@ -19,7 +19,7 @@ Without `--once`, the worker runs until it's stopped, and the other commands wor
 
 ## The office
 
-An office is a folder for one season. You write the two lists, and may edit them at any time.
+An office is a folder for one season. You write the two lists, and may edit them at any time, even in the middle of a batch of deliveries.
 
 | Path | What it holds |
 |-|-|
@@ -31,7 +31,7 @@ An office is a folder for one season. You write the two lists, and may edit them
 | unreadable/ | The tray. `retry` has its failed pages read again, and `refile` files one by hand. A file that you move to a scanner's folder counts as a new page, and its old entry stays |
 | pages/, staging/, journal, lock | The worker's own |
 
-**The reader** is any program that takes a page's path, prints `{"client":"Ann Lee","issuer":"Acme","form":"W-2","page":1}` and exits with 0. What it has printed by then is its answer. Any process that it has started is stopped when it exits or times out, so it has to wait for one that passes its answer on, as in `| tee`. If it times out or fails, the page is tried again, up to `--tries` in all. Any other answer, or a page that forms.csv doesn't have, goes straight to the tray.
+**The reader** is any program that takes a page's path, prints `{"client":"Ann Lee","issuer":"Acme","form":"W-2","page":1}` and exits with 0. What it has printed by then is its answer. Any process that it has started is stopped when it exits or times out, so it has to wait for one that carries its answer: `ocr | tee log` does, but `exec > >(tee log)` doesn't. If it times out or fails, the page is tried again, up to `--tries` in all. Any other answer, or a page that forms.csv doesn't have, goes straight to the tray.
 
 **If the reader is down,** the worker stops after 10 pages. A page counts if it uses up its tries, and the reader has given no answer to any page, usable or not, since that page's first try. Any answer resets the count, and so does a restart. When the tenth is in the tray, the worker sends nothing more, says so and exits with 1, and the other pages stay unread. Ten bad pages in a row look the same.
 
@@ -41,9 +41,11 @@ An office is a folder for one season. You write the two lists, and may edit them
 
 **A cover** lists the file's forms, and then the pages that are withdrawn from the last handover, and what the preparer doesn't get: waived forms, the pages that are held for them, duplicates, and the pages in the tray that the reader said were this client's. `status` counts those last, as in `handed over (1 in the tray)`.
 
-**A notice** goes to the preparer of the last handover if the file isn't due again, but now lacks a form or has something new for its cover. It lists only what's new. They also get a notice of withdrawn pages if the file is due to another preparer, or its client has left last-year.csv.
+**A notice** goes to the preparer of the last handover if the file isn't due again, but now lacks a form or has something new for its cover. It lists only what's new. They also get a notice of withdrawn pages if its client has left last-year.csv.
 
-**When a file is complete again** after a notice of `Now missing:`, it's handed over again, even with the same pages, unless a notice of waivers answers all that was called missing. If it goes to another preparer, the one who was told gets a notice of `Complete again:`.
+**Before a file goes to another preparer,** the one who has it gets a notice with any withdrawn pages, and `Reassigned:` with who gets it. Once it has gone they hear no more, unless it comes back.
+
+**When a file is complete again** after a notice of `Now missing:`, it's handed over again, even with the same pages, unless a notice of waivers answers all that was called missing. If it goes to another preparer, the notice to the one who was told has `Complete again:` in place of `Reassigned:`.
 
 **A letter** lists all that a client's file lacks. It goes out when a page is missing that no letter has asked for, no page is unread, and `--ask-after` has passed since the client's last page. For a client with no pages, the wait counts from the worker's start, or with `--once` from when a list was last changed. Either way, an edit of either list starts it over.
 
@@ -94,7 +96,8 @@ Here, what a preparer has heard means what the books have of the last cover and 
 - When a file is handed over, each page in the client's forms is in it, or a correction of its form is, or the cover lists it as held. A held page isn't handed over.
 - A notice is for the preparer of the last handover, and is never empty.
 - If the file isn't due, a notice has the missing forms that are news, and exactly the cover's lines that the preparer hasn't heard. It calls no form missing that isn't. Each missing form calls for a notice, unless they've heard that it's missing. For that, a form from anyone and the same type from a named issuer count as one.
-- If the file is due to another preparer, or its client has left last-year.csv, a notice has just the withdrawn pages that are news. In the first case it also says that the file is complete, exactly when the preparer last heard that a form is missing. The file isn't handed to the other preparer before that notice.
+- If the file is due to another preparer, or its client has left last-year.csv, a notice has the withdrawn pages that are news. In the first case it also says who gets the file: as complete again if the preparer last heard that a form is missing, and otherwise as reassigned, unless they've heard that already. It has nothing else.
+- No file is handed to another preparer until the one who has it has had a notice that names them.
 - If the file is due to the same preparer, there's no notice.
 - A file with a withdrawn page never counts as handed over, and its notice has that page unless the preparer has heard of it.
 - If a preparer last heard that a form is missing and the file is complete, then the file is due, or calls for a notice of that form's waiver.
@@ -102,13 +105,16 @@ Here, what a preparer has heard means what the books have of the last cover and 
 **Letters**
 - A letter asks for no page that's in a form, and no page of an edition that's known to be corrected.
 - It asks for nothing that's waived, with one exception. If a form from anyone is missing, it may ask for the rest of one issuer's, even though that issuer's was waived.
-- The worker writes only to a client whose file is incomplete, and never just to repeat earlier requests. The exception above counts as a new request, so it can bring the same letter twice.
+- The worker writes only to a client whose file is incomplete, and only if the letter has a page that no earlier one asked for, by its number or as part of a whole form. The exception above counts as a new request, so it can bring the same letter twice. So can a letter whose pages an older journal doesn't have.
+- If a form is missing from a named issuer, each page that it lacks calls for a letter, unless the books have one that named that page, or asked for the whole form from that issuer or from anyone. For a form from anyone, the same goes for the pages that the letter would list.
 - A client who sends all that a letter asks for has supplied every form that was missing, unless another correction has come meanwhile. What they send may imply a new form.
 
 ## What's only tested
 
 - Parsing the lists and following edits to them, matching names, the wording of letters, notices and cover sheets, and copying the right pages into a handed-over folder.
-- That a due file or letter does go out, how long it's held first, and that no letter goes out while a page is unread. Also that half of a correction brings a new letter, and that sending part of what was asked for doesn't, unless it implies another form.
+- That a due file or letter does go out, how long it's held first, and that no letter goes out while a page is unread. Also that the books record just what each letter said, and that sending part of what was asked for brings no other, unless it implies another form.
+- That an edit or a scan counts within a second in the middle of a batch, and that the batch is then finished. slow/batches.sh tries that with 5,000 clients.
+- That a reader's answer counts whatever it leaves running, and that a timeout stops all of that.
 - That a notice does go out, how long it's held, and that the books record just what each cover and notice said. Also that a form that lacks fewer pages isn't news, that half of a later edition is, and that the reader's answer is kept with a page in the tray.
 - That `waive` accepts a form that's missing.
 - That `refile` keeps the fields that aren't given, refuses an unknown or unread page or one whose file is gone, and has the file follow. That `alias` looks in the right column of last-year.csv, changes the right name, moves pages earliest first and reaches those that are read later. What both print.

@@ -93,3 +93,7 @@ README.md or NOTES.md allows each of these, but each could hurt. The worst is fi
 - Centuries for `--pause`, `--timeout` and `--ask-after`, negative times, the largest `--tries`, and 1,000 readers.
 
 Power cuts weren't tried, nor were scanners on another disk, since the program refuses a scanners/ that links to one.
+
+## Since then
+
+The three bugs above are fixed, and gaps 8 and 11 are closed. The owner has decided that the other gaps stay as built.
