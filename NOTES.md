@@ -1,26 +1,16 @@
 # Notes
 
-## Open questions
-- **Should a page be asked for again if it was asked for, came, and then went missing?** It isn't, since a letter has asked for it. That includes a client who was asked for a whole form, when a page of it is refiled away or the form gets longer. They may think that they've sent everything, and only `status`, or a notice if the file was handed over, shows what's missing.
-
 ## Rules that always hold
-1. No page is lost or counted twice. Each ends up in exactly one form, the duplicate list or the unreadable tray, even if the worker is killed or the power fails.
-2. A form never mixes pages of its original and corrected editions, and a preparer is never handed an edition that's known to be corrected.
-3. A file is released only when every expected form is present or waived.
-4. A client gets one request, which lists all that's missing and nothing that has been read or is waiting to be.
-5. A page that could complete a file that a preparer is waiting for is read before the others, as far as the pages beside it can tell.
-6. No command destroys a journal that a crash couldn't have left.
-7. A preparer is told when a handed-over file is reopened, or its client's paper is set aside.
-8. Each notice goes out exactly once, even if the worker is killed.
-9. A page that has been read moves only by `refile`, `alias` or `retry`. However pages are moved, each is in exactly one place, and no slot that has a duplicate is empty.
-10. A refile, an alias or a retry happens wholly or not at all, even if it's killed.
-11. The preparer who has a file is told of each page that's withdrawn from it.
-12. `retry` moves no page that has fields or was put in the tray by hand.
-13. A running worker reads the pages that were sent back, without a restart.
-14. A preparer who was told that a form is missing hears when the file is complete again.
-15. Every page that's missing from a listed client's file is asked for, once letters are due. Sending only part of what was asked for brings no reminder.
-16. Nothing goes out by a list that was edited over a second before its delivery began.
-17. No file goes to another preparer before the one who has it is told.
+1. No page is lost or counted twice. Each ends up in exactly one form, the duplicate list or the unreadable tray, and no slot that has a duplicate is empty. That holds however pages are moved, and even if the worker is killed or the power fails.
+2. A page that has been read moves only by `refile`, `alias` or `retry`, and each of those happens wholly or not at all, even if it's killed.
+3. `retry` moves no page that has fields or was put in the tray by hand. A running worker reads the pages that it sends back, without a restart.
+4. A form never mixes pages of its original and corrected editions, and a preparer is never handed an edition that's known to be corrected.
+5. A file is released only when every expected form is present or waived.
+6. Once letters are due, a listed client gets one letter, which asks for every page that's missing and for nothing that has been read or is waiting to be. Sending only part of what was asked for brings no reminder.
+7. The preparer who has a file is told when it's reopened, when it's complete again after they heard that a form was missing, when a page is withdrawn from it, when its client's paper is set aside, and before it goes to another preparer. Each notice goes out exactly once, even if the worker is killed.
+8. Nothing goes out by a list that was edited over a second before its delivery began.
+9. A page that could complete a file that a preparer is waiting for is read before the others, as far as the pages beside it can tell.
+10. No command destroys a journal that a crash couldn't have left.
 
 ## Other rules
 - Names match whatever their case and spacing, and in no looser way.
@@ -51,7 +41,7 @@
 - `retry` neither clears nor lists a tray page whose file is gone, as when it was moved back to a scanner's folder. Such an entry still counts as unreadable.
 - If a refile or a retry is killed before a page's file has moved, a running worker or the next command moves it. Restoring an older journal undoes later refiles and retries, and the worker's next start moves their files back.
 - A cover lists each page that's held for a waived form, of any edition. Those pages aren't handed over.
-- A request is a letter in requests/, for the office to post or mail. A client gets another, with all that's missing, only if a page is missing that no letter has asked for, as when a late form implies another, half of a correction comes, a page is refiled away or a form gets longer. Asking for a whole form asks for all its pages, however many, but not for a correction's. Where an older journal doesn't have the pages that a letter asked for, the client is asked for the rest of that form once more.
+- A client gets another letter, with all that's missing, only if a page is missing that no letter has asked for, as when a late form implies another, half of a correction comes, a page is refiled away or a form gets longer. Asking for a whole form asks for all its pages, however many, but not for a correction's. A page that was asked for, came and went missing isn't asked for again. Where an older journal doesn't have the pages that a letter asked for, the client is asked for the rest of that form once more.
 - If a form may come from anyone, a letter doesn't list it beside the same form from a named issuer. If somebody's has been begun, it asks for the rest of that one, even if that issuer's was waived before.
 - Waiving with `--issuer` leaves a form from anyone missing, unless that issuer's is the one that has been begun. Without `--issuer`, both are waived.
 - A letter goes out only when no page is unread, and `--ask-after` has passed since the client's last page. For a client with no pages, that counts from the worker's start or the last edit of a list. With `--once`, it counts from the later of the two lists' modification times, or from the run's start if that's in the future. A backlog that never clears, or a page that's never closed, holds every letter.
