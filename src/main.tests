@@ -1,6 +1,7 @@
 // These tests run the real main on a simulated machine.
 import server/scenarios { CommandResult, check_all_or_nothing, check_concurrent, run_command }
-import ./scene { in_office, run, run_once, scan, status }
+import server/scenarios { read_file, write_file }
+import ./scene { in_office, moved, run, run_once, scan, status }
 
 fn refusal(message: Str) -> CommandResult {
   CommandResult { exit_code: 1, stderr: "intake: {message}\n" }
@@ -67,4 +68,58 @@ test "two commands at once act as if one ran after the other" (
 
 test "whatever fails, a waiver is made or it isn't" with scenarios {
   in_office(() => check_all_or_nothing("waive o Ann W-2", reads: ["status o"]))
+}
+
+test "waivers and an implied form decide what a cover lists, and a list's mistake stops status"
+    with scenarios {
+  forms = "form,pages,corrects,implies\nW-2,1,,\nW-2c,1,W-2,\n1099-B,2,,\n1099-SA,1,,5498-SA\n"
+    + "5498-SA,1,,\n1098,1,,Tax bill from anyone\nTax bill,1,,\n"
+  last_year = "client,preparer,issuer,form\nAnn,Pat,Acme,W-2\nAnn,Pat,Elm,W-2\n"
+    + "Ann,Pat,Bank,1099-SA\nBo,Sam,Oak,1098\n"
+  once = "{run} --once --readers 1"
+  in_office(() => {
+    write_file("o/forms.csv", forms)
+    write_file("o/last-year.csv", last_year)
+    scan("a", ["Ann/Bank/1099-SA/1", "Bo/Oak/1098/1", "bo/OAK/1098/1", "Bo/Oak/1099-B/2"])
+    expect run_command(once) == CommandResult {
+      stderr: "delivered requests/0001-ann.txt\ndelivered requests/0002-bo.txt\n",
+    }
+
+    expect run_command("waive o Ann W-2")
+      == refusal("several of those are missing, so name the issuer too")
+    expect run_command("waive o ann W-2c --issuer elm") == CommandResult {}
+    expect run_command("waive o Bo 1099-B") == CommandResult {}
+    expect status() == """
+      CLIENT  PREPARER  FILE
+      Ann     Pat       missing W-2 from Acme; 5498-SA from Bank
+      Bo      Sam       missing Tax bill
+
+      4 pages: 3 in forms, 1 duplicate, 0 unreadable, 0 unread
+
+      """
+
+    scan("a", ["Bo/Town/Tax bill/1"])
+    expect run_command(once) == CommandResult { stderr: "delivered ready/sam/0003-bo\n" }
+    expect read_file("o/ready/sam/0003-bo/cover.txt") == """
+      Tax file of Bo, for Sam
+
+      Forms:
+        - 1098 from Oak
+        - Tax bill from Town
+
+      Waived:
+        - 1099-B from Oak
+
+      Held for waived forms:
+        - page 2 of 1099-B from Oak (pages/000003.png)
+
+      Set aside as duplicates:
+        - page 1 of 1098 from Oak (pages/000002.png)
+
+      """
+    expect moved("pages o --only duplicate") == ["000002.png duplicate Bo: page 1 of 1098 from Oak"]
+
+    write_file("o/last-year.csv", "{last_year}Bo,Kim,Elm,W-2\n")
+    expect run_command("status o") == refusal("last-year.csv: Bo has two preparers")
+  })
 }
