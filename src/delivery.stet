@@ -5,11 +5,12 @@
 // So after a crash, one that's recorded and still staged has to be moved, and any other is dropped.
 // One is also dropped if someone moves a page while it's being made, since it may then be wrong.
 import io
-import ./books { Books, Event, Handover }
+import ./books { Account, Books, Event, Handover }
 import ./checklist { Checklist, CompleteFile }
 import ./journal { Journal }
 import ./letters
 import ./lists { Lists }
+import ./names { Name }
 import ./notices { Notice }
 import ./office { Office }
 import ./papers
@@ -17,74 +18,75 @@ import ./practice { Practice }
 import ./remarks
 import ./shelves
 
-pub fn hand_over(
-  folder: Office,
-  lists: Lists,
-  edit log: Journal,
-  file: CompleteFile,
-  handover: Handover,
-) {
-  proved require Practice { lists, books: log.books }.standing(file.checklist.client)
-    == :due(file, handover)
-  proved require notices.before_handover(log.books, file.checklist.client, handover.preparer)
-    is none
+pub type Delivery =
+  | letter(Checklist)
+  | notice(Notice)
+  | parting_notice(Notice)  // For the preparer who has a file, just before it goes to another.
+  | file(CompleteFile, Handover)
 
-  // No file goes to another preparer before the one who has it is told.
-  proved require if log.books.account(file.checklist.client).last_handover is some(last) {
-    last.preparer == handover.preparer
-      or log.books.account(file.checklist.client).told.goes_to == handover.preparer
-  }
+// `text` is the letter, the notice or the cover, and `events` are what the books keep of it.
+data Draft { text: Text, events: List<Event>, destination: Text }
 
-  number = log.books.deliveries.size + 1
+pub fn send(folder: Office, lists: Lists, edit log: Journal, delivery: Delivery) {
+  proved require delivery.is_due(Practice { lists, books: log.books })
+
+  number = next_number(log.books)
   staged = staged_path(folder, number)
-  io.make_folders(staged)
-  view = Practice { lists, books: log.books }
-  listed = remarks.on_file(view, file.checklist)
-  io.save("{staged}/cover.txt", papers.cover(view, file, listed))
-  copy_pages(folder, log.books, file, staged) catch e {
-    // A refile may have taken a page's file to the tray.
-    known = log.books.mends
-    log.catch_up()
-    if log.books.mends == known { fail e }
-    return drop_staged(folder, log.books)
+  draft = delivery.draft(Practice { lists, books: log.books }, number)
+  if delivery is :file(file, _) {
+    io.make_folders(staged)
+    io.save("{staged}/cover.txt", draft.text)
+    copy_pages(folder, log.books, file, staged) catch e {
+      // A refile may have taken a page's file to the tray.
+      known = log.books.mends
+      log.catch_up()
+      if log.books.mends == known { fail e }
+      return drop_staged(folder, log.books)
+    }
+  } else {
+    io.save(staged, draft.text)
   }
 
-  client = file.checklist.client
-  destination = "ready/{handover.preparer.slug()}/{number.zero_pad(4)}-{client.slug()}"
-  commit(folder, edit log, [:released(client, handover), :covered(client, listed)], destination)
+  commit(folder, edit log, draft.events, draft.destination)
 }
 
-fn copy_pages(folder: Office, records: Books, file: CompleteFile, staged: Path) {
-  for form_index, form in file.forms() {
-    title = "{(form_index + 1).zero_pad(2)}-{form.id.form_type.slug()}-{form.id.issuer.slug()}"
-    for page_index, slot in form.pages {
-      page = slot else panic("a complete file has only whole forms")
-      name = "{title}-p{(page_index + 1).zero_pad(2)}{shelves.extension(records.scans[page])}"
-      io.copy_file(shelves.page_path(folder, records, page), "{staged}/{name}")
+fn Delivery.draft(self, view: Practice, number: Int) -> Draft {
+  match self {
+    :letter(checked) => {
+      asks = letters.items(view.lists.types, checked).map(item => item.ask())
+      Draft {
+        text: papers.request(view, checked),
+        events: [:requested(checked.client, asks)],
+        destination: "requests/{title(number, checked.client)}.txt",
+      }
+    }
+    :notice(notice) | :parting_notice(notice) => Draft {
+      text: papers.notice(view, notice),
+      events: [notice.event()],
+      destination: "ready/{notice.preparer.slug()}/{title(number, notice.client)}-notice.txt",
+    }
+    :file(file, handover) => {
+      (client, listed) = (file.checklist.client, remarks.on_file(view, file.checklist))
+      Draft {
+        text: papers.cover(view, file, listed),
+        events: [:released(client, handover), :covered(client, listed)],
+        destination: "ready/{handover.preparer.slug()}/{title(number, client)}",
+      }
     }
   }
 }
 
-pub fn send_request(folder: Office, lists: Lists, edit log: Journal, checked: Checklist) {
-  proved require Practice { lists, books: log.books }.standing(checked.client)
-    == :incomplete(checked)
-  proved require Practice { lists, books: log.books }.has_new_gap(checked)
+fn title(number: Int, client: Name) -> Text { "{number.zero_pad(4)}-{client.slug()}" }
 
-  number = log.books.deliveries.size + 1
-  view = Practice { lists, books: log.books }
-  io.save(staged_path(folder, number), papers.request(view, checked))
-  event =
-    Event.requested(checked.client, letters.items(lists.types, checked).map(item => item.ask()))
-  commit(folder, edit log, [event], "requests/{number.zero_pad(4)}-{checked.client.slug()}.txt")
-}
-
-pub fn send_notice(folder: Office, lists: Lists, edit log: Journal, notice: Notice) {
-  proved require notices.is_due(Practice { lists, books: log.books }, notice)
-
-  number = log.books.deliveries.size + 1
-  io.save(staged_path(folder, number), papers.notice(Practice { lists, books: log.books }, notice))
-  name = "{number.zero_pad(4)}-{notice.client.slug()}-notice.txt"
-  commit(folder, edit log, [notice.event()], "ready/{notice.preparer.slug()}/{name}")
+fn copy_pages(folder: Office, records: Books, file: CompleteFile, staged: Path) {
+  for form_index, form in file.forms() {
+    prefix = "{(form_index + 1).zero_pad(2)}-{form.id.form_type.slug()}-{form.id.issuer.slug()}"
+    for page_index, slot in form.pages {
+      page = slot else panic("a complete file has only whole forms")
+      name = "{prefix}-p{(page_index + 1).zero_pad(2)}{shelves.extension(records.scans[page])}"
+      io.copy_file(shelves.page_path(folder, records, page), "{staged}/{name}")
+    }
+  }
 }
 
 pub fn recover(folder: Office, records: Books) {
@@ -93,8 +95,10 @@ pub fn recover(folder: Office, records: Books) {
 }
 
 fn drop_staged(folder: Office, records: Books) {
-  io.remove_tree(staged_path(folder, records.deliveries.size + 1))
+  io.remove_tree(staged_path(folder, next_number(records)))
 }
+
+fn next_number(records: Books) -> Int { records.deliveries.size + 1 }
 
 fn staged_path(folder: Office, number: Int) -> Path { "{folder.room(:staging)}/{number}" }
 
@@ -113,4 +117,23 @@ fn publish_last(folder: Office, records: Books) {
   io.make_folders(folder.below(destination.cut_last('/').0))
   io.rename(staged_path(folder, records.deliveries.size), folder.below(destination))
   Log.line("delivered {destination}")
+}
+
+// The terms of the claims.
+
+pub spec fn Delivery.is_due(self, now: Practice) -> Bool {
+  match self {
+    :letter(checked) =>
+      now.standing(checked.client) == :incomplete(checked) and now.has_new_gap(checked)
+    :notice(notice) | :parting_notice(notice) => notices.is_due(now, notice)
+    :file(file, handover) => now.standing(file.checklist.client) == :due(file, handover)
+      and notices.before_handover(now.books, file.checklist.client, handover.preparer) is none
+      and may_go_to(now.books.account(file.checklist.client), handover.preparer)
+  }
+}
+
+// No file goes to another preparer before the one who has it is told.
+spec fn may_go_to(account: Account, preparer: Name) -> Bool {
+  last = account.last_handover else return true
+  last.preparer == preparer or account.told.goes_to == preparer
 }

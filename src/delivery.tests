@@ -22,12 +22,15 @@ test "a file or a letter is dropped if a page was moved while it was being made"
   other.record([each(Event.refiled(0, to_bo), Event.put_in_tray(0))])
   shelves.finish_moves(folder, edit other)
 
-  match Practice { lists: current, books: log.books }.standing(Name(each("Ann", "Bo"))) {
-    :due(file, handover) => hand_over(folder, current, edit log, file, handover)
-    :incomplete(checked) => send_request(folder, current, edit log, checked)
+  due: Delivery = match Practice { lists: current, books: log.books }.standing(
+    Name(each("Ann", "Bo"))
+  ) {
+    :due(file, handover) => :file(file, handover)
+    :incomplete(checked) => :letter(checked)
     :handed_over(_, _) => panic("nothing has gone out")
   }
 
+  send(folder, current, edit log, due)
   expect log.books.deliveries.is_empty() and io.list_names("o/staging").is_empty()
   expect not io.exists("o/ready") and not io.exists("o/requests")
 }

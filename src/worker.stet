@@ -9,7 +9,7 @@ import ./backlog { Backlog }
 import ./books { Event, Reading }
 import ./catalog
 import ./checklist { Checklist }
-import ./delivery
+import ./delivery { Delivery }
 import ./journal { Journal }
 import ./ledger { PageId }
 import ./live_lists { LiveLists }
@@ -30,8 +30,6 @@ const round_interval = 1s
 // No delivery begins this long after the last look at the scanners and the lists. So a long batch
 // goes out over several rounds, and pages are taken in and read between them.
 const look_lifetime = 500ms
-
-data StaleLook {}
 
 // A large pile is taken in over several rounds, so that the readers aren't left idle meanwhile.
 const pages_per_round = 200
@@ -196,8 +194,17 @@ fn Desk.review_clients(edit self) -> Bool {
     for client in @live.lists.clients.keys() + strangers { @unreviewed.push_back(client) }
   }
 
-  while @unreviewed.first() is some(client) {
-    @review(client) catch StaleLook(_) { return true }
+  while copy @unreviewed.first() is some(client) {
+    @follow_mends()
+    if @live.is_current() and @next_delivery(client) is some(next) {
+      if not @has_just_looked() { return true }
+      delivery.send(@folder, @live.lists, edit @log, next)
+      if next is :file(_, _) { _ = @holds.swap_remove(client) }
+
+      // A notice may be due after a letter, and the file follows a parting notice.
+      if next is :letter(_) | :parting_notice(_) { continue }
+    }
+
     _ = @unreviewed.pop_front()
   }
 
@@ -221,55 +228,47 @@ fn Desk.follow_mends(edit self) {
 
 fn Desk.practice(self) -> Practice { Practice { lists: @live.lists, books: @log.books } }
 
-// Fails with StaleLook in place of a delivery that's too late for this round.
-fn Desk.review(edit self, client: Name) {
-  @follow_mends()
-  if not @live.is_current() { return }
+// Returns none if nothing is due for the client, or it has to wait.
+fn Desk.next_delivery(edit self, client: Name) -> Delivery? {
+  claim if result is some(next) { next.is_due(@practice()) }
 
   // A client may have left last-year.csv since their file was handed over.
-  if not @live.lists.clients.has(client) { return @notify(notices.withdrawals(@log.books, client)) }
+  if not @live.lists.clients.has(client) {
+    return @unless_held(notices.withdrawals(@log.books, client))
+  }
 
-  is_awaited = @log.books.awaited_by.has(client)
-  earlier_hold = @holds.swap_remove(client)
-  match @practice().standing(client) {
+  standing = @practice().standing(client)
+  if standing is not :due(_, _) { _ = @holds.swap_remove(client) }
+  match take standing {
     :incomplete(checked) => {
       if @has_read_everything() and @has_gone_quiet(client) and @practice().has_new_gap(checked) {
-        if not @has_just_looked() { fail StaleLook {} }
-        delivery.send_request(@folder, @live.lists, edit @log, checked)
-        return @review(client)  // A notice may be due too, and the books may have changed.
+        return :letter(checked)
       }
 
-      @notify(notices.news(@practice(), checked))
+      @unless_held(notices.news(@practice(), checked))
     }
     :due(file, handover) => {
-      hold = @advance(earlier_hold else :taking_in(Clock.monotonic()))
-      is_held =
-        @may_have_more(@log.books.account(client).pages) or (not is_awaited and not @is_over(hold))
-      @holds[client] = hold
-      if is_held { return }
-      if not @has_just_looked() { fail StaleLook {} }
-      if notices.before_handover(@log.books, client, handover.preparer) is some(notice) {
-        delivery.send_notice(@folder, @live.lists, edit @log, notice)
-        @review(client)
-      } else {
-        _ = @holds.swap_remove(client)
-        delivery.hand_over(@folder, @live.lists, edit @log, file, handover)
-      }
+      if @holds_file(client) { return none }
+      parting = notices.before_handover(@log.books, client, handover.preparer)
+      if parting is some(notice) { :parting_notice(notice) } else { :file(file, handover) }
     }
-    :handed_over(file, _) => @notify(notices.news(@practice(), file.checklist))
+    :handed_over(file, _) => @unless_held(notices.news(@practice(), file.checklist))
   }
 }
 
-fn Desk.notify(edit self, news: Notice?) {
-  proved require if news is some(notice) { notices.is_due(@practice(), notice) }
-
-  notice = news else return
+fn Desk.unless_held(self, take news: Notice?) -> Delivery? {
+  notice = try news
 
   // A page in the tray holds no file, but the rest of its stack may add to the news.
   account = @log.books.account(notice.client)
-  if @may_have_more(account.pages + account.tray) { return }
-  if not @has_just_looked() { fail StaleLook {} }
-  delivery.send_notice(@folder, @live.lists, edit @log, notice)
+  if @may_have_more(account.pages + account.tray) { none } else { :notice(notice) }
+}
+
+fn Desk.holds_file(edit self, client: Name) -> Bool {
+  hold = @advance(@holds.get(client) else :taking_in(Clock.monotonic()))
+  @holds[client] = hold
+  @may_have_more(@log.books.account(client).pages)
+    or (not @log.books.awaited_by.has(client) and not @is_over(hold))
 }
 
 fn Desk.advance(self, hold: Hold) -> Hold {
