@@ -11,8 +11,8 @@ const settling_time = 2s
 type Freshness = current | settling | broken(why: Text)
 
 pub type LiveLists {
-  pub readonly lists: Lists,       // The last ones that had no mistake.
-  pub readonly edited_at: Moment,  // Or when the worker started.
+  pub readonly lists: Lists,           // The last ones that had no mistake.
+  pub readonly first_seen_at: Moment,  // When this worker first saw them as they are on disk.
   stats: (io.Stat?, io.Stat?),
   unchanged_since: MonotonicTime,
   freshness: Freshness = :settling,
@@ -22,18 +22,18 @@ pub fn LiveLists.load(folder: Office, records: Books) -> LiveLists {
   LiveLists {
     stats: stat_lists(folder),
     lists: read_checked(folder, records),
-    edited_at: Clock.now(),
+    first_seen_at: Clock.now(),
     unchanged_since: Clock.monotonic(),
   }
 }
 
 pub fn LiveLists.is_current(self) -> Bool { @freshness is :current }
 
-// Returns when a list was last changed, even if that was before the worker started. A file that's
+// Returns when a list was last saved, even if that was before the worker started. A file that's
 // dated in the future counts from when it was first seen.
-pub fn LiveLists.changed_at(self) -> Moment {
+pub fn LiveLists.saved_at(self) -> Moment {
   dates = [@stats.0, @stats.1].filter_map(stat => stat?.modified.moment())
-  min(dates.max() else @edited_at, @edited_at)
+  min(dates.max() else @first_seen_at, @first_seen_at)
 }
 
 // Also looks for an edit since the last refresh. It's for the next one to report any trouble.
@@ -60,7 +60,7 @@ fn LiveLists.follow(edit self, folder: Office, records: Books) {
   stats = stat_lists(folder)
   if stats != @stats {
     (@stats, @freshness) = (stats, :settling)
-    (@edited_at, @unchanged_since) = (Clock.now(), Clock.monotonic())
+    (@first_seen_at, @unchanged_since) = (Clock.now(), Clock.monotonic())
   } else if not @is_current() and Clock.monotonic() - @unchanged_since >= settling_time {
     latest = read_checked(folder, records)
 

@@ -10,6 +10,8 @@ import ./books { Event, Reading }
 import ./catalog
 import ./checklist { Checklist }
 import ./delivery { Delivery }
+import ./holds { Holds }
+import ./inbox { Inbox }
 import ./journal { Journal }
 import ./ledger { PageId }
 import ./live_lists { LiveLists }
@@ -20,16 +22,10 @@ import ./office { Office }
 import ./outage
 import ./practice { Practice }
 import ./reader { Outcome, Reader }
-import ./scanners { Scanners, Sheet }
 import ./shelves
-import ./stacks { Stacks }
 import ./urgency { Awaited }
 
 const round_interval = 1s
-
-// No delivery begins this long after the last look at the scanners and the lists. So a long batch
-// goes out over several rounds, and pages are taken in and read between them.
-const look_lifetime = 500ms
 
 // A large pile is taken in over several rounds, so that the readers aren't left idle meanwhile.
 const pages_per_round = 200
@@ -60,9 +56,8 @@ pub fn run(folder: Office, options: Options) {
     options,
     live: LiveLists.load(folder, log.books),
     log,
-    scanners: Scanners(folder.room(:scanners)),
-    looked_at: Clock.monotonic(),
-    stacks: Stacks(options.pause),
+    inbox: Inbox(folder.room(:scanners), options.pause, ends_when_empty: options.once),
+    holds: Holds(options.ask_after),
   }
 
   desk.recover()
@@ -94,21 +89,15 @@ fn read_pages(helper: Reader) {
   }
 }
 
-// A complete file that's in no hurry waits for the pages that were there when it came due, since
-// any of them may be the client's. It doesn't wait for later ones, which may never end.
-type Hold = taking_in(due_at: MonotonicTime) | reading(first_pages: Size)
-
 type Desk {
   folder: Office,
   options: Options,
   live: LiveLists,
   log: Journal,
-  scanners: Scanners,
-  looked_at: MonotonicTime,
-  stacks: Stacks,
+  inbox: Inbox,
+  holds: Holds,
   backlog: Backlog = Backlog(),
   awaited: Awaited = Map(),
-  holds: Map<Name, Hold> = Map(),
   unreviewed: Deque<Name> = Deque(),  // The rest of a batch.
   busy_readers: Size = 0,
   mends_followed: Size = 0,
@@ -151,14 +140,14 @@ fn Desk.work(edit self) {
 // there are more clients to review.
 fn Desk.do_round(edit self) -> Bool {
   first = @log.books.scans.size
-  sheets = @look(pages_per_round)
+  sheets = @inbox.look(pages_per_round)
   shelves.take_in(@folder, edit @log, sheets)  // This also hears of new waits and waivers.
   @queue_pages_from(first)
   @follow_mends()
   mends = @log.books.mends
 
   // A pile may have taken so long that nothing could go out.
-  if not @has_just_looked() { _ = @look(0) }
+  if not @inbox.has_just_looked() { _ = @inbox.look(0) }
   @live.refresh(@folder, @log.books) catch e {
     if @options.once { fail e }
     Log.line("nothing will go out until this is mended: {e}")
@@ -177,15 +166,6 @@ fn Desk.do_round(edit self) -> Bool {
   sheets.size == pages_per_round or @log.books.mends != mends or has_more_clients
 }
 
-// Returns up to `limit` finished pages. The round has to refresh the lists afterward.
-fn Desk.look(edit self, limit: Size) -> List<Sheet> {
-  sheets = @scanners.poll(limit)
-  @looked_at = Clock.monotonic()
-  sheets
-}
-
-fn Desk.has_just_looked(self) -> Bool { Clock.monotonic() - @looked_at < look_lifetime }
-
 // Goes on from where the last round stopped. Returns whether another round should follow at once.
 fn Desk.review_clients(edit self) -> Bool {
   is_resumed = not @unreviewed.is_empty()
@@ -197,9 +177,9 @@ fn Desk.review_clients(edit self) -> Bool {
   while copy @unreviewed.first() is some(client) {
     @follow_mends()
     if @live.is_current() and @next_delivery(client) is some(next) {
-      if not @has_just_looked() { return true }
+      if not @inbox.has_just_looked() { return true }
       delivery.send(@folder, @live.lists, edit @log, next)
-      if next is :file(_, _) { _ = @holds.swap_remove(client) }
+      if next is :file(_, _) { @holds.forget_file(client) }
 
       // A notice may be due after a letter, and the file follows a parting notice.
       if next is :letter(_) | :parting_notice(_) { continue }
@@ -220,7 +200,7 @@ fn Desk.follow_mends(edit self) {
   @live.check_against(@log.books)
   for page in @log.books.sent_back[@sent_back_followed..] {
     // An earlier worker may have read it.
-    if @log.books.ledger.is_unread(page) { @backlog.start_over(@stacks.stack_of(page), page) }
+    if @log.books.ledger.is_unread(page) { @backlog.start_over(@inbox.stacks.stack_of(page), page) }
   }
 
   (@mends_followed, @sent_back_followed) = (@log.books.mends, @log.books.sent_back.size)
@@ -238,17 +218,19 @@ fn Desk.next_delivery(edit self, client: Name) -> Delivery? {
   }
 
   standing = @practice().standing(client)
-  if standing is not :due(_, _) { _ = @holds.swap_remove(client) }
+  if standing is not :due(_, _) { @holds.forget_file(client) }
   match take standing {
     :incomplete(checked) => {
-      if @has_read_everything() and @has_gone_quiet(client) and @practice().has_new_gap(checked) {
+      if @has_read_everything()
+          and not @holds.letter_must_wait(@log.books, client, @listed_at())
+          and @practice().has_new_gap(checked) {
         return :letter(checked)
       }
 
       @unless_held(notices.news(@practice(), checked))
     }
     :due(file, handover) => {
-      if @holds_file(client) { return none }
+      if @holds.file_must_wait(@inbox, @log.books, client) { return none }
       parting = notices.before_handover(@log.books, client, handover.preparer)
       if parting is some(notice) { :parting_notice(notice) } else { :file(file, handover) }
     }
@@ -258,77 +240,35 @@ fn Desk.next_delivery(edit self, client: Name) -> Delivery? {
 
 fn Desk.unless_held(self, take news: Notice?) -> Delivery? {
   notice = try news
-
-  // A page in the tray holds no file, but the rest of its stack may add to the news.
-  account = @log.books.account(notice.client)
-  if @may_have_more(account.pages + account.tray) { none } else { :notice(notice) }
+  if holds.notice_must_wait(@inbox, @log.books, notice.client) { none } else { :notice(notice) }
 }
 
-fn Desk.holds_file(edit self, client: Name) -> Bool {
-  hold = @advance(@holds.get(client) else :taking_in(Clock.monotonic()))
-  @holds[client] = hold
-  @may_have_more(@log.books.account(client).pages)
-    or (not @log.books.awaited_by.has(client) and not @is_over(hold))
-}
-
-fn Desk.advance(self, hold: Hold) -> Hold {
-  if hold is :taking_in(due_at) and not @scanners.still_have_page_from(due_at) {
-    :reading(@log.books.scans.size)
-  } else {
-    hold
-  }
-}
-
-fn Desk.is_over(self, hold: Hold) -> Bool {
-  hold is :reading(first_pages) and not @log.books.ledger.places[..first_pages].has(:unread)
-}
-
-// Returns whether a client's run of pages may not have ended. The next could be a correction.
-fn Desk.may_have_more(self, own: [PageId]) -> Bool {
-  pages = @log.books.ledger
-  own.any(page => {
-    if @stacks.neighbor(pages, page, :before) is :unread(_) { return true }
-    match @stacks.neighbor(pages, page, :after) {
-      :client(_) => false
-      :unread(_) => true
-      :edge(last) => @may_be_feeding(last)
-    }
-  })
-}
-
-fn Desk.may_be_feeding(self, last: PageId) -> Bool {
-  if @options.once and @scanners.are_empty() { return false }
-  if @stacks.is_continued_by(last, @scanners.waiting) { return true }
-
-  // The age is negative if the clock has been set back.
-  0s <= Clock.now() - @log.books.scans[last].taken_at < @options.pause
-}
-
-fn Desk.has_gone_quiet(self, client: Name) -> Bool {
-  if @options.ask_after == 0s { return true }
-  last_page = @log.books.account(client).pages.max()
-  listed_at = if @options.once { @live.changed_at() } else { @live.edited_at }
-  since = last_page.map(page => @log.books.scans[page].taken_at) else listed_at
-  Clock.now() - since >= @options.ask_after
+// Returns when the wait begins for a client who has no pages. A run with `once` may be shorter than
+// that wait, so it goes by the lists' own dates.
+fn Desk.listed_at(self) -> Moment {
+  if @options.once { @live.saved_at() } else { @live.first_seen_at }
 }
 
 fn Desk.queue_pages_from(edit self, first: PageId) {
   for page in first..@log.books.scans.size {
-    @stacks.add(page, @log.books.scans[page])
-    if @log.books.ledger.is_unread(page) { @backlog.add(@stacks.stack_of(page), page) }
+    @inbox.add(@log.books, page)
+    if @log.books.ledger.is_unread(page) { @backlog.add(@inbox.stacks.stack_of(page), page) }
   }
 }
 
 fn Desk.has_read_everything(self) -> Bool {
-  @scanners.are_empty() and @backlog.is_empty() and @busy_readers == 0 and @postponed.is_empty()
+  @inbox.scanners.are_empty()
+    and @backlog.is_empty()
+    and @busy_readers == 0
+    and @postponed.is_empty()
 }
 
 fn Desk.start_readers(edit self) {
   while @busy_readers < @options.readers {
     page = @backlog.next(
       Clock.monotonic(),
-      urgency.leads(@stacks, @log.books, @awaited),
-      choice => urgency.of(choice, @stacks, @log.books.ledger, @awaited),
+      urgency.leads(@inbox.stacks, @log.books, @awaited),
+      choice => urgency.of(choice, @inbox.stacks, @log.books.ledger, @awaited),
     ) else return
     if not queue.put(jobs, Job { page, file: shelves.page_path(@folder, @log.books, page) }) {
       return
@@ -351,7 +291,7 @@ fn Desk.record(edit self, answer: Answer) {
     }
     :illegible(reason) => @reject(page, reason)
     :failed(reason) => {
-      if @backlog.retry(@stacks.stack_of(page), page, @options.tries, Clock.monotonic()) {
+      if @backlog.retry(@inbox.stacks.stack_of(page), page, @options.tries, Clock.monotonic()) {
         Log.line("page {page} will be tried again: {reason}")
       } else {
         @give_up(page, reason)
