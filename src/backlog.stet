@@ -33,7 +33,7 @@ pub fn Backlog.start_over(edit self, stack: PageId, page: PageId) {
 }
 
 // Notes a failed try, and returns whether the page gets another.
-pub fn Backlog.retry(
+pub fn Backlog.note_failure(
   edit self,
   stack: PageId,
   page: PageId,

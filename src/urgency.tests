@@ -94,7 +94,7 @@ fn Bench.finish(edit self, page: PageId, state: State) {
       page: 1,
     }))
     :unreadable => @records.apply(:rejected(page, "blank"))
-    else => expect @waiting.retry(@piles.stack_of(page), page, 1000, @now)
+    else => expect @waiting.note_failure(@piles.stack_of(page), page, 1000, @now)
   }
 }
 

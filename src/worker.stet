@@ -5,25 +5,21 @@ import error
 import io
 import queue
 import tasks
-import ./backlog { Backlog }
-import ./books { Event, Reading }
-import ./catalog
-import ./checklist { Checklist }
 import ./delivery { Delivery }
+import ./filer { Filer }
 import ./holds { Holds }
 import ./inbox { Inbox }
 import ./journal { Journal }
 import ./ledger { PageId }
 import ./live_lists { LiveLists }
-import ./mending
 import ./names { Name }
 import ./notices { Notice }
 import ./office { Office }
 import ./outage
 import ./practice { Practice }
 import ./reader { Outcome, Reader }
+import ./reader_pool { ReaderPool }
 import ./shelves
-import ./urgency { Awaited }
 
 const round_interval = 1s
 
@@ -57,6 +53,8 @@ pub fn run(folder: Office, options: Options) {
     live: LiveLists.load(folder, log.books),
     log,
     inbox: Inbox(folder.room(:scanners), options.pause, ends_when_empty: options.once),
+    readers: ReaderPool(options.readers, options.tries),
+    filer: Filer(folder),
     holds: Holds(options.ask_after),
   }
 
@@ -95,17 +93,11 @@ type Desk {
   live: LiveLists,
   log: Journal,
   inbox: Inbox,
+  readers: ReaderPool,
+  filer: Filer,
   holds: Holds,
-  backlog: Backlog = Backlog(),
-  awaited: Awaited = Map(),
   unreviewed: Deque<Name> = Deque(),  // The rest of a batch.
-  busy_readers: Size = 0,
   mends_followed: Size = 0,
-  sent_back_followed: Size = 0,
-  watch: outage.Watch = outage.Watch(),
-  // Pages that forms.csv didn't have, or whose aliases were in doubt. They stay unread until it's
-  // known that no edit of a list is pending.
-  postponed: List<(PageId, Reading)> = [],
 }
 
 fn Desk.recover(edit self) {
@@ -155,13 +147,12 @@ fn Desk.do_round(edit self) -> Bool {
 
   var has_more_clients = false
   if @live.is_current() {
-    @judge_postponed()
+    @filer.judge_postponed(@live, edit @log)
     has_more_clients = @review_clients()
   }
 
   // Reading goes on even while nothing may go out.
-  @awaited.clear()
-  for client in @log.books.awaited_by.keys() { @recount(client) }
+  @readers.recount_all(Practice { lists: @live.lists, books: @log.books })
 
   sheets.size == pages_per_round or @log.books.mends != mends or has_more_clients
 }
@@ -198,12 +189,8 @@ fn Desk.follow_mends(edit self) {
   if @log.books.mends == @mends_followed { return }
   shelves.finish_moves(@folder, edit @log)
   @live.check_against(@log.books)
-  for page in @log.books.sent_back[@sent_back_followed..] {
-    // An earlier worker may have read it.
-    if @log.books.ledger.is_unread(page) { @backlog.start_over(@inbox.stacks.stack_of(page), page) }
-  }
-
-  (@mends_followed, @sent_back_followed) = (@log.books.mends, @log.books.sent_back.size)
+  @readers.add_sent_back(@inbox.stacks, @log.books)
+  @mends_followed = @log.books.mends
 }
 
 fn Desk.practice(self) -> Practice { Practice { lists: @live.lists, books: @log.books } }
@@ -252,116 +239,52 @@ fn Desk.listed_at(self) -> Moment {
 fn Desk.queue_pages_from(edit self, first: PageId) {
   for page in first..@log.books.scans.size {
     @inbox.add(@log.books, page)
-    if @log.books.ledger.is_unread(page) { @backlog.add(@inbox.stacks.stack_of(page), page) }
+    if @log.books.ledger.is_unread(page) { @readers.add(@inbox.stacks, page) }
   }
 }
 
 fn Desk.has_read_everything(self) -> Bool {
-  @inbox.scanners.are_empty()
-    and @backlog.is_empty()
-    and @busy_readers == 0
-    and @postponed.is_empty()
+  @inbox.scanners.are_empty() and @readers.is_idle() and @filer.is_idle()
 }
 
 fn Desk.start_readers(edit self) {
-  while @busy_readers < @options.readers {
-    page = @backlog.next(
-      Clock.monotonic(),
-      urgency.leads(@inbox.stacks, @log.books, @awaited),
-      choice => urgency.of(choice, @inbox.stacks, @log.books.ledger, @awaited),
-    ) else return
+  while @readers.start_next(@inbox.stacks, @log.books) is some(page) {
     if not queue.put(jobs, Job { page, file: shelves.page_path(@folder, @log.books, page) }) {
       return
     }
-
-    @busy_readers += 1
-    @watch.note_try(page)
   }
 }
 
 fn Desk.record(edit self, answer: Answer) {
-  @busy_readers -= 1
   page = answer.page
-  if answer.outcome is not :failed(_) { @watch.note_answer(page) }
   match answer.outcome {
-    :answered(reading) => if @is_listed(reading) {
-      @file(page, reading)
-    } else {
-      @postponed.push((page, reading))
-    }
-    :illegible(reason) => @reject(page, reason)
-    :failed(reason) => {
-      if @backlog.retry(@inbox.stacks.stack_of(page), page, @options.tries, Clock.monotonic()) {
-        Log.line("page {page} will be tried again: {reason}")
-      } else {
-        @give_up(page, reason)
+    :answered(reading) => {
+      @readers.note_answer(page)
+      @filer.file(@live, edit @log, page, reading)
+
+      // The reader that has come free gets its next page at once, which is before the next round.
+      if @log.books.label(page) is some(label) {
+        @readers.recount(Practice { lists: @live.lists, books: @log.books }, label.form.client)
       }
+    }
+    :illegible(reason) => {
+      @readers.note_answer(page)
+      shelves.reject(@folder, edit @log, page, reason)
+    }
+    :failed(reason) => if @readers.note_failure(@inbox.stacks, page) {
+      Log.line("page {page} will be tried again: {reason}")
+    } else {
+      @give_up(page, reason)
     }
   }
 }
 
 // Failing here stops the readers too, and their pages stay unread.
 fn Desk.give_up(edit self, page: PageId, reason: Str) {
-  @reject(page, reason)
-  @watch.note_last_failure(page)
-  if @watch.is_down() {
+  shelves.reject(@folder, edit @log, page, reason)
+  if @readers.is_down() {
     fail error.other(
       "the reader seems to be down: {outage.limit} pages have gone to the tray with no answer"
     )
   }
-}
-
-fn Desk.is_listed(self, reading: Reading) -> Bool {
-  catalog.has_page(@live.lists.types, Name(reading.form), reading.page)
-}
-
-fn Desk.file(edit self, page: PageId, reading: Reading) {
-  @save_verdict(page, reading, [:identified(page, reading)])
-
-  // The reader that has come free gets its next page at once, which is before the next round.
-  if @log.books.label(page) is some(label) { @recount(label.form.client) }
-}
-
-fn Desk.judge_postponed(edit self) {
-  for (page, reading) in replace(edit @postponed, []) {
-    if @is_listed(reading) {
-      @file(page, reading)
-    } else {
-      reason = "forms.csv has no page {reading.page} of {names.tidy(reading.form)}"
-      @save_verdict(page, reading, [:rejected(page, reason), :labeled(page, reading)])
-      if @log.books.is_read(page) { shelves.send_to_tray(@folder, edit @log, page, reason) }
-    }
-  }
-}
-
-// The aliases are looked up during the journal's turn, so that one that's being given just now
-// can't miss the page. They depend on last-year.csv, so the page is postponed while that's in
-// doubt.
-fn Desk.save_verdict(edit self, page: PageId, reading: Reading, verdict: [Event]) {
-  @log.decide(records => {
-    if records.has_alias_for(reading) and not @live.is_still_current(@folder) { return [] }
-    verdict + mending.follow_aliases(Practice { lists: @live.lists, books: records }, page, reading)
-  })
-
-  if @log.books.ledger.is_unread(page) { @postponed.push((page, reading)) }
-}
-
-// Notes how many pages the client's file lacks, if a preparer is waiting for it.
-fn Desk.recount(edit self, client: Name) {
-  if not @log.books.awaited_by.has(client) or not @live.lists.clients.has(client) { return }
-
-  // A page may have been refiled as a type that has only just been added to forms.csv.
-  if @log.books.ledger.forms_of(client).any(id => not @live.lists.types.has(id.form_type)) {
-    return
-  }
-
-  match @practice().standing(client) {
-    :incomplete(checked) => @awaited[client] = @practice().pages_missing(checked)
-    :due(_, _) => @awaited[client] = 0
-    :handed_over(_, _) => {}
-  }
-}
-
-fn Desk.reject(edit self, page: PageId, reason: Str) {
-  shelves.reject(@folder, edit @log, page, reason)
 }
