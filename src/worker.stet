@@ -5,15 +5,13 @@ import error
 import io
 import queue
 import tasks
-import ./delivery { Delivery }
+import ./delivery
+import ./dispatcher { Dispatcher, Outlook }
 import ./filer { Filer }
-import ./holds { Holds }
 import ./inbox { Inbox }
 import ./journal { Journal }
 import ./ledger { PageId }
 import ./live_lists { LiveLists }
-import ./names { Name }
-import ./notices { Notice }
 import ./office { Office }
 import ./outage
 import ./practice { Practice }
@@ -55,7 +53,7 @@ pub fn run(folder: Office, options: Options) {
     inbox: Inbox(folder.room(:scanners), options.pause, ends_when_empty: options.once),
     readers: ReaderPool(options.readers, options.tries),
     filer: Filer(folder),
-    holds: Holds(options.ask_after),
+    dispatcher: Dispatcher(options.ask_after),
   }
 
   desk.recover()
@@ -95,8 +93,7 @@ type Desk {
   inbox: Inbox,
   readers: ReaderPool,
   filer: Filer,
-  holds: Holds,
-  unreviewed: Deque<Name> = Deque(),  // The rest of a batch.
+  dispatcher: Dispatcher,
   mends_followed: Size = 0,
 }
 
@@ -129,7 +126,7 @@ fn Desk.work(edit self) {
 }
 
 // Returns whether the scanners may have more finished pages, pages have been moved meanwhile, or
-// there are more clients to review.
+// the batch has more clients.
 fn Desk.do_round(edit self) -> Bool {
   first = @log.books.scans.size
   sheets = @inbox.look(pages_per_round)
@@ -148,7 +145,7 @@ fn Desk.do_round(edit self) -> Bool {
   var has_more_clients = false
   if @live.is_current() {
     @filer.judge_postponed(@live, edit @log)
-    has_more_clients = @review_clients()
+    has_more_clients = @send_batch()
   }
 
   // Reading goes on even while nothing may go out.
@@ -158,25 +155,26 @@ fn Desk.do_round(edit self) -> Bool {
 }
 
 // Goes on from where the last round stopped. Returns whether another round should follow at once.
-fn Desk.review_clients(edit self) -> Bool {
-  is_resumed = not @unreviewed.is_empty()
+fn Desk.send_batch(edit self) -> Bool {
+  claim before delivery.send(_, _, _, _) { last Inbox.has_just_looked returned true }
+
+  is_resumed = @dispatcher.is_in_batch()
   if not is_resumed {
-    strangers = @log.books.accounts.keys().filter(client => not @live.lists.clients.has(client))
-    for client in @live.lists.clients.keys() + strangers { @unreviewed.push_back(client) }
+    @dispatcher.begin_batch(Practice { lists: @live.lists, books: @log.books })
   }
 
-  while copy @unreviewed.first() is some(client) {
+  listed_at = @listed_at()
+  while @dispatcher.is_in_batch() {
     @follow_mends()
-    if @live.is_current() and @next_delivery(client) is some(next) {
+    view = Practice { lists: @live.lists, books: @log.books }
+    outlook = Outlook { incoming: @inbox, is_all_read: @has_read_everything(), listed_at }
+    if @live.is_current() and @dispatcher.next_delivery(view, outlook) is some(next) {
       if not @inbox.has_just_looked() { return true }
       delivery.send(@folder, @live.lists, edit @log, next)
-      if next is :file(_, _) { @holds.forget_file(client) }
-
-      // A notice may be due after a letter, and the file follows a parting notice.
-      if next is :letter(_) | :parting_notice(_) { continue }
+      @dispatcher.note_sent(next)
+    } else {
+      @dispatcher.finish_client()
     }
-
-    _ = @unreviewed.pop_front()
   }
 
   // The batch's first clients may have had news since, which a run mustn't end without sending.
@@ -191,43 +189,6 @@ fn Desk.follow_mends(edit self) {
   @live.check_against(@log.books)
   @readers.add_sent_back(@inbox.stacks, @log.books)
   @mends_followed = @log.books.mends
-}
-
-fn Desk.practice(self) -> Practice { Practice { lists: @live.lists, books: @log.books } }
-
-// Returns none if nothing is due for the client, or it has to wait.
-fn Desk.next_delivery(edit self, client: Name) -> Delivery? {
-  claim if result is some(next) { next.is_due(@practice()) }
-
-  // A client may have left last-year.csv since their file was handed over.
-  if not @live.lists.clients.has(client) {
-    return @unless_held(notices.withdrawals(@log.books, client))
-  }
-
-  standing = @practice().standing(client)
-  if standing is not :due(_, _) { @holds.forget_file(client) }
-  match take standing {
-    :incomplete(checked) => {
-      if @has_read_everything()
-          and not @holds.letter_must_wait(@log.books, client, @listed_at())
-          and @practice().has_new_gap(checked) {
-        return :letter(checked)
-      }
-
-      @unless_held(notices.news(@practice(), checked))
-    }
-    :due(file, handover) => {
-      if @holds.file_must_wait(@inbox, @log.books, client) { return none }
-      parting = notices.before_handover(@log.books, client, handover.preparer)
-      if parting is some(notice) { :parting_notice(notice) } else { :file(file, handover) }
-    }
-    :handed_over(file, _) => @unless_held(notices.news(@practice(), file.checklist))
-  }
-}
-
-fn Desk.unless_held(self, take news: Notice?) -> Delivery? {
-  notice = try news
-  if holds.notice_must_wait(@inbox, @log.books, notice.client) { none } else { :notice(notice) }
 }
 
 // Returns when the wait begins for a client who has no pages. A run with `once` may be shorter than
