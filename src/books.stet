@@ -23,7 +23,8 @@ pub fn Reading.name(self, column: Column) -> Name {
 // What a person says that a page is. A field that isn't given stays as it is.
 pub data Fields { client: Spelling?, issuer: Spelling?, form: Spelling?, page: Int? }
 
-// Something that's missing. `begun` is the type of the edition that has only some of its pages.
+// What a line of a notice called missing. `begun` is the type of the edition that has only some of
+// its pages.
 pub data Gap { need: Need, begun: Name? }
 
 // What a line of a letter asked for: a whole form, or the pages `numbers` of the edition that was
@@ -42,7 +43,7 @@ pub type Event =
   | released(client: Name, handover: Handover)
   | covered(client: Name, remarks: List<Remark>)  // What the cover of that handover said.
   | notified(client: Name, gaps: List<Gap>, remarks: List<Remark>)
-  | requested(client: Name, asks: List<Ask>)
+  | asked(client: Name, asks: List<Ask>)  // What a letter said.
   | delivered(destination: Text)
   | refiled(page: PageId, fields: Fields)
   | put_in_tray(page: PageId)
@@ -50,7 +51,10 @@ pub type Event =
   | renamed(page: PageId, column: Column, name: Name)  // What an alias did to one page.
   | sent_back(page: PageId)                            // From the tray, to be read again.
 
-pub Event is Json { is_saved = true }
+pub Event is Json {
+  is_saved = true
+  asked as "requested"
+}
 
 // A remark, with the fields that it shows of its page. Once those change, it's another line.
 pub data Line { remark: Remark, label: Label? }
@@ -67,7 +71,7 @@ pub data Account {
   last_handover: Handover? = none,
   handed_as: Map<PageId, Label> = Map(),  // The slot that each page of that handover had then.
   told: Told = Told {},
-  requested: List<Ask> = [],
+  asked: List<Ask> = [],  // The lines of every letter so far.
 }
 
 pub type Books {
@@ -214,7 +218,7 @@ pub fn Books.apply(edit self, event: Event) {
     }
   }
 
-  // A waiver, a handover, a request or a wait reaches its own client, and nobody else.
+  // A waiver, a handover, a letter or a wait reaches its own client, and nobody else.
   claim every client: Name {
     if event is :waived(named, need) and named == client {
       @account(client).waivers.last() is some(waiver)
@@ -286,10 +290,10 @@ pub fn Books.apply(edit self, event: Event) {
   }
 
   claim every client: Name {
-    if event is :requested(named, asks) and named == client {
-      @account(client).requested == (old self).account(client).requested + asks
+    if event is :asked(named, asks) and named == client {
+      @account(client).asked == (old self).account(client).asked + asks
     } else {
-      @account(client).requested == (old self).account(client).requested
+      @account(client).asked == (old self).account(client).asked
     }
   }
 
@@ -350,7 +354,7 @@ pub fn Books.apply(edit self, event: Event) {
       told.goes_to = listed.filter_map(remark => remark.goes_to()).last() else told.goes_to
       told.lines.extend(lines)
     }
-    :requested(client, asks) => @accounts.get_or_insert(client, Account {}).requested.extend(asks)
+    :asked(client, asks) => @accounts.get_or_insert(client, Account {}).asked.extend(asks)
     :delivered(destination) => @deliveries.push(destination)
     :refiled(page, _) | :put_in_tray(page) | :renamed(page, _, _) => @apply_move(page, event)
     :aliased(column, other, name) => {

@@ -52,13 +52,10 @@ pub fn send(folder: Office, lists: Lists, edit log: Journal, delivery: Delivery)
 
 fn Delivery.draft(self, view: Practice, number: Int) -> Draft {
   match self {
-    :letter(checked) => {
-      asks = letters.items(view.lists.types, checked).map(item => item.ask())
-      Draft {
-        text: papers.request(view, checked),
-        events: [:requested(checked.client, asks)],
-        destination: "requests/{title(number, checked.client)}.txt",
-      }
+    :letter(checked) => Draft {
+      text: papers.letter(view, checked),
+      events: [letters.event(view.lists.types, checked)],
+      destination: "requests/{title(number, checked.client)}.txt",
     }
     :notice(notice) | :parting_notice(notice) => Draft {
       text: papers.notice(view, notice),
@@ -123,8 +120,8 @@ fn publish_last(folder: Office, records: Books) {
 
 pub spec fn Delivery.is_due(self, now: Practice) -> Bool {
   match self {
-    :letter(checked) =>
-      now.standing(checked.client) == :incomplete(checked) and now.has_new_gap(checked)
+    :letter(checked) => now.standing(checked.client) == :incomplete(checked)
+      and letters.has_unasked_page(now, checked)
     :notice(notice) | :parting_notice(notice) => notices.is_due(now, notice)
     :file(file, handover) => now.standing(file.checklist.client) == :due(file, handover)
       and notices.before_handover(now.books, file.checklist.client, handover.preparer) is none

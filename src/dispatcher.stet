@@ -2,6 +2,7 @@
 import ./delivery { Delivery }
 import ./holds { Holds }
 import ./inbox { Inbox }
+import ./letters
 import ./names { Name }
 import ./notices { Notice }
 import ./practice { Practice }
@@ -42,7 +43,7 @@ pub fn Dispatcher.next_delivery(edit self, view: Practice, outlook: Outlook) -> 
     :incomplete(checked) => {
       may_ask =
         outlook.is_all_read and not @holds.letter_must_wait(view.books, client, outlook.listed_at)
-      if may_ask and view.has_new_gap(checked) { return :letter(checked) }
+      if may_ask and letters.has_unasked_page(view, checked) { return :letter(checked) }
       unless_held(notices.news(view, checked), view, outlook)
     }
     :due(file, handover) => {

@@ -1,150 +1,69 @@
-// Works out what to ask a client for, and whether they've been asked for it already.
-import ./assembly { Form }
-import ./books { Ask, Gap }
+// Works out whether a client is due a letter, by comparing what they owe with what they were asked.
+import ./books { Ask, Event }
 import ./catalog { Catalog }
 import ./checklist { Checklist, Need }
-import ./names { Name }
+import ./owed { Item }
+import ./practice { Practice }
 
-// A line of a letter. It asks for the pages that `begun` lacks, or else for a whole form.
-pub data Item { need: Need, begun: Form? }
+// Returns whether a page is missing that no letter has asked for.
+pub fn has_unasked_page(practice: Practice, checked: Checklist) -> Bool {
+  spec asked = practice.books.account(checked.client).asked
 
-// Returns what's missing, as a person would list it.
-pub fn items(types: Catalog, checked: Checklist) -> List<Item> {
-  claim every item in result {
-    checked.missing.has(item.need) and is_item_for(types, checked.forms, item)
+  // Nobody gets the same letter twice, and a page that was never asked for calls for one.
+  claim if every item in owed.items(practice.lists.types, checked) {
+    any ask in asked { is_line_for(ask, item) }
+  } {
+    not result
   }
 
-  claim every item in result { item == item_for(types, checked.forms, item.need) }
-  claim every need in checked.missing {
-    need.issuer is none or result.has(item_for(types, checked.forms, need))
-  }
-
-  claim every need in checked.missing {
-    any item in result {
-      item.need.original == need.original
-        and (need.issuer is none or need.issuer == item.need.issuer)
+  claim result == any item in owed.items(practice.lists.types, checked) {
+    any number: Int {
+      item.lacks(practice.lists.types, number)
+        and every ask in asked { not asks_for(ask, item, number, checked.missing) }
     }
   }
 
-  checked.missing
-    .filter(need => not is_covered(need, checked.missing))
-    .map(need => item_for(types, checked.forms, need))
+  asks = practice.books.account(checked.client).asked
+  owed.items(practice.lists.types, checked)
+    .any(item => not is_asked_for(item, practice.lists.types, asks, checked.missing))
 }
 
-// A form that may come from anyone isn't listed beside the same form from a named issuer, since
-// that one would meet both needs.
-fn is_covered(need: Need, missing: [Need]) -> Bool {
-  need.issuer is none
-    and missing.any(other => other.issuer is not none and other.original == need.original)
+// Returns what the books keep of a letter.
+pub fn event(types: Catalog, checked: Checklist) -> Event {
+  :asked(checked.client, owed.items(types, checked).map(item => line_for(item)))
 }
 
-pub fn item_for(types: Catalog, forms: [Form], need: Need) -> Item {
-  claim result.need == need and is_item_for(types, forms, result)
-  claim result.issuer() == need.issuer
-    or (need.issuer is none and any form in forms {
-      result.issuer() == form.id.issuer and checklist.would_meet(types, form.id, need)
-    })
+fn line_for(item: Item) -> Ask {
+  claim is_line_for(result, item)
 
-  Item { need, begun: forms.first_where(form => need.is_for(types, form.id)) }
-}
-
-pub spec fn is_item_for(types: Catalog, forms: [Form], item: Item) -> Bool {
-  if item.begun is some(begun) {
-    forms.has(begun) and checklist.would_meet(types, begun.id, item.need)
-  } else {
-    every form in forms { not checklist.would_meet(types, form.id, item.need) }
-  }
-}
-
-// Returns the issuer that the letter names.
-pub fn Item.issuer(self) -> Name? { @begun?.id.issuer else @need.issuer }
-
-pub fn Item.page_count(self, types: Catalog) -> Int {
-  if @begun is some(form) { form.missing_numbers().size } else { types[@need.original].pages }
-}
-
-// Returns the type of the edition that the letter names.
-pub fn Item.edition(self) -> Name { @begun?.id.form_type else @need.original }
-
-// Returns what the books keep of it, as a line of a letter.
-pub fn Item.ask(self) -> Ask {
-  claim is_line_for(result, self)
-
-  form = @begun else return Ask { need: @need, begun: none }
+  form = item.begun else return Ask { need: item.need, begun: none }
   numbers = Set.of(form.missing_numbers())
-  Ask { need: @need, begun: form.id.form_type, issuer: form.id.issuer, numbers }
+  Ask { need: item.need, begun: form.id.form_type, issuer: form.id.issuer, numbers }
 }
 
-// Returns whether these lines of letters have asked for each page that this lacks.
-pub fn Item.is_asked_for(self, types: Catalog, asked: [Ask], missing: [Need]) -> Bool {
+// Returns whether these lines of letters have asked for each page that the item lacks.
+fn is_asked_for(item: Item, types: Catalog, asked: [Ask], missing: [Need]) -> Bool {
   claim result == every number: Int {
-    if @lacks(types, number) {
-      any ask in asked { asks_for(ask, self, number, missing) }
+    if item.lacks(types, number) {
+      any ask in asked { asks_for(ask, item, number, missing) }
     }
   }
 
-  is_asked_whole = @edition() == @need.original
+  is_asked_whole = item.edition() == item.need.original
     and asked.any(
       ask => ask.begun is none
-        and (ask.need == @need or (ask.need == @need.from_anyone() and @begins_anyones(missing)))
+        and (ask.need == item.need
+          or (ask.need == item.need.from_anyone() and item.begins_anyones(missing)))
     )
   if is_asked_whole { return true }
 
-  parts =
-    asked.filter(ask => ask.need == @need and ask.begun == @edition() and ask.issuer == @issuer())
-  @missing_numbers(types).all(number => parts.any(ask => ask.numbers.has(number)))
-}
-
-fn Item.missing_numbers(self, types: Catalog) -> List<Int> {
-  claim every number: Int { result.has(number) == @lacks(types, number) }
-
-  if @begun is some(form) { return form.missing_numbers() }
-  List.filled_by(types[@need.original].pages, index => index + 1)
-}
-
-// Returns what the books keep of it, as a line of a notice.
-pub fn Item.gap(self) -> Gap { Gap { need: @need, begun: @begun?.id.form_type } }
-
-// Returns whether this says more than the notices that were sent before. Those go by editions,
-// whichever pages they lack.
-pub fn Item.is_new(self, sent: [Gap], missing: [Need]) -> Bool {
-  not @is_among(sent) and not @continues_an_answer(sent, missing)
-}
-
-// Calling a form missing covers each of its pages, but not those of a later correction.
-pub fn Item.is_among(self, sent: [Gap]) -> Bool {
-  claim if sent.has(@gap()) { result }
-  claim if result {
-    any gap in sent { gap.need == @need }
-  }
-
-  sent.any(gap => gap.need == @need and (gap.begun else gap.need.original) == @edition())
-}
-
-pub fn Item.continues_an_answer(self, sent: [Gap], missing: [Need]) -> Bool {
-  claim if result { @begun is not none and missing.has(@need.from_anyone()) }
-  claim if result {
-    any gap in sent { gap.need == @need.from_anyone() }
-  }
-
-  @begins_anyones(missing) and sent.has(Gap { need: @need.from_anyone(), begun: none })
-}
-
-// Returns whether this is the rest of a form that the client may have begun in answer to a request
-// for anyone's. Once another form has met that need, the request no longer asks for this one.
-fn Item.begins_anyones(self, missing: [Need]) -> Bool {
-  @begun?.id.form_type == @need.original and missing.has(@need.from_anyone())
+  parts = asked.filter(
+    ask => ask.need == item.need and ask.begun == item.edition() and ask.issuer == item.issuer()
+  )
+  item.missing_numbers(types).all(number => parts.any(ask => ask.numbers.has(number)))
 }
 
 // The terms of the claims.
-
-pub spec fn Item.lacks(self, types: Catalog, number: Int) -> Bool {
-  if @begun is some(form) {
-    1 <= number <= form.pages.size and form.pages[number - 1] is none
-  } else {
-    catalog.has_page(types, @need.original, number)
-  }
-}
 
 // The line has just the pages that the item names, or its whole form.
 pub spec fn is_line_for(ask: Ask, item: Item) -> Bool {

@@ -4,8 +4,8 @@ import random
 import ./books { Books, Event, Reading, Scan }
 import ./ledger { FormId, Label }
 import ./lists
+import ./names { Name }
 import ./papers
-import ./practice { Practice }
 
 // No form implies another, since that may rightly bring a letter.
 const forms_csv = "form,pages,corrects\nA,3,\nAc,2,A\nB,2,"
@@ -15,9 +15,11 @@ data Client { current: lists.Lists, records: Books = Books() }
 
 fn Client.view(self) -> Practice { Practice { lists: @current, books: @records } }
 
-fn Client.owed(self) -> List<Item> { items(@current.types, @view().checklist(Name("Ann"))) }
+fn Client.owed(self) -> List<Item> { owed.items(@current.types, @view().checklist(Name("Ann"))) }
 
-fn Client.is_due_a_letter(self) -> Bool { @view().has_new_gap(@view().checklist(Name("Ann"))) }
+fn Client.is_due_a_letter(self) -> Bool {
+  has_unasked_page(@view(), @view().checklist(Name("Ann")))
+}
 
 fn Client.bring(edit self, reading: Reading) {
   @records.apply(:scanned(Scan {
@@ -41,12 +43,12 @@ fn Client.ask(edit self, edit rng: random.Rng) -> List<Reading> {
   for item in @owed() {
     issuer: Text = item.issuer()?.key else issuers[rng.below(3)]
     form = @view().spell(item.begun?.id.form_type else item.need.original)
-    numbers = item.begun?.missing_numbers()
-      else List.filled_by(item.page_count(@current.types), index => index + 1)
-    for page in numbers { answer.push(Reading { client: "Ann", issuer, form, page }) }
+    for page in item.missing_numbers(@current.types) {
+      answer.push(Reading { client: "Ann", issuer, form, page })
+    }
   }
 
-  @records.apply(:requested(Name("Ann"), @owed().map(item => item.ask())))
+  @records.apply(event(@current.types, @view().checklist(Name("Ann"))))
   rng.shuffle(edit answer)
   answer
 }
@@ -125,7 +127,7 @@ test "however pages come and go, a letter is due just when none has asked for a 
     is_due = client.is_due_a_letter()
     expect is_due == not client.missing_pages().all(page => client.reads_of(lines, page))
     if is_due and rng.chance(0.5) {
-      letter = papers.request(client.view(), client.view().checklist(Name("Ann")))
+      letter = papers.letter(client.view(), client.view().checklist(Name("Ann")))
       listed = letter.lines().filter_map(line => copy line.strip_prefix("  - "))
       expect client.missing_pages().all(page => client.reads_of(listed, page))
       lines.append(listed)

@@ -86,7 +86,7 @@ fn Books.apply_move(edit self, page: PageId, event: Event) {
     @account(client).last_handover == (old self).account(client).last_handover
       and @account(client).handed_as == (old self).account(client).handed_as
       and @account(client).told == (old self).account(client).told
-      and @account(client).requested == (old self).account(client).requested
+      and @account(client).asked == (old self).account(client).asked
   }
 
   if not @is_read(page) { fail OutOfTurn { page } }
@@ -263,7 +263,7 @@ spec fn Books.keeps_deliveries(self, before: Books, client: Name) -> Bool {
   now.last_handover == was.last_handover
     and now.handed_as == was.handed_as
     and now.told == was.told
-    and now.requested == was.requested
+    and now.asked == was.asked
 }
 
 // The client has the same waivers, and each has lost just the slot of theirs that has been emptied.

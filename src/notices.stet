@@ -2,8 +2,8 @@
 import ./books { Books, Event, Gap, Handover }
 import ./checklist { Checklist, Need }
 import ./ledger { Label, PageId }
-import ./letters { Item }
 import ./names { Name }
+import ./owed { Item }
 import ./practice { Practice, Standing }
 import ./remarks { Remark }
 
@@ -32,7 +32,7 @@ pub fn news(practice: Practice, checked: Checklist) -> Notice? {
   // It calls nothing missing that isn't, or that has been told.
   claim if result is some(notice) {
     every item in notice.missing {
-      checked.missing.has(item.need) and not before.told.gaps.has(item.gap())
+      checked.missing.has(item.need) and not before.told.gaps.has(gap_of(item))
     }
   }
 
@@ -51,8 +51,8 @@ pub fn news(practice: Practice, checked: Checklist) -> Notice? {
   notice = Notice {
     client: checked.client,
     preparer: handover.preparer,
-    missing: letters.items(practice.lists.types, checked)
-      .filter(item => item.is_new(account.told.gaps, checked.missing)),
+    missing: owed.items(practice.lists.types, checked)
+      .filter(item => is_new(item, account.told.gaps, checked.missing)),
     remarks: remarks.on_file(practice, checked)
       .filter(remark => not practice.books.has_told(checked.client, remark)),
   }
@@ -126,8 +126,41 @@ pub fn before_handover(records: Books, client: Name, next: Name) -> Notice? {
 
 // Returns what the books keep of it.
 pub fn Notice.event(self) -> Event {
-  :notified(@client, @missing.map(item => item.gap()), @remarks)
+  :notified(@client, @missing.map(item => gap_of(item)), @remarks)
 }
+
+fn gap_of(item: Item) -> Gap { Gap { need: item.need, begun: item.begun?.id.form_type } }
+
+// Returns whether an item says more than the notices that were sent before. Those go by editions,
+// whichever pages they lack.
+fn is_new(item: Item, sent: [Gap], missing: [Need]) -> Bool {
+  not is_among(item, sent) and not continues_an_answer(item, sent, missing)
+}
+
+// Calling a form missing covers each of its pages, but not those of a later correction.
+fn is_among(item: Item, sent: [Gap]) -> Bool {
+  claim if sent.has(gap_of(item)) { result }
+  claim if result {
+    any gap in sent { gap.need == item.need }
+  }
+
+  sent.any(gap => gap.need == item.need and (gap.begun else gap.need.original) == item.edition())
+}
+
+// Calling anyone's form missing covers the rest of whichever the client begins.
+fn continues_an_answer(item: Item, sent: [Gap], missing: [Need]) -> Bool {
+  claim if result {
+    item.begun is not none and missing.has(item.need.from_anyone())
+  }
+
+  claim if result {
+    any gap in sent { gap.need == item.need.from_anyone() }
+  }
+
+  item.begins_anyones(missing) and sent.has(Gap { need: item.need.from_anyone(), begun: none })
+}
+
+// The terms of the claims.
 
 // A file that's due again goes out with a new cover, in place of a notice. If no cover is going to
 // reach the preparer who has the file, they're still told what's withdrawn, and who gets it.

@@ -4,10 +4,10 @@ import ./assembly
 import ./books { Books }
 import ./checklist { Checklist, CompleteFile, Need }
 import ./ledger { FormId, Label, PageId, Place }
-import ./letters { Item }
 import ./names { Name }
 import ./notices { Notice }
 import ./office { Room }
+import ./owed { Item }
 import ./practice { Practice }
 import ./remarks { Remark }
 import ./shelves
@@ -157,7 +157,7 @@ fn remark_sections(practice: Practice, client: Name, listed: [Remark]) -> Text {
     + section("In the tray:", tray)
 }
 
-pub fn request(practice: Practice, checked: Checklist) -> Text {
+pub fn letter(practice: Practice, checked: Checklist) -> Text {
   "Dear {practice.spell(checked.client)},\n"
     + section("To prepare your tax return, we still need:", missing_items(practice, checked))
     + "\nPlease send what you have, and tell us if anything here doesn't apply this year.\n"
@@ -170,7 +170,7 @@ fn section(heading: Str, items: [Text]) -> Text {
 }
 
 fn missing_items(practice: Practice, checked: Checklist) -> List<Text> {
-  letters.items(practice.lists.types, checked).map(item => describe_item(practice, item))
+  owed.items(practice.lists.types, checked).map(item => describe_item(practice, item))
 }
 
 fn describe_item(practice: Practice, item: Item) -> Text {

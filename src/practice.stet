@@ -7,9 +7,10 @@ import ./books { Books, Event, Handover }
 import ./catalog { Mistake }
 import ./checklist { Checklist, CompleteFile, Need }
 import ./ledger { FormId, Label, Ledger, PageId }
-import ./letters { Item }
+import ./letters
 import ./lists { Lists }
 import ./names { Name }
+import ./owed { Item }
 import ./remarks { Remark }
 import ./waivers
 
@@ -131,31 +132,8 @@ fn Practice.waivers_answer_gaps(self, checked: Checklist) -> Bool {
   )
 }
 
-// Returns whether a page is missing that no letter has asked for.
-pub fn Practice.has_new_gap(self, checked: Checklist) -> Bool {
-  spec asked = @books.account(checked.client).requested
-
-  // Nobody gets the same letter twice, and a page that was never asked for calls for one.
-  claim if every item in letters.items(@lists.types, checked) {
-    any ask in asked { letters.is_line_for(ask, item) }
-  } {
-    not result
-  }
-
-  claim result == any item in letters.items(@lists.types, checked) {
-    any number: Int {
-      item.lacks(@lists.types, number)
-        and every ask in asked { not letters.asks_for(ask, item, number, checked.missing) }
-    }
-  }
-
-  requested = @books.account(checked.client).requested
-  letters.items(@lists.types, checked)
-    .any(item => not item.is_asked_for(@lists.types, requested, checked.missing))
-}
-
 pub fn Practice.pages_missing(self, checked: Checklist) -> Int {
-  letters.items(@lists.types, checked).sum(item => item.page_count(@lists.types))
+  owed.items(@lists.types, checked).sum(item => item.missing_numbers(@lists.types).size)
 }
 
 // Returns the events that waive one missing form. The issuer is needed only to choose among
@@ -185,7 +163,7 @@ pub fn Practice.waive(self, client: Name, form: Str, issuer: Name?) -> List<Even
   form_type = @lists.types.get(Name(form)) else fail error.other("{form} isn't in forms.csv")
   checked = @checklist(client)
   of_type =
-    letters.items(@lists.types, checked).filter(item => item.need.original == form_type.original)
+    owed.items(@lists.types, checked).filter(item => item.need.original == form_type.original)
   chosen = of_type.filter(item => issuer is none or item.issuer() == issuer)
   if chosen.is_empty() { fail error.other("no such form is missing from that file") }
   if chosen.size > 1 {
@@ -195,7 +173,7 @@ pub fn Practice.waive(self, client: Name, form: Str, issuer: Name?) -> List<Even
   // The chosen item may cover a need for anyone's form, which is waived only if it's named too.
   needs = checked.missing.filter(
     need => need.original == form_type.original
-      and (issuer is none or letters.item_for(@lists.types, checked.forms, need).issuer() == issuer)
+      and (issuer is none or owed.item_for(@lists.types, checked.forms, need).issuer() == issuer)
   )
   prove needs.has(chosen[0].need)
   prove every need in needs {
@@ -205,7 +183,7 @@ pub fn Practice.waive(self, client: Name, form: Str, issuer: Name?) -> List<Even
   prove every begun in checked.forms { @books.ledger.forms_of(client).has(begun.id) }
   prove every need in needs { issuer is none or @is_owed_by(client, need, issuer) }
   prove every need in needs {
-    need.issuer is none or chosen.has(letters.item_for(@lists.types, checked.forms, need))
+    need.issuer is none or chosen.has(owed.item_for(@lists.types, checked.forms, need))
   }
 
   prove every need in needs { need.issuer is none or need == chosen[0].need }

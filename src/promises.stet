@@ -4,7 +4,7 @@ part of practice
 // A letter asks for no page that has been read, for nothing that's waived, and for no page of an
 // edition that has been corrected.
 pub proof fn letter_asks_for_nothing_needless(now: Practice, client: Name, item: Item) {
-  require letters.items(now.lists.types, now.checklist(client)).has(item)
+  require owed.items(now.lists.types, now.checklist(client)).has(item)
   claim now.is_missing(client, item.need)
   claim if item.begun is some(form) {
     form.id.client == client
@@ -50,7 +50,7 @@ pub proof fn answering_the_letter_is_enough(
   need: Need,
 ) {
   require every label, _ in now.books.ledger.form_pages { later.form_pages.has(label) }
-  require every item in letters.items(now.lists.types, now.checklist(client)) {
+  require every item in owed.items(now.lists.types, now.checklist(client)) {
     if item.begun is some(form) {
       not assembly.is_corrected(later, now.lists.types, form.id)
         and every index, slot in form.pages {
@@ -66,7 +66,7 @@ pub proof fn answering_the_letter_is_enough(
 
   types = now.lists.types
   checked = now.checklist(client)
-  prove every item in letters.items(types, checked) {
+  prove every item in owed.items(types, checked) {
     if item.begun is some(form) {
       assembly.is_assembled(now.books.ledger, types, form)
         and form.id.client == client
@@ -74,7 +74,7 @@ pub proof fn answering_the_letter_is_enough(
     }
   }
 
-  prove every item in letters.items(types, checked) {
+  prove every item in owed.items(types, checked) {
     if item.begun is some(form) {
       every number in 1..=form.pages.size {
         (form.pages[number - 1] is none
@@ -84,7 +84,7 @@ pub proof fn answering_the_letter_is_enough(
     }
   }
 
-  prove every item in letters.items(types, checked) {
+  prove every item in owed.items(types, checked) {
     checklist.is_met(later, types, client, item.need)
   }
 }
@@ -97,7 +97,7 @@ pub proof fn no_missing_page_goes_unasked(
   need: Need,
   checked: Checklist,
 ) {
-  require checked == now.checklist(page.form.client) and not now.has_new_gap(checked)
+  require checked == now.checklist(page.form.client) and not letters.has_unasked_page(now, checked)
   require now.is_missing(page.form.client, need) and need.issuer == page.form.issuer
   require catalog.has_page(now.lists.types, page.form.form_type, page.number)
   require not now.books.ledger.form_pages.has(page)
@@ -113,7 +113,7 @@ pub proof fn no_missing_page_goes_unasked(
     form.id == page.form and checklist.would_meet(now.lists.types, form.id, need)
   }
 
-  claim any ask in now.books.account(page.form.client).requested {
+  claim any ask in now.books.account(page.form.client).asked {
     if ask.begun is some(edition) {
       edition == page.form.form_type
         and ask.issuer == page.form.issuer
@@ -124,8 +124,8 @@ pub proof fn no_missing_page_goes_unasked(
     }
   }
 
-  item = letters.item_for(now.lists.types, checked.forms, need)
-  prove letters.items(now.lists.types, checked).has(item)
+  item = owed.item_for(now.lists.types, checked.forms, need)
+  prove owed.items(now.lists.types, checked).has(item)
   prove item.edition() == page.form.form_type and item.issuer() == page.form.issuer
   prove if item.begun is some(form) {
     form.id == page.form and assembly.is_assembled(now.books.ledger, now.lists.types, form)
