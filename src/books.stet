@@ -318,7 +318,7 @@ pub fn Books.apply(edit self, event: Event) {
     }
     :rejected(page, reason) => {
       if not @ledger.is_unread(page) { fail OutOfTurn { page } }
-      @ledger.reject(page, reason)
+      @ledger.put_in_tray(page, :rejected(reason))
     }
     :labeled(page, reading) => {
       if @ledger.places.get(page) is not some(:unreadable(_)) or @tray_labels.has(page) {

@@ -24,7 +24,10 @@ pub fn Label.with_name(self, column: Column, name: Name) -> Label {
   }
 }
 
-pub type Place = unread | in_form(Label) | duplicate(Label) | unreadable(reason: Text)
+pub type Place = unread | in_form(Label) | duplicate(Label) | unreadable(Cause)
+
+// Why a page is in the tray: a person put it there, or the worker rejected it.
+pub type Cause = by_hand | rejected(reason: Text)
 
 // Returns the slot that a page fills, or is a duplicate for.
 pub fn Place.slot(self) -> Label? {
@@ -89,13 +92,13 @@ pub fn Ledger.file(edit self, page: PageId, label: Label) {
   }
 }
 
-pub fn Ledger.reject(edit self, page: PageId, reason: Str) {
+pub fn Ledger.put_in_tray(edit self, page: PageId, cause: Cause) {
   require @is_unread(page)
   claim @places.size == old @places.size
   claim every other in 0..@places.size { other == page or @places[other] == (old @places)[other] }
-  claim @places[page] == :unreadable(reason)
+  claim @places[page] == :unreadable(cause)
 
-  @places[page] = :unreadable(reason)
+  @places[page] = :unreadable(cause)
 }
 
 // Makes a page unread again, so that it can be filed or rejected afresh. `own` has the pages of its

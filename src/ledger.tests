@@ -11,14 +11,14 @@ test "a second scan of a page is a duplicate, and the same page of a correction 
   ledger.file(1, label("W-2", 1))
   ledger.file(0, label("w-2", 1))
   ledger.file(2, label("W-2c", 1))
-  ledger.reject(4, "blank")
+  ledger.put_in_tray(4, :rejected("blank"))
 
   expect ledger.places == [
     :duplicate(label("W-2", 1)),
     :in_form(label("W-2", 1)),
     :in_form(label("W-2c", 1)),
     :unread,
-    :unreadable("blank"),
+    :unreadable(:rejected("blank")),
   ]
   expect ledger.forms_of(Name("Ann")) == [label("W-2", 1).form, label("W-2c", 1).form]
   expect ledger.forms_of(Name("Bo")).is_empty()

@@ -2,8 +2,6 @@
 // or left for the reader.
 part of books
 
-const by_hand = "put there by hand"
-
 pub fn Books.is_read(self, page: PageId) -> Bool {
   @ledger.places.get(page) is some(place) and place is not :unread
 }
@@ -12,9 +10,7 @@ pub fn Books.is_read(self, page: PageId) -> Bool {
 pub fn Books.may_send_back(self, page: PageId) -> Bool {
   claim result == @is_failed_page(page)
 
-  @ledger.places.get(page) is some(:unreadable(reason))
-    and reason != by_hand
-    and not @tray_labels.has(page)
+  @ledger.places.get(page) is some(:unreadable(:rejected(_))) and not @tray_labels.has(page)
 }
 
 // Returns the pages whose files may not have followed them yet.
@@ -46,7 +42,7 @@ fn Books.apply_move(edit self, page: PageId, event: Event) {
   }
 
   claim if event is :put_in_tray(_) and (old self).is_read(page) {
-    succeeds and @ledger.places[page] == :unreadable("put there by hand") and @label(page) is none
+    succeeds and @ledger.places[page] == :unreadable(:by_hand) and @label(page) is none
   }
 
   // An alias changes just one name, and takes no page into or out of the tray.
@@ -117,7 +113,7 @@ fn Books.refile(edit self, page: PageId, fields: Fields) {
 
 fn Books.put_in_tray(edit self, page: PageId) {
   @take_out(page)
-  @ledger.reject(page, by_hand)
+  @ledger.put_in_tray(page, :by_hand)
   _ = @read_as.swap_remove((page, :client))
   _ = @read_as.swap_remove((page, :issuer))
   @mends += 1
@@ -134,9 +130,9 @@ fn Books.send_back(edit self, page: PageId) {
 fn Books.rename(edit self, page: PageId, column: Column, name: Name) {
   had = @label(page) else fail OutOfTurn { page }
   label = had.with_name(column, name)
-  :unreadable(reason) = copy @ledger.places[page] else return @move(page, label)
+  :unreadable(cause) = copy @ledger.places[page] else return @move(page, label)
   @take_out(page)
-  @ledger.reject(page, reason)
+  @ledger.put_in_tray(page, cause)
   @label_in_tray(page, label)
 }
 
@@ -220,8 +216,8 @@ pub spec fn Books.stands_as_handed(self, client: Name, handover: Handover) -> Bo
 }
 
 pub spec fn Books.is_failed_page(self, page: PageId) -> Bool {
-  @ledger.places.get(page) is some(:unreadable(reason))
-    and reason != "put there by hand"
+  @ledger.places.get(page) is some(:unreadable(cause))
+    and cause != :by_hand
     and @label(page) is none
 }
 

@@ -93,7 +93,8 @@ fn page_table(practice: Practice, is_listed: fn(PageId) -> Bool) -> Text {
       :in_form(label) if is_replaced(practice, label.form) =>
         "{describe_owned_page(practice, label)} (replaced)"
       :in_form(label) | :duplicate(label) => describe_owned_page(practice, label)
-      :unreadable(reason) => reason
+      :unreadable(:by_hand) => "put there by hand"
+      :unreadable(:rejected(reason)) => reason
       :unread => ""
     }
 

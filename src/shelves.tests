@@ -39,7 +39,8 @@ test "wherever the power fails, each file ends up where the books say" {
   match log.books.ledger.places {
     [] => expect found == ("a.png b", "", "")
     [:unread, :unread] => expect found == ("", "a.png b", "")
-    places => expect places == [:unread, :unreadable("blank")] and found == ("", "a.png", "b")
+    places =>
+      expect places == [:unread, :unreadable(:rejected("blank"))] and found == ("", "a.png", "b")
   }
 }
 
@@ -48,7 +49,7 @@ test "a page whose file disappears is counted as unreadable" {
   io.remove("o/scanners/a.png")
   var log = Journal.open("o/journal")
   take_in(folder, edit log, sheets)
-  expect log.books.ledger.places == [:unreadable("someone removed its file"), :unread]
+  expect log.books.ledger.places == [:unreadable(:rejected("someone removed its file")), :unread]
   expect io.list_names("o/pages") == ["000001.png"]
 }
 
