@@ -335,9 +335,9 @@ pub fn Books.apply(edit self, event: Event) {
     }
     :awaited(client, preparer) => @awaited_by[client] = @spellings.learn(preparer)
     :released(client, handover) => {
-      (told, handed_as) = (@told_by_cover(@old_remarks(client)), @labels_of(handover.pages))
+      handed_as = @labels_of(handover.pages)
       edit account = @accounts.get_or_insert(client, Account {})
-      (account.last_handover, account.handed_as, account.told) = (handover, handed_as, told)
+      (account.last_handover, account.handed_as, account.told) = (handover, handed_as, Told {})
     }
     :covered(client, listed) => {
       told = @told_by_cover(listed)
@@ -406,14 +406,6 @@ fn Books.labels_of(self, pages: [PageId]) -> Map<PageId, Label> {
 fn Books.told_by_cover(self, listed: [Remark]) -> Told {
   lasting = listed.filter(remark => remark is not :withdrawn(_))
   Told { lines: Set.of(lasting.map(remark => @line(remark))) }
-}
-
-// Older journals have no `covered` after a handover. Their covers listed waivers and duplicates.
-fn Books.old_remarks(self, client: Name) -> List<Remark> {
-  account = @account(client)
-  duplicates = account.pages.filter(page => @ledger.places[page] is :duplicate(_))
-  account.waivers.map(waiver => Remark.waived(waiver.need))
-    + duplicates.map(page => Remark.duplicate(page))
 }
 
 fn label_of(reading: Reading, edit spellings: Spellings) -> Label {

@@ -6,6 +6,7 @@ import crc
 import io
 import json
 import ./books { Books, Event }
+import ./replay
 
 const hex_digits = ascii_set("0123456789abcdef")
 const line_ends = ascii_set("\r\n")
@@ -83,9 +84,7 @@ fn Journal.read_on(edit self, file: io.File) {
     (offset, some(events)) = body.cut(' ') else fail Damage.bad_line(@end)
     if offset.to_int() != @end { fail Damage.bad_line(@end) }
     if line.size >= size - @end { break }  // Its newline wasn't written.
-    {
-      for event in json.decode_saved<List<Event>>(events) { @books.apply(event) }
-    } catch _ {
+    replay.apply_line(edit @books, json.decode_saved<List<Event>>(events)) catch _ {
       fail Damage.bad_line(@end)
     }
 

@@ -1,6 +1,8 @@
 import random
 import system { FakeDisk }
 import tasks
+import ./books { Handover }
+import ./checklist { Need }
 import ./names { Name }
 import ./samples
 
@@ -201,6 +203,17 @@ test "a journal that reads a page that was never scanned is refused" {
   )
   io.save("journal", "{checksum(body)} {body}\n")
   expect saved_clients() fails Damage(:bad_line(0))
+}
+
+test "a cover is taken to have listed a waiver only if the journal doesn't say what it listed" {
+  (ann, need) = (Name("Ann"), Need { original: Name("W-2"), issuer: none })
+  has_cover = each(false, true)
+  var journal = Journal.open("journal")
+  var line: List<Event> = [:released(ann, Handover { preparer: Name("Pat"), pages: [] })]
+  if has_cover { line.push(:covered(ann, [])) }
+  journal.record([:waived(ann, need)])
+  journal.record(line + [:delivered("ready/pat/0001-ann")])
+  expect Journal.open("journal").books.has_told(ann, :waived(need)) == not has_cover
 }
 
 test "a writer stops if the journal is removed" {

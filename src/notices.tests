@@ -1,6 +1,7 @@
 import ./books { Books, Handover, Reading, Scan }
 import ./checklist { Need }
 import ./lists
+import ./replay
 import ./samples
 
 const last_year = "client,preparer,issuer,form\nAnn,Pat,Oak,K-1"
@@ -12,13 +13,19 @@ fn Books.read_page(edit self, issuer: Str, form: Str, number: Int) {
   @apply(:identified(@scans.size - 1, Reading { client: "Ann", issuer, form, page: number }))
 }
 
+// Records a handover as an older journal has it, without its cover.
+fn release_to(edit records: Books, preparer: Str) {
+  handover = Handover { preparer: Name(preparer), pages: [0, 1] }
+  replay.apply_line(edit records, [:released(Name("Ann"), handover)])
+}
+
 // Returns the books of a whole K-1, a duplicate and half of a waived form, just as they go to Kim.
 fn released() -> Books {
   var records = Books()
   for number in [1, 2, 2] { records.read_page("Oak", "K-1", number) }
   records.read_page("Elm", "K-1", 1)
   records.apply(:waived(Name("Ann"), k1_from("Elm")))
-  records.apply(:released(Name("Ann"), Handover { preparer: Name("Kim"), pages: [0, 1] }))
+  release_to(edit records, "Kim")
   records
 }
 
@@ -73,7 +80,7 @@ test "after a notice that a file goes to another, it's still due, and a missing 
 
 test "a file that changed hands with no notice, as in an older journal, brings none" {
   var records = released()
-  records.apply(:released(Name("Ann"), Handover { preparer: Name("Pat"), pages: [0, 1] }))
+  release_to(edit records, "Pat")
   expect before_handover(records, Name("Ann"), Name("Pat")) is none
   expect news_in(records)?.preparer == Name("Pat")
 }
