@@ -31,70 +31,6 @@ pub fn Fields.over(self, had: Label?) -> Label? {
   Label { form, number: try number }
 }
 
-fn Books.apply_move(edit self, page: PageId, event: Event) {
-  proved require moved_by(event) == page
-
-  // A page goes just where a person says.
-  claim if event is :refiled(_, fields)
-      and (old self).is_read(page)
-      and fields.over((old self).label(page)) is some(label) {
-    succeeds and @has_filed(old @ledger, page, label)
-  }
-
-  claim if event is :put_in_tray(_) and (old self).is_read(page) {
-    succeeds and @ledger.places[page] == :unreadable(:by_hand) and @label(page) is none
-  }
-
-  // An alias changes just one name, and takes no page into or out of the tray.
-  claim if event is :renamed(_, column, name) and (old self).label(page) is some(had) {
-    succeeds
-      and if (old @ledger).places[page] is :unreadable(_) {
-        @ledger.places == old @ledger.places and @label(page) == had.with_name(column, name)
-      } else {
-        @has_filed(old @ledger, page, had.with_name(column, name))
-      }
-  }
-
-  // No other page moves, except the duplicate that takes the slot that this one has left.
-  claim @ledger.places.size == old @ledger.places.size
-  claim every other, place in old @ledger.places {
-    @ledger.places[other] == place
-      or (@ledger.places[other] is not :unread
-        and (other == page or @fills_in(old @ledger, page, other)))
-  }
-
-  claim every other: PageId {
-    other == page or @tray_labels.get(other) == (old @tray_labels).get(other)
-  }
-
-  claim if succeeds {
-    every other: PageId {
-      every column: Column {
-        @read_as.get((other, column))
-          == name_read(event, other, column, (old @read_as).get((other, column)))
-      }
-    }
-  }
-
-  claim identical(@awaited_by, old @awaited_by)
-  claim every client: Name { @keeps_waivers(old self, client) }
-  claim every client: Name {
-    @account(client).last_handover == (old self).account(client).last_handover
-      and @account(client).handed_as == (old self).account(client).handed_as
-      and @account(client).told == (old self).account(client).told
-      and @account(client).asked == (old self).account(client).asked
-  }
-
-  if not @is_read(page) { fail OutOfTurn { page } }
-  if event is :refiled(_, fields) {
-    @refile(page, fields)
-  } else if event is :renamed(_, column, name) {
-    @rename(page, column, name)
-  } else {
-    @put_in_tray(page)
-  }
-}
-
 fn Fields.teach(self, edit spellings: Spellings) {
   for given in [@client, @issuer, @form] {
     if given is some(spelling) { _ = spellings.learn(spelling) }
@@ -102,6 +38,7 @@ fn Fields.teach(self, edit spellings: Spellings) {
 }
 
 fn Books.refile(edit self, page: PageId, fields: Fields) {
+  if not @is_read(page) { fail OutOfTurn { page } }
   label = fields.over(@label(page)) else fail OutOfTurn { page }
   fields.teach(edit @spellings)
   @move(page, label)
@@ -112,6 +49,7 @@ fn Books.refile(edit self, page: PageId, fields: Fields) {
 }
 
 fn Books.put_in_tray(edit self, page: PageId) {
+  if not @is_read(page) { fail OutOfTurn { page } }
   @take_out(page)
   @ledger.put_in_tray(page, :by_hand)
   _ = @read_as.swap_remove((page, :client))
@@ -124,6 +62,12 @@ fn Books.send_back(edit self, page: PageId) {
   if not @may_send_back(page) { fail OutOfTurn { page } }
   @ledger.take_out(page, [])
   @sent_back.push(page)
+  @mends += 1
+}
+
+// The pages that it reaches are renamed by events of their own.
+fn Books.add_alias(edit self, column: Column, other: Name, name: Spelling) {
+  @aliases[(column, other)] = @spellings.learn(name)
   @mends += 1
 }
 
@@ -173,47 +117,7 @@ fn note_vacancy(edit given: List<Waiver>, slot: Label) {
   for edit waiver in given { _ = waiver.always_filled.swap_remove(slot) }
 }
 
-pub fn Books.withdrawn(self, client: Name) -> List<PageId> {
-  claim every page: PageId { result.has(page) == @is_withdrawn(client, page) }
-
-  handed_as = @account(client).handed_as
-  handed_as.keys().filter(page => @ledger.find(handed_as[page]) != page)
-}
-
-// Returns whether the preparer has just this file, and no reason to doubt it.
-pub fn Books.has_handed_over(self, client: Name, handover: Handover) -> Bool {
-  claim result == @stands_as_handed(client, handover)
-
-  account = @account(client)
-  last = account.last_handover else return false
-
-  // A form that's moved away and back comes later in the file.
-  has_same_pages = last.pages == handover.pages or Set.of(last.pages) == Set.of(handover.pages)
-  last.preparer == handover.preparer
-    and has_same_pages
-    and @withdrawn(client).is_empty()
-    and not account.told.lines.any(
-      line => line.remark is :withdrawn(_) | :complete(_) | :reassigned(_)
-    )
-}
-
 // The terms of the claims.
-
-pub spec fn Books.is_withdrawn(self, client: Name, page: PageId) -> Bool {
-  @account(client).handed_as.get(page) is some(label)
-    and @ledger.places.get(page) != :in_form(label)
-}
-
-pub spec fn Books.stands_as_handed(self, client: Name, handover: Handover) -> Bool {
-  @account(client).last_handover is some(last)
-    and last.preparer == handover.preparer
-    and (every page: PageId {
-      last.pages.has(page) == handover.pages.has(page) and not @is_withdrawn(client, page)
-    })
-    and every line in @account(client).told.lines {
-      line.remark is not (:withdrawn(_) | :complete(_) | :reassigned(_))
-    }
-}
 
 pub spec fn Books.is_failed_page(self, page: PageId) -> Bool {
   @ledger.places.get(page) is some(:unreadable(cause))
@@ -221,36 +125,11 @@ pub spec fn Books.is_failed_page(self, page: PageId) -> Bool {
     and @label(page) is none
 }
 
-spec fn moved_by(event: Event) -> PageId? {
-  if event is :refiled(page, _) | :put_in_tray(page) | :renamed(page, _, _) { page } else { none }
-}
-
-// The reader's name for a page, as far as aliases go, after an event.
-spec fn name_read(event: Event, page: PageId, column: Column, before: Name?) -> Name? {
-  match event {
-    :identified(judged, reading) | :labeled(judged, reading) if judged == page => {
-      spelling = if column is :client { reading.client } else { reading.issuer }
-      Name(spelling)
-    }
-    :refiled(moved, fields) if moved == page => {
-      is_set = if column is :client { fields.client is not none } else { fields.issuer is not none }
-      if is_set { none } else { before }
-    }
-    :put_in_tray(moved) if moved == page => none
-    else => before
-  }
-}
-
 // The page is in that slot, or is a duplicate just if another page had it.
 spec fn Books.has_filed(self, before: Ledger, page: PageId, label: Label) -> Bool {
   is_taken = before.form_pages.get(label) is some(holder) and holder != page
   @ledger.places.get(page) is some(place)
     and place == if is_taken { :duplicate(label) } else { :in_form(label) }
-}
-
-// The page was the earliest-scanned duplicate for the slot that `moved` had, and now has that slot.
-spec fn Books.fills_in(self, before: Ledger, moved: PageId, page: PageId) -> Bool {
-  @ledger.places.get(page) == ledger.place_without(before.places, moved, page)
 }
 
 // Nothing has changed of what has gone out to the client or their preparer.
