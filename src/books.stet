@@ -67,7 +67,7 @@ pub type Books {
   pub readonly awaited_by: Map<Name, Name> = Map(),  // From a client to a preparer.
   pub readonly deliveries: List<Text> = [],
   pub readonly spellings: Spellings,
-  pub readonly mends: Size = 0,  // How often a person has put readings right.
+  pub readonly move_count: Size = 0,  // It grows with each refile, alias or retry.
   last_refiled: PageId? = none,
   pub readonly sent_back: List<PageId> = [],  // In order, and once for each time.
 }

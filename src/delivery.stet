@@ -38,9 +38,9 @@ pub fn send(folder: Office, lists: Lists, edit log: Journal, delivery: Delivery)
     io.save("{staged}/cover.txt", draft.text)
     copy_pages(folder, log.books, file, staged) catch e {
       // A refile may have taken a page's file to the tray.
-      known = log.books.mends
+      known = log.books.move_count
       log.catch_up()
-      if log.books.mends == known { fail e }
+      if log.books.move_count == known { fail e }
       return drop_staged(folder, log.books)
     }
   } else {
@@ -100,9 +100,9 @@ fn next_number(records: Books) -> Int { records.deliveries.size + 1 }
 fn staged_path(folder: Office, number: Int) -> Path { "{folder.room(:staging)}/{number}" }
 
 fn commit(folder: Office, edit log: Journal, events: [Event], destination: Str) {
-  claim before publish_last(_, _) { Journal.record_unless_mended returned true }
+  claim before publish_last(_, _) { Journal.record_unless_moved returned true }
 
-  if log.record_unless_mended(events + [:delivered(destination)]) {
+  if log.record_unless_moved(events + [:delivered(destination)]) {
     publish_last(folder, log.books)
   } else {
     drop_staged(folder, log.books)

@@ -20,7 +20,7 @@ test "a file or a letter is dropped if a page was moved while it was being made"
   var other = Journal.open("o/journal")
   to_bo = Fields { client: "Bo", issuer: none, form: none, page: none }
   other.record([each(Event.refiled(0, to_bo), Event.put_in_tray(0))])
-  shelves.finish_moves(folder, edit other)
+  shelves.lock_and_place_moved_files(folder, edit other)
 
   due: Delivery = match Practice { lists: current, books: log.books }.standing(
     Name(each("Ann", "Bo"))

@@ -4,7 +4,7 @@ import ./catalog
 import ./journal { Journal }
 import ./ledger { PageId }
 import ./live_lists { LiveLists }
-import ./mending
+import ./move_commands
 import ./names { Name }
 import ./office { Office }
 import ./practice { Practice }
@@ -60,7 +60,8 @@ fn Filer.save(
 ) {
   log.decide(records => {
     if records.has_alias_for(reading) and not live.is_still_current(@folder) { return [] }
-    verdict + mending.follow_aliases(Practice { lists: live.lists, books: records }, page, reading)
+    verdict
+      + move_commands.follow_aliases(Practice { lists: live.lists, books: records }, page, reading)
   })
 
   if log.books.ledger.is_unread(page) { @postponed.push((page, reading)) }

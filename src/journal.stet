@@ -42,10 +42,10 @@ pub fn Journal.catch_up(edit self) { @record([]) }
 pub fn Journal.record(edit self, events: [Event]) { @decide(_ => copy events) }
 
 // Saves nothing and returns false if someone has moved pages since the books were last read.
-pub fn Journal.record_unless_mended(edit self, events: [Event]) -> Bool {
-  known = @books.mends
-  @decide(records => if records.mends == known { copy events } else { [] })
-  @books.mends == known
+pub fn Journal.record_unless_moved(edit self, events: [Event]) -> Bool {
+  known = @books.move_count
+  @decide(records => if records.move_count == known { copy events } else { [] })
+  @books.move_count == known
 }
 
 // Saves the events that `choose` returns. Nobody else can change the books in between.

@@ -5,7 +5,7 @@ import sockets
 import tasks
 import ./books { Event, Fields }
 import ./ledger { Column }
-import ./mending
+import ./move_commands
 import ./names { Name, Spelling }
 import ./office { Office }
 import ./papers
@@ -119,7 +119,7 @@ fn waive(folder: Office, client: Str, form: Str, waiver: Waiver) {
 }
 
 fn refile(folder: Office, name: Str, refiling: Refiling) {
-  mend(folder, view => {
+  move_pages(folder, view => {
     page = shelves.find_read_page(folder, view.books, name)
     Refiling { client, issuer, form, number, tray } = refiling
     if tray {
@@ -127,23 +127,23 @@ fn refile(folder: Office, name: Str, refiling: Refiling) {
       return [:put_in_tray(page)]
     }
 
-    [mending.refile(view, page, Fields { client, issuer, form, page: number })]
+    [move_commands.refile(view, page, Fields { client, issuer, form, page: number })]
   })
 }
 
 fn retry(folder: Office) {
-  mend(
+  move_pages(
     folder,
-    view => mending.retry(view.books, page => shelves.has_file(folder, view.books, page)),
+    view => move_commands.retry(view.books, page => shelves.has_file(folder, view.books, page)),
   )
 }
 
 // Saves the events that `choose` returns, and lists the pages that they moved.
-fn mend<E>(folder: Office, choose: fn(Practice) -> List<Event> fails E) {
+fn move_pages<E>(folder: Office, choose: fn(Practice) -> List<Event> fails E) {
   var (lists, journal) = folder.open()
   var before = List<papers.Position>()
   journal.decide(books => {
-    shelves.follow_moves(folder, books)
+    shelves.place_moved_files(folder, books)
     view = Practice { lists, books }
     view.check_catalog()
     before = papers.positions(books)
@@ -151,7 +151,7 @@ fn mend<E>(folder: Office, choose: fn(Practice) -> List<Event> fails E) {
   })
 
   report = papers.moved_pages(Practice { lists, books: journal.books }, before)
-  shelves.finish_moves(folder, edit journal)
+  shelves.lock_and_place_moved_files(folder, edit journal)
   io.write_stdout(report)
 }
 
@@ -164,7 +164,7 @@ fn carry_out(command: Intake) {
     :waive(top, client, form, waiver) => waive(Office { top: top.path() }, client, form, waiver)
     :refile(top, page, refiling) => refile(Office { top: top.path() }, page, refiling)
     :alias(top, column, other, name) =>
-      mend(Office { top: top.path() }, view => mending.alias(view, column, other, name))
+      move_pages(Office { top: top.path() }, view => move_commands.alias(view, column, other, name))
     :retry(top) => retry(Office { top: top.path() })
   }
 }

@@ -44,7 +44,7 @@ fn Books.refile(edit self, page: PageId, fields: Fields) {
   @move(page, label)
   if fields.client is not none { _ = @read_as.swap_remove((page, :client)) }
   if fields.issuer is not none { _ = @read_as.swap_remove((page, :issuer)) }
-  @mends += 1
+  @move_count += 1
   @last_refiled = page
 }
 
@@ -54,7 +54,7 @@ fn Books.put_in_tray(edit self, page: PageId) {
   @ledger.put_in_tray(page, :by_hand)
   _ = @read_as.swap_remove((page, :client))
   _ = @read_as.swap_remove((page, :issuer))
-  @mends += 1
+  @move_count += 1
   @last_refiled = page
 }
 
@@ -62,13 +62,13 @@ fn Books.send_back(edit self, page: PageId) {
   if not @may_send_back(page) { fail OutOfTurn { page } }
   @ledger.take_out(page, [])
   @sent_back.push(page)
-  @mends += 1
+  @move_count += 1
 }
 
 // The pages that it reaches are renamed by events of their own.
 fn Books.add_alias(edit self, column: Column, other: Name, name: Spelling) {
   @aliases[(column, other)] = @spellings.learn(name)
-  @mends += 1
+  @move_count += 1
 }
 
 fn Books.rename(edit self, page: PageId, column: Column, name: Name) {

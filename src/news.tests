@@ -112,7 +112,7 @@ test "after another handover, a form that goes missing again is news again" {
   })
 }
 
-fn mend(command: Str) { expect run_command(command).exit_code == 0 }
+fn succeed(command: Str) { expect run_command(command).exit_code == 0 }
 
 // Runs the worker twice, and returns the covers that are ready. It expects no notice.
 fn new_covers() -> List<Text> {
@@ -124,7 +124,7 @@ fn new_covers() -> List<Text> {
 test "a file that's complete again is handed over again, even with the same pages" {
   after_handover(() => {
     expect notices_after([each("Ann/Elm/K-1/1", "Ann/Oak/K-1 amended/1")]).size == 1
-    mend("refile o 000004.png {each("--tray", "--client Bo")}")
+    succeed("refile o 000004.png {each("--tray", "--client Bo")}")
     expect status().contains("Ann     Pat       complete\n")
     expect new_covers().size == 1 and files_in("ready/pat").size == 4
   })
@@ -142,7 +142,7 @@ test "a file is handed over again once the form that was called missing is off t
 test "a file that's reopened and complete again before its preparer is told brings nothing" {
   after_handover(() => {
     expect notices_after(["Bo/Oak/K-1/1"]).is_empty()
-    for client in ["Ann", "Bo"] { mend("refile o 000004.png --client {client}") }
+    for client in ["Ann", "Bo"] { succeed("refile o 000004.png --client {client}") }
     expect new_covers().is_empty()
   })
 }
@@ -151,7 +151,7 @@ test "a notice of waivers is enough if it answers the last of the forms that wer
   after_handover(() => {
     expect notices_after(["Ann/Elm/K-1/1", "Ann/Town/Tax bill/1"]).size == 1
     for form in ["K-1", "'Tax bill'"] {
-      mend("waive o Ann {form}")
+      succeed("waive o Ann {form}")
       expect notices_after([]) is [notice] and notice.starts_with("Waived:")
       expect new_covers().is_empty()
     }
@@ -163,9 +163,9 @@ test "a waiver doesn't answer for another form that was called missing" {
   (first, second, notices) = each((waive, refile, 1), (refile, waive, 0))
   after_handover(() => {
     expect notices_after(["Ann/Elm/K-1/1", "Ann/Town/Tax bill/1"]).size == 1
-    mend(first)
+    succeed(first)
     expect notices_after([]).size == notices and new_covers().is_empty()
-    mend(second)
+    succeed(second)
     expect new_covers() is [cover] and cover.contains("Waived:\n  - K-1 from Elm\n")
   })
 }
@@ -173,10 +173,10 @@ test "a waiver doesn't answer for another form that was called missing" {
 test "a second waiver of one form brings a new folder, since it would bring no notice" {
   after_handover(() => {
     expect notices_after(["Ann/Elm/K-1 final/1"]).size == 1
-    mend("waive o Ann K-1")
+    succeed("waive o Ann K-1")
     expect notices_after([]).size == 1
     expect notices_after(["Ann/Elm/K-1/1", "Ann/Elm/K-1/2"]).size == 1
-    mend("waive o Ann K-1")
+    succeed("waive o Ann K-1")
     expect new_covers().size == 1
   })
 }
@@ -186,8 +186,8 @@ test "a preparer who was told of a missing form hears that it's complete, even i
   command = each("refile o 000004.png --tray", "waive o Ann K-1")
   after_handover(() => {
     expect notices_after(["Ann/Elm/K-1/1"]).size == 1
-    mend("wait o Ann Kim")
-    mend(command)
+    succeed("wait o Ann Kim")
+    succeed(command)
     _ = simulate(only: [:crash], () => run_command("{run} --once"))
     taken = take_notices()
     expect taken + notices_after([]) == ["Complete again:\n  - the file goes to Kim"]

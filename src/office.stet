@@ -30,7 +30,7 @@ pub fn Office.read_lists(self) -> Lists {
 pub fn Office.open(self) -> (Lists, Journal) {
   current = @read_lists()
   var log = Journal.open(@file("journal"))
-  shelves.finish_moves(self, edit log)
+  shelves.lock_and_place_moved_files(self, edit log)
   Practice { lists: current, books: log.books }.check_catalog()
   (current, log)
 }

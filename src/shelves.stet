@@ -2,7 +2,8 @@
 // A refile may move it either way between those two, and a retry moves it back.
 //
 // A move is recorded in the journal before it's made, so that `recover` can finish it after a
-// crash.
+// crash. A file is placed during a turn at the journal, whose lock keeps others from moving its
+// page. The `lock_and_place` functions take a turn, and the `place` ones need the caller's.
 import error
 import file_details
 import io
@@ -53,7 +54,7 @@ pub fn reject(folder: Office, edit log: Journal, page: PageId, reason: Str) {
 
 // Takes a page whose rejection has been recorded.
 pub fn send_to_tray(folder: Office, edit log: Journal, page: PageId, reason: Str) {
-  settle(folder, edit log, page)
+  lock_and_place_file(folder, edit log, page)
   Log.line("page {page} is unreadable: {reason}")
 }
 
@@ -83,18 +84,17 @@ pub fn make_room_in_tray(folder: Office, records: Books, page: PageId) {
 }
 
 // Has files follow their pages after a refile or a retry, in case that command was stopped first.
-pub fn finish_moves(folder: Office, edit log: Journal) {
+pub fn lock_and_place_moved_files(folder: Office, edit log: Journal) {
   if log.books.lately_moved().is_empty() { return }
   log.decide(records => {
-    follow_moves(folder, records)
+    place_moved_files(folder, records)
     []
   })
 }
 
-// The same, for a caller who has the journal's turn. Each refile begins with this, so no earlier
-// one can be unfinished.
-pub fn follow_moves(folder: Office, records: Books) {
-  for page in records.lately_moved() { shelve(folder, records, page) }
+// Each move begins with this, so no earlier one can be unfinished.
+pub fn place_moved_files(folder: Office, records: Books) {
+  for page in records.lately_moved() { place_file(folder, records, page) }
 }
 
 pub fn recover(folder: Office, edit log: Journal) {
@@ -117,8 +117,10 @@ pub fn recover(folder: Office, edit log: Journal) {
       } else {
         fetch(folder, edit log, page)
       }
-      :unreadable(_) => if is_stored { settle(folder, edit log, page) }
-      :in_form(_) | :duplicate(_) => if in_tray.has(name) { settle(folder, edit log, page) }
+      :unreadable(_) => if is_stored { lock_and_place_file(folder, edit log, page) }
+      :in_form(_) | :duplicate(_) => if in_tray.has(name) {
+        lock_and_place_file(folder, edit log, page)
+      }
     }
   }
 }
@@ -156,28 +158,27 @@ fn fetch(folder: Office, edit log: Journal, page: PageId) {
 
 // Whatever now has the page's old name in a scanner's folder is another page.
 fn fetch_from_tray(folder: Office, edit log: Journal, page: PageId) {
-  settle(folder, edit log, page)
+  lock_and_place_file(folder, edit log, page)
   if not has_file(folder, log.books, page) { reject(folder, edit log, page, file_is_gone) }
 }
 
-// Takes a turn at the journal, so that nobody refiles the page while its file is being moved.
-fn settle(folder: Office, edit log: Journal, page: PageId) {
+fn lock_and_place_file(folder: Office, edit log: Journal, page: PageId) {
   log.decide(records => {
-    shelve(folder, records, page)
+    place_file(folder, records, page)
     []
   })
 }
 
 // Puts a page's file where the books say, unless it's there already or is gone.
-fn shelve(folder: Office, records: Books, page: PageId) {
+fn place_file(folder: Office, records: Books, page: PageId) {
   (stored, in_tray) = (page_path(folder, records, page), tray_path(folder, records, page))
   if records.ledger.places[page] is :unreadable(_) {
     if not io.exists(stored) { return }
     make_room_in_tray(folder, records, page)
-    move(stored, in_tray)
+    move_file(stored, in_tray)
   } else if io.exists(in_tray) and not has_two_files(folder, records, page) {
     io.make_folders(folder.room(:pages))
-    move(in_tray, stored)
+    move_file(in_tray, stored)
   }
 }
 
@@ -187,7 +188,7 @@ fn has_two_files(folder: Office, records: Books, page: PageId) -> Bool {
   io.exists(stored) and io.exists(in_tray) and not io.is_same_file(stored, in_tray)
 }
 
-fn move(from: Path, to: Path) {
+fn move_file(from: Path, to: Path) {
   io.rename(from, to)
   io.remove(from)  // A rename does nothing if a crash has left the file under both names.
 }

@@ -94,7 +94,7 @@ type Desk {
   readers: ReaderPool,
   filer: Filer,
   dispatcher: Dispatcher,
-  mends_followed: Size = 0,
+  moves_seen: Size = 0,  // The books' `move_count`, when the desk last caught up with it.
 }
 
 fn Desk.recover(edit self) {
@@ -132,8 +132,8 @@ fn Desk.do_round(edit self) -> Bool {
   sheets = @inbox.look(pages_per_round)
   shelves.take_in(@folder, edit @log, sheets)  // This also hears of new waits and waivers.
   @queue_pages_from(first)
-  @follow_mends()
-  mends = @log.books.mends
+  @catch_up_with_moves()
+  move_count = @log.books.move_count
 
   // A pile may have taken so long that nothing could go out.
   if not @inbox.has_just_looked() { _ = @inbox.look(0) }
@@ -151,7 +151,7 @@ fn Desk.do_round(edit self) -> Bool {
   // Reading goes on even while nothing may go out.
   @readers.recount_all(Practice { lists: @live.lists, books: @log.books })
 
-  sheets.size == pages_per_round or @log.books.mends != mends or has_more_clients
+  sheets.size == pages_per_round or @log.books.move_count != move_count or has_more_clients
 }
 
 // Goes on from where the last round stopped. Returns whether another round should follow at once.
@@ -165,7 +165,7 @@ fn Desk.send_batch(edit self) -> Bool {
 
   listed_at = @listed_at()
   while @dispatcher.is_in_batch() {
-    @follow_mends()
+    @catch_up_with_moves()
     view = Practice { lists: @live.lists, books: @log.books }
     outlook = Outlook { incoming: @inbox, is_all_read: @has_read_everything(), listed_at }
     if @live.is_current() and @dispatcher.next_delivery(view, outlook) is some(next) {
@@ -183,12 +183,12 @@ fn Desk.send_batch(edit self) -> Bool {
 
 // Any turn at the journal may bring news of moved pages. Nothing may go out until their files have
 // followed them, the lists have their slots, and those that were sent back are in the backlog.
-fn Desk.follow_mends(edit self) {
-  if @log.books.mends == @mends_followed { return }
-  shelves.finish_moves(@folder, edit @log)
+fn Desk.catch_up_with_moves(edit self) {
+  if @log.books.move_count == @moves_seen { return }
+  shelves.lock_and_place_moved_files(@folder, edit @log)
   @live.check_against(@log.books)
   @readers.add_sent_back(@inbox.stacks, @log.books)
-  @mends_followed = @log.books.mends
+  @moves_seen = @log.books.move_count
 }
 
 // Returns when the wait begins for a client who has no pages. A run with `once` may be shorter than

@@ -1,4 +1,5 @@
-// Decides whether a person's correction of a reading is allowed, and which events make it.
+// The commands that move pages: `refile`, `alias` and `retry`. This decides whether one is allowed,
+// and which events carry it out.
 import error
 import ./books { Books, Event, Fields, Reading }
 import ./catalog
