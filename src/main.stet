@@ -155,17 +155,31 @@ fn move_pages<E>(folder: Office, choose: fn(Practice) -> List<Event> fails E) {
   io.write_stdout(report)
 }
 
+fn Intake.office(self) -> Office {
+  match self {
+    :run(top, _)
+      | :status(top)
+      | :pages(top, _)
+      | :wait(top, _, _)
+      | :waive(top, _, _, _)
+      | :refile(top, _, _)
+      | :alias(top, _, _, _)
+      | :retry(top) => Office { top: top.path() }
+  }
+}
+
 fn carry_out(command: Intake) {
+  folder = command.office()
   match command {
-    :run(top, run) => work(Office { top: top.path() }, run)
-    :status(top) => show_status(Office { top: top.path() })
-    :pages(top, listing) => show_pages(Office { top: top.path() }, listing)
-    :wait(top, client, preparer) => note_wait(Office { top: top.path() }, client, preparer)
-    :waive(top, client, form, waiver) => waive(Office { top: top.path() }, client, form, waiver)
-    :refile(top, page, refiling) => refile(Office { top: top.path() }, page, refiling)
-    :alias(top, column, other, name) =>
-      move_pages(Office { top: top.path() }, view => move_commands.alias(view, column, other, name))
-    :retry(top) => retry(Office { top: top.path() })
+    :run(_, run) => work(folder, run)
+    :status(_) => show_status(folder)
+    :pages(_, listing) => show_pages(folder, listing)
+    :wait(_, client, preparer) => note_wait(folder, client, preparer)
+    :waive(_, client, form, waiver) => waive(folder, client, form, waiver)
+    :refile(_, page, refiling) => refile(folder, page, refiling)
+    :alias(_, column, other, name) =>
+      move_pages(folder, view => move_commands.alias(view, column, other, name))
+    :retry(_) => retry(folder)
   }
 }
 

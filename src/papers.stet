@@ -131,31 +131,40 @@ pub fn notice(practice: Practice, news: Notice) -> Text {
     + remark_sections(practice, news.client, news.remarks)
 }
 
+// These are in the order that a cover or a notice has them.
+table Heading | title: Str {
+  complete    | "Complete again:"
+  reassigned  | "Reassigned:"
+  withdrawn   | "Withdrawn:"
+  waived      | "Waived:"
+  held        | "Held for waived forms:"
+  duplicate   | "Set aside as duplicates:"
+  in_tray     | "In the tray:"
+}
+
 fn remark_sections(practice: Practice, client: Name, listed: [Remark]) -> Text {
-  var waived = List<Text>(), held = List<Text>(), duplicates = List<Text>(), tray = List<Text>()
-  var withdrawn = List<Text>(), complete = List<Text>(), reassigned = List<Text>()
+  var lines = Map<Heading, List<Text>>()
   for remark in listed {
-    match remark {
-      :waived(need) => waived.push(describe_need(practice, need))
-      :held(page) => held.push(describe_stored_page(practice, page))
-      :duplicate(page) => duplicates.push(describe_stored_page(practice, page))
-      :in_tray(page) => tray.push(describe_stored_page(practice, page))
-      :complete(preparer) => complete.push("the file goes to {practice.spell(preparer)}")
-      :reassigned(preparer) => reassigned.push("the file goes to {practice.spell(preparer)}")
-      :withdrawn(page) => {
-        label = practice.books.account(client).handed_as[page]
-        withdrawn.push(describe_page_as(practice, page, label))
-      }
-    }
+    (heading, line) = describe_remark(practice, client, remark)
+    lines.get_or_insert(heading, []).push(line)
   }
 
-  section("Complete again:", complete)
-    + section("Reassigned:", reassigned)
-    + section("Withdrawn:", withdrawn)
-    + section("Waived:", waived)
-    + section("Held for waived forms:", held)
-    + section("Set aside as duplicates:", duplicates)
-    + section("In the tray:", tray)
+  Heading.all.map(heading => section(heading.title, lines.get(heading) else [])).join("")
+}
+
+fn describe_remark(practice: Practice, client: Name, remark: Remark) -> (Heading, Text) {
+  match remark {
+    :complete(preparer) => (:complete, "the file goes to {practice.spell(preparer)}")
+    :reassigned(preparer) => (:reassigned, "the file goes to {practice.spell(preparer)}")
+    :withdrawn(page) => {
+      label = practice.books.account(client).handed_as[page]
+      (:withdrawn, describe_page_as(practice, page, label))
+    }
+    :waived(need) => (:waived, describe_need(practice, need))
+    :held(page) => (:held, describe_stored_page(practice, page))
+    :duplicate(page) => (:duplicate, describe_stored_page(practice, page))
+    :in_tray(page) => (:in_tray, describe_stored_page(practice, page))
+  }
 }
 
 pub fn letter(practice: Practice, checked: Checklist) -> Text {
