@@ -1,6 +1,7 @@
 // What counts in the middle of a long batch of deliveries.
 import server/scenarios { read_file, run_command, set_disk_fault, start_command, wait, write_file }
-import ./scene { files_in, in_office, moved, run, run_once, scan, take_letters }
+import ./pickup { take_letters }
+import ./scene { files_in, in_office, moved, run, run_once, scan }
 
 with scenarios
 

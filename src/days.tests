@@ -1,8 +1,9 @@
 // Several clients' paper, waivers and waits over several days, with kills, against the plain model.
 import random
-import server/scenarios { read_file, remove_file, run_command, start_command, wait, write_file }
+import server/scenarios { read_file, run_command, start_command, wait, write_file }
 import ./model { Edition, Entry, File, Form, Heading, Page, Want }
-import ./scene { files_in, in_office, run, run_once, scan, status, take_letters }
+import ./pickup { Delivered, take_letters, take_ready_of }
+import ./scene { files_in, in_office, run, run_once, scan, status, texts_in }
 
 with scenarios
 
@@ -52,7 +53,7 @@ data Client { file: File, is_awaited: Bool = false, handed: Folder? = none, told
 data Folder { preparer: Text, pages: List<Text> }
 
 // A folder with what its cover says, or a notice, which has no pages.
-data Delivery { folder: Folder, is_notice: Bool, entries: List<Entry> = [] }
+data Delivery { folder: Folder, is_notice: Bool, entries: List<Entry> }
 
 data Season { clients: List<Client>, scanned: List<Text> = [] }
 
@@ -137,7 +138,11 @@ fn Client.check_deliveries(edit self, person: Person, is_quiet_day: Bool) {
   wanted = Folder { preparer, pages: @file.contents().map(page => @file.text_of(page)).sorted() }
   is_complete = @file.owed().is_empty()
   is_due = is_complete and (@handed != wanted or @file.is_left_waiting(@told))
-  deliveries = take_deliveries(person)
+  deliveries = take_ready_of(person.spelling).map(taken => Delivery {
+    folder: Folder { preparer: taken.preparer, pages: taken.pages },
+    is_notice: taken.kind is :notice,
+    entries: entries_in(taken, person),
+  })
 
   // Only an awaited file may go out before all of the day's paper has been read.
   if not @is_awaited {
@@ -205,54 +210,18 @@ fn shown_as_missing(person: Person) -> List<Text> {
   items.cut_text(" (").0.split_text("; ").map(item => copy item).sorted()
 }
 
-fn texts_in(folder: Str) -> List<Text> {
-  files_in(folder).filter_map(name => read_file("o/{folder}/{name}")).sorted()
-}
-
-fn take_file(path: Str) -> Text {
-  text = read_file("o/{path}") else panic("it was listed")
-  remove_file("o/{path}")
-  text
-}
-
-// Returns the person's folders and notices, in the order of their numbers.
-fn take_deliveries(person: Person) -> List<Delivery> {
-  var deliveries = Map<Text, Delivery>()
-  for path in files_in("ready") {
-    [preparer, title, ..] = path.split('/').list() else panic("{path} is out of place")
-    is_notice = title.ends_with("-{person.name}-notice.txt")
-    if not is_notice and not title.ends_with("-{person.name}") { continue }
-    text = take_file("ready/{path}")
-    edit found = deliveries.get_or_insert(title, Delivery {
-      folder: Folder { preparer, pages: [] },
-      is_notice,
-    })
-
-    if path.ends_with(".txt") {
-      found.entries = entries_in(text, person)
-    } else {
-      found.folder.pages.push(text)
-      found.folder.pages.sort()
-    }
-  }
-
-  deliveries.keys().sorted().map(title => deliveries[title])
-}
-
 // Expects each line that names a file to name the right one.
-fn entries_in(paper: Str, person: Person) -> List<Entry> {
+fn entries_in(taken: Delivered, person: Person) -> List<Entry> {
   var entries = List<Entry>()
-  for section in paper.split_text("\n\n") {
-    heading = Heading.all.first_where(each => section.starts_with(each.title)) else continue
-    for line in section.lines()[1..] {
-      (text, path) = line.trim_prefix("  - ").cut_text(" (")
-      entries.push(Entry { heading, text })
-      if heading is :missing | :waived | :complete | :reassigned { continue }
-      page = read_file("o/{(path else "").trim_suffix(")")}") else ""
-      expect page.split('/').list() is [client, issuer, form, number]
-        and client == person.spelling
-        and text == "page {number} of {form} from {issuer}"
-    }
+  for item in taken.items() {
+    heading = Heading.all.first_where(each => each.title == item.heading) else continue
+    (text, path) = item.text.cut_text(" (")
+    entries.push(Entry { heading, text })
+    if heading is :missing | :waived | :complete | :reassigned { continue }
+    page = read_file("o/{(path else "").trim_suffix(")")}") else ""
+    expect page.split('/').list() is [client, issuer, form, number]
+      and client == person.spelling
+      and text == "page {number} of {form} from {issuer}"
   }
 
   entries

@@ -1,9 +1,10 @@
 // Drawn seasons of scans, refiles, aliases and waivers, against a plain model of the ticket's
 // rules.
 import random
-import server/scenarios { read_file, remove_file, run_command, write_file }
+import server/scenarios { read_file, run_command, write_file }
 import ./model { Edition, File, Form, Line, Page, Want }
-import ./scene { files_in, in_office, moved, run_once, scan, status, take_letters }
+import ./pickup { take_letters, take_ready_of }
+import ./scene { files_in, in_office, moved, run_once, scan, status }
 
 with scenarios
 
@@ -189,22 +190,6 @@ fn Season.give_a_command(edit self, edit rng: random.Rng) {
   expect rows_of(command) == @rows().filter(row => not before.has(row))
 }
 
-// Takes away a client's deliveries, and returns their pages and the lines under `Withdrawn:`.
-fn take_deliveries(client: Str) -> (List<Text>, List<Text>) {
-  var found = List<Text>(), withdrawn = List<Text>()
-  for path in files_in("ready").filter(path => path.contains("-{client.lower_ascii()}")) {
-    text = read_file("o/ready/{path}") else panic("it was listed")
-    remove_file("o/ready/{path}")
-    if path.ends_with(".png") { found.push(text) }
-    if path.ends_with("cover.txt") { found.push("a cover") }
-    if text.cut_text("Withdrawn:\n").1 is some(rest) {
-      withdrawn.append(rest.cut_text("\n\n").0.lines().map(line => copy line))
-    }
-  }
-
-  (found.sorted(), withdrawn.sorted())
-}
-
 fn Season.check_client(edit self, client: Str, row: Str) {
   file = @file(client)
   shown = row.cut_text("missing ").1?.split_text("; ").map(item => copy item) else []
@@ -223,9 +208,13 @@ fn Season.check_client(edit self, client: Str, row: Str) {
   is_due =
     file.owed().is_empty() and (not @handed.has(client) or last.slots != slots or is_in_doubt)
   news = if is_due { gone } else { gone.filter(id => not last.told.has(id)) }
-  lines = news.map(id => "  - {last.slots[id].text()} ({@sheets[id].path(id)})")
-  folder = if is_due { slots.keys().map(id => @sheets[id].text) + ["a cover"] } else { [] }
-  expect take_deliveries(client) == (folder.sorted(), lines.sorted())
+  lines = news.map(id => "{last.slots[id].text()} ({@sheets[id].path(id)})")
+  pages = slots.keys().map(id => @sheets[id].text).sorted()
+  taken = take_ready_of(client)
+  withdrawn = taken.flat_map(one => one.items()).filter(item => item.heading == "Withdrawn:")
+  expect withdrawn.map(item => item.text).sorted() == lines.sorted()
+  expect taken.filter(one => one.kind is :file).map(one => one.pages)
+    == if is_due { [pages] } else { [] }
 
   if is_due {
     @handed[client] = Handed { slots, waived: file.excused() }

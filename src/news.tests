@@ -1,6 +1,7 @@
 // How a preparer hears of what happens to a file after its handover.
 import server/scenarios { becomes_true, read_file, remove_file, run_command, start_command }
 import server/scenarios { wait, write_file }
+import ./pickup { take_deliveries }
 import ./scene { files_in, in_office, last_year, run, run_once, scan, status }
 
 with scenarios
@@ -16,13 +17,8 @@ fn after_handover(scene: fn()) {
   })
 }
 
-// Takes away the notices, and returns what each says below its title.
 fn take_notices() -> List<Text> {
-  files_in("ready").filter(name => name.ends_with("-notice.txt")).map(name => {
-    text = read_file("o/ready/{name}") else panic("it was listed")
-    remove_file("o/ready/{name}")
-    text.lines()[3..].join("\n")
-  })
+  take_deliveries(one => one.kind is :notice).map(one => one.body())
 }
 
 fn notices_after(pages: [Str]) -> List<Text> {

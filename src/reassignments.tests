@@ -1,7 +1,8 @@
 // How the preparer who has a file hears that it goes to another.
 import random
 import server/scenarios { read_file, remove_file, run_command, write_file }
-import ./scene { files_in, in_office, moved, run, run_once, scan }
+import ./pickup { take_ready }
+import ./scene { in_office, moved, run, run_once, scan }
 
 with scenarios
 
@@ -15,26 +16,12 @@ fn after_handover(scene: fn()) {
     list_under("Pat")
     scan("a", ["Ann/Acme/W-2/1"])
     run_once()
-    expect take_papers() == ["pat: the file"]
+    expect take_ready() == [file_for("pat")]
     scene()
   })
 }
 
-// Takes away what's ready, and returns each folder or notice with its preparer, in order.
-fn take_papers() -> List<Text> {
-  files_in("ready").sorted_by(name => name.cut('/').1 else "").filter_map(name => {
-    text = read_file("o/ready/{name}") else panic("it was listed")
-    remove_file("o/ready/{name}")
-    (_, some(body)) = text.cut_text("\n\n") else return none
-    what: Text = if name.ends_with("cover.txt") {
-      "the file"
-    } else {
-      body.words().list().join(" ")
-    }
-
-    "{name.cut('/').0}: {what}"
-  })
-}
+fn file_for(preparer: Str) -> Text { "{preparer}: Forms: - W-2 from Acme" }
 
 fn wait_for_ann(preparer: Str) { expect run_command("wait o Ann {preparer}").exit_code == 0 }
 
@@ -50,11 +37,11 @@ test "a preparer is told before their file goes to another, and then hears no mo
         - the file goes to Kim
 
       """
-    expect take_papers()[1..] == ["kim: the file"]
+    expect take_ready()[1..] == [file_for("kim")]
 
     _ = moved("refile o 000000.png --client Bo")
     run_once()
-    expect take_papers() is [notice] and notice.starts_with("kim: Now missing:")
+    expect take_ready() is [notice] and notice.starts_with("kim: Now missing:")
   })
 }
 
@@ -78,9 +65,9 @@ test "however a file changes hands, the one who has it is told once, just before
 
       run_once()
       var named = List<Text>()
-      for paper in take_papers() {
+      for paper in take_ready() {
         reader = paper.cut(':').0
-        if paper.ends_with(": the file") {
+        if paper.starts_with(file_for(reader)) {
           expect named == if reader == holder { [] } else { [copy reader] }
           (holder, named) = (reader, [])
         } else {
@@ -102,27 +89,27 @@ test "wherever the worker is killed, the notice goes out once, and before the fi
   after_handover(() => {
     list_under("Kim")
     _ = simulate(only: [:crash], () => run_command("{run} --once"))
-    taken = take_papers()
+    taken = take_ready()
     run_once()
-    expect taken + take_papers() == [to_kim, "kim: the file"]
+    expect taken + take_ready() == [to_kim, file_for("kim")]
   })
 }
 
 test "if the file doesn't go where its preparer was told, they hear where it does go" {
   (next, papers) = each(
-    ("Kim", ["kim: the file"][..]),
-    ("Pat", ["pat: the file"][..]),
-    ("Lee", ["pat: Reassigned: - the file goes to Lee", "lee: the file"][..]),
+    ("Kim", file_for("kim")),
+    ("Pat", file_for("pat")),
+    ("Lee", "pat: Reassigned: - the file goes to Lee; {file_for("lee")}"),
   )
   after_handover(() => {
     // Without its page, the handover fails just after the notice.
     remove_file("o/pages/000000.png")
     wait_for_ann("Kim")
-    expect run_command("{run} --once").exit_code == 1 and take_papers() == [to_kim]
+    expect run_command("{run} --once").exit_code == 1 and take_ready() == [to_kim]
 
     write_file("o/pages/000000.png", "Ann/Acme/W-2/1")
     wait_for_ann(next)
     run_once()
-    expect take_papers().join("; ") == papers.join("; ")
+    expect take_ready().join("; ") == papers
   })
 }

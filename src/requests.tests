@@ -2,8 +2,9 @@
 import file_details
 import system
 import server/scenarios { move_clock, read_file, remove_file, start_command, wait, write_file }
+import ./pickup { take_letters }
 import ./samples
-import ./scene { files_in, in_office, moved, run, run_once, scan, take_letters }
+import ./scene { files_in, in_office, moved, run, run_once, scan }
 
 with scenarios
 

@@ -2,7 +2,7 @@
 import io
 import json
 import tasks
-import server/scenarios { main_host, read_file, remove_file, run_command, wait, write_file }
+import server/scenarios { main_host, read_file, run_command, wait, write_file }
 import ./main
 import ./samples
 
@@ -65,6 +65,12 @@ pub fn files_in(folder: Str) -> List<Text> {
   paths.filter_map(path => copy path.strip_prefix("o/{folder}/")).sorted()
 }
 
+// Returns what those files hold, sorted, except for covers.
+pub fn texts_in(folder: Str) -> List<Text> {
+  names = files_in(folder).filter(name => not name.ends_with("cover.txt"))
+  names.filter_map(name => read_file("o/{folder}/{name}")).sorted()
+}
+
 // Runs a command that moves pages, and returns each row that it prints, without its scanner's name.
 pub fn moved(command: Str) -> List<Text> {
   outcome = run_command(command)
@@ -72,14 +78,5 @@ pub fn moved(command: Str) -> List<Text> {
   outcome.stdout.lines()[1..].map(row => {
     words = row.words().list()
     "{words[0]} {words[2..].join(" ")}"
-  })
-}
-
-// Takes away a client's letters, and returns the items of each.
-pub fn take_letters(client: Str) -> List<List<Text>> {
-  files_in("requests").filter(name => name.ends_with("-{client.lower_ascii()}.txt")).map(name => {
-    letter = read_file("o/requests/{name}") else panic("it was listed")
-    remove_file("o/requests/{name}")
-    letter.lines().filter_map(line => copy line.strip_prefix("  - ")).sorted()
   })
 }

@@ -1,7 +1,7 @@
 // Whole seasons: against a plain model, and with crashes and a failing disk.
 import tasks
 import server/scenarios { read_file, remove_file, run_command }
-import ./scene { files_in, in_office, run, run_once, scan, status }
+import ./scene { files_in, in_office, run, run_once, scan, status, texts_in }
 
 with scenarios
 
@@ -37,11 +37,6 @@ fn model(scanned: [Paper], is_k1_waived: Bool) -> (List<Text>, List<Text>) {
   }
 
   (owed, file.sorted())
-}
-
-fn texts_in(folder: Str) -> List<Text> {
-  names = files_in(folder).filter(name => not name.ends_with("cover.txt"))
-  names.filter_map(name => read_file("o/{folder}/{name}")).sorted()
 }
 
 type Stack = List<Paper> where it.size <= 6

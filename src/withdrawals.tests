@@ -1,6 +1,7 @@
 // How a preparer hears that a page they were handed has been moved.
-import server/scenarios { read_file, remove_file, run_command, write_file }
-import ./scene { files_in, in_office, moved, run_once, scan }
+import server/scenarios { run_command, write_file }
+import ./pickup { take_ready }
+import ./scene { in_office, moved, run_once, scan }
 
 with scenarios
 
@@ -14,22 +15,16 @@ fn after_handover(scene: fn()) {
   })
 }
 
-// Refiles pages and runs the worker. Takes away what's ready, and returns each cover's or notice's
-// preparer, with its lines from the first heading on.
+// Refiles pages, runs the worker, and takes away what's ready.
 fn papers_after(refiles: [Str]) -> List<Text> {
   for arguments in refiles { _ = moved("refile o {arguments}") }
   run_once("--readers 1")
-  files_in("ready").filter_map(name => {
-    text = read_file("o/ready/{name}") else panic("it was listed")
-    remove_file("o/ready/{name}")
-    (_, some(body)) = text.cut_text("\n\n") else return none
-    "{name.cut('/').0} {body.words().list().join(" ")}"
-  })
+  take_ready()
 }
 
-const both_forms = "sam Forms: - W-2 from Acme - K-1 from Oak"
+const both_forms = "sam: Forms: - W-2 from Acme - K-1 from Oak"
 const withdrawn = "Withdrawn: - page 1 of K-1 from Oak"
-const reopened = "sam Now missing: - page 1 of K-1 from Oak {withdrawn}"
+const reopened = "sam: Now missing: - page 1 of K-1 from Oak {withdrawn}"
 
 test "a notice says what a withdrawn page was and where it's kept, and so does the next cover" {
   (how, room) = each(("--client Ann", "pages"), ("--tray", "unreadable"))
@@ -55,7 +50,7 @@ test "a page that a cover withdrew is news if it's withdrawn from the new file t
   after_handover(() => {
     expect papers_after(["000000.png --issuer Elm"]).size == 1
     expect papers_after(["000000.png --client Ann"])
-      == ["sam Now missing: - W-2 Withdrawn: - page 1 of W-2 from Elm (pages/000000.png)"]
+      == ["sam: Now missing: - W-2 Withdrawn: - page 1 of W-2 from Elm (pages/000000.png)"]
   })
 }
 
@@ -63,7 +58,8 @@ test "a move that's undone brings the file again only if the preparer was told o
   after_handover(() => {
     expect papers_after(["000000.png --client Ann", "000000.png --client Bo"]).is_empty()
     expect papers_after(["000001.png --client Ann"]) == ["{reopened} (pages/000001.png)"]
-    expect papers_after(["000001.png --client Bo"]) == ["sam Forms: - K-1 from Oak - W-2 from Acme"]
+    expect papers_after(["000001.png --client Bo"])
+      == ["sam: Forms: - K-1 from Oak - W-2 from Acme"]
     expect papers_after([]).is_empty()
   })
 }
@@ -73,7 +69,7 @@ test "a duplicate is news again once it's the duplicate of another page, but not
     scan("a", ["Bo/Oak/K-1/1"])
     for (number, refiles) in [(1, List<Str>()), (2, ["000003.png --page 2"])] {
       expect papers_after(refiles)
-        == ["sam Set aside as duplicates: - page {number} of K-1 from Oak (pages/000003.png)"]
+        == ["sam: Set aside as duplicates: - page {number} of K-1 from Oak (pages/000003.png)"]
     }
 
     expect papers_after(["000003.png --page 1"]).is_empty()
@@ -96,7 +92,7 @@ test "the preparer who has a file hears of a withdrawal, even if it's due to ano
     reassigned = "Reassigned: - the file goes to Kim"
     line = "Withdrawn: - page 1 of W-2 from Acme (pages/000000.png)"
     expect papers_after(["000000.png --issuer Elm"])
-      == ["kim Forms: - K-1 from Oak - W-2 from Elm {line}", "sam {reassigned} {line}"]
+      == ["sam: {reassigned} {line}", "kim: Forms: - K-1 from Oak - W-2 from Elm {line}"]
   })
 }
 
@@ -104,10 +100,11 @@ test "one notice says that a file is complete for another preparer, and what's n
   after_handover(() => {
     expect papers_after(["000001.png --tray"]).size == 1
     expect run_command("wait o Bo Kim").exit_code == 0
-    expect papers_after(["000002.png --tray"])[1..] == [
-      "sam Complete again: - the file goes to Kim"
-        + " Withdrawn: - page 2 of K-1 from Oak (unreadable/000002.png)",
-    ]
+    expect papers_after(["000002.png --tray"]) is [notice, file]
+      and file.starts_with("kim: Forms:")
+      and notice
+        == "sam: Complete again: - the file goes to Kim"
+          + " Withdrawn: - page 2 of K-1 from Oak (unreadable/000002.png)"
   })
 }
 
@@ -116,7 +113,7 @@ test "the preparer who has a file hears of a withdrawal, even if its client has 
     write_file("o/last-year.csv", "client,preparer,issuer,form\nAnn,Pat,Oak,K-1")
     scan("a", ["Bo/Acme/W-2/1"])
     expect papers_after([]).is_empty()
-    expect papers_after(["000001.png --client Ann"]) == ["sam {withdrawn} (pages/000001.png)"]
+    expect papers_after(["000001.png --client Ann"]) == ["sam: {withdrawn} (pages/000001.png)"]
     expect papers_after([]).is_empty()
   })
 }
