@@ -1,17 +1,7 @@
-import ./samples
+import ./samples { add_read_page, add_unread_page }
 import ./waivers
 
 const k1 = Need { original: Name("K-1"), issuer: Name("Oak") }
-
-fn Books.scan(edit self) -> PageId {
-  @apply(:scanned(Scan { source: "a", scanned_at: Moment.epoch(), taken_at: Moment.epoch() }))
-  @scans.size - 1
-}
-
-fn Books.read_page(edit self, client: Str, form: Str, number: Int) {
-  page = @scan()
-  @apply(:identified(page, Reading { client, issuer: "Oak", form, page: number }))
-}
 
 fn Books.give(edit self, page: PageId, client: Str) {
   @apply(:refiled(page, Fields { client, issuer: none, form: none, page: none }))
@@ -23,7 +13,7 @@ fn Books.is_k1_waived(self) -> Bool {
 
 test "a page that's refiled as what it is keeps its slot from an earlier duplicate" {
   var records = Books()
-  for client in ["Bo", "Ann"] { records.read_page(client, "W-2", 1) }
+  for client in ["Bo", "Ann"] { add_read_page(edit records, client, "Oak", "W-2", 1) }
   records.give(0, "Ann")
   records.give(1, "ANN")
   expect records.ledger.places is [:duplicate(_), :in_form(_)]
@@ -32,8 +22,8 @@ test "a page that's refiled as what it is keeps its slot from an earlier duplica
 
 test "only a page that has been read and has all four fields can be refiled" {
   var records = Books()
-  records.read_page("Ann", "W-2", 1)
-  unread = records.scan()
+  add_read_page(edit records, "Ann", "Oak", "W-2", 1)
+  unread = add_unread_page(edit records)
   expect records.apply(:put_in_tray(unread)) fails OutOfTurn { .. }
   expect records.give(unread, "Bo") fails OutOfTurn { .. }
   records.apply(:put_in_tray(0))
@@ -42,7 +32,7 @@ test "only a page that has been read and has all four fields can be refiled" {
 
 test "a page is sent back each time that it fails, and is then read like any other" {
   var records = Books()
-  page = records.scan()
+  page = add_unread_page(edit records)
   for _ in 0..2 {
     records.apply(:rejected(page, "the reader timed out"))
     records.apply(:sent_back(page))
@@ -55,8 +45,9 @@ test "a page is sent back each time that it fails, and is then read like any oth
 
 test "no page is sent back that has fields, was put in the tray by hand or isn't there" {
   var records = Books()
-  for _ in 0..2 { records.read_page("Ann", "W-2", 1) }
-  (labeled, blank, _unread) = (records.scan(), records.scan(), records.scan())
+  for _ in 0..2 { add_read_page(edit records, "Ann", "Oak", "W-2", 1) }
+  for _ in 0..3 { _ = add_unread_page(edit records) }
+  (labeled, blank) = (2, 3)  // Page 4 stays unread, and there's no page 5.
   for page in [labeled, blank] { records.apply(:rejected(page, "no use")) }
   records.apply(:labeled(labeled, Reading { client: "Ann", issuer: "Oak", form: "W-9", page: 1 }))
   records.apply(:put_in_tray(blank))
@@ -65,8 +56,8 @@ test "no page is sent back that has fields, was put in the tray by hand or isn't
 
 test "a move ends a waiver by making its form whole, and revives it by taking that away" {
   var records = Books()
-  records.read_page("Ann", "K-1", 1)
-  records.read_page("Bo", "K-1", 2)
+  add_read_page(edit records, "Ann", "Oak", "K-1", 1)
+  add_read_page(edit records, "Bo", "Oak", "K-1", 2)
   records.apply(:waived(Name("Ann"), k1))
   records.give(1, "Ann")
   expect not records.is_k1_waived()
@@ -77,10 +68,10 @@ test "a move ends a waiver by making its form whole, and revives it by taking th
 test "a waiver of half a correction outlasts a move only if the original stays whole" {
   has_duplicate = each(false, true)
   var records = Books()
-  for number in [1, 2] { records.read_page("Ann", "K-1", number) }
-  records.read_page("Ann", "K-1 amended", 1)
+  for number in [1, 2] { add_read_page(edit records, "Ann", "Oak", "K-1", number) }
+  add_read_page(edit records, "Ann", "Oak", "K-1 amended", 1)
   records.apply(:waived(Name("Ann"), k1))
-  if has_duplicate { records.read_page("Ann", "K-1", 1) }
+  if has_duplicate { add_read_page(edit records, "Ann", "Oak", "K-1", 1) }
   records.give(0, "Bo")
   expect records.is_k1_waived()
   records.give(0, "Ann")

@@ -1,5 +1,5 @@
 import system { Disks, FakeDisk }
-import ./books { Fields, Reading, Scan }
+import ./books { Fields, Reading }
 import ./lists
 import ./names { Name }
 import ./samples
@@ -13,7 +13,7 @@ test "a file or a letter is dropped if a page was moved while it was being made"
   current = lists.parse(samples.forms_csv, "client,preparer,issuer,form\nAnn,Pat,,W-2\nBo,Sam,,W-2")
   var log = Journal.open("o/journal")
   log.record([
-    :scanned(Scan { source: "a", scanned_at: Moment.epoch(), taken_at: Moment.epoch() }),
+    :scanned(samples.a_scan()),
     :identified(0, Reading { client: "Ann", issuer: "Oak", form: "W-2", page: 1 }),
   ])
 

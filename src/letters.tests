@@ -1,11 +1,12 @@
 // When a client gets another letter, judged only by what the last one said and what they sent.
 import json
 import random
-import ./books { Books, Event, Reading, Scan }
+import ./books { Books, Event, Reading }
 import ./ledger { FormId, Label }
 import ./lists
 import ./names { Name }
 import ./papers
+import ./samples
 
 // No form implies another, since that may rightly bring a letter.
 const forms_csv = "form,pages,corrects\nA,3,\nAc,2,A\nB,2,"
@@ -22,13 +23,7 @@ fn Client.is_due_a_letter(self) -> Bool {
 }
 
 fn Client.bring(edit self, reading: Reading) {
-  @records.apply(:scanned(Scan {
-    source: "a",
-    scanned_at: Moment.epoch(),
-    taken_at: Moment.epoch(),
-  }))
-
-  @records.apply(:identified(@records.scans.size - 1, reading))
+  samples.add_read_page(edit @records, reading.client, reading.issuer, reading.form, reading.page)
 }
 
 fn Client.bring_any_page(edit self, edit rng: random.Rng) {

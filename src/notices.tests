@@ -1,17 +1,12 @@
-import ./books { Books, Handover, Reading, Scan }
+import ./books { Books, Handover }
 import ./checklist { Need }
 import ./lists
 import ./replay
-import ./samples
+import ./samples { add_read_page }
 
 const last_year = "client,preparer,issuer,form\nAnn,Pat,Oak,K-1"
 
 fn k1_from(issuer: Str) -> Need { Need { original: Name("K-1"), issuer: Name(issuer) } }
-
-fn Books.read_page(edit self, issuer: Str, form: Str, number: Int) {
-  @apply(:scanned(Scan { source: "a", scanned_at: Moment.epoch(), taken_at: Moment.epoch() }))
-  @apply(:identified(@scans.size - 1, Reading { client: "Ann", issuer, form, page: number }))
-}
 
 // Records a handover as an older journal has it, without its cover.
 fn release_to(edit records: Books, preparer: Str) {
@@ -22,8 +17,8 @@ fn release_to(edit records: Books, preparer: Str) {
 // Returns the books of a whole K-1, a duplicate and half of a waived form, just as they go to Kim.
 fn released() -> Books {
   var records = Books()
-  for number in [1, 2, 2] { records.read_page("Oak", "K-1", number) }
-  records.read_page("Elm", "K-1", 1)
+  for number in [1, 2, 2] { add_read_page(edit records, "Ann", "Oak", "K-1", number) }
+  add_read_page(edit records, "Ann", "Elm", "K-1", 1)
   records.apply(:waived(Name("Ann"), k1_from("Elm")))
   release_to(edit records, "Kim")
   records
@@ -40,7 +35,7 @@ test "there's no news before a handover" { expect news_in(Books()) is none }
 test "news is what the cover left out, until a notice has told it" {
   var records = released()
   records.apply(:covered(Name("Ann"), [:held(3), :duplicate(2)]))
-  records.read_page("Oak", "K-1 amended", 1)
+  add_read_page(edit records, "Ann", "Oak", "K-1 amended", 1)
   notice = news_in(records) else panic("there's news")
   expect notice.preparer == Name("Kim") and notice.remarks == [:waived(k1_from("Elm"))]
   expect notice.missing is [item] and item.need == k1_from("Oak")
@@ -51,7 +46,7 @@ test "news is what the cover left out, until a notice has told it" {
 
 test "a cover that the journal doesn't record is taken to have listed waivers and duplicates" {
   var records = released()
-  records.read_page("Oak", "K-1", 1)
+  add_read_page(edit records, "Ann", "Oak", "K-1", 1)
   expect news_in(records) is some(notice)
     and notice.missing.is_empty()
     and notice.remarks == [:held(3), :duplicate(4)]
@@ -65,7 +60,7 @@ test "a page is withdrawn from a handover whose cover the journal doesn't record
 
 test "after a notice that a file goes to another, it's still due, and a missing form is news" {
   var records = released()
-  records.read_page("Oak", "K-1 amended", 1)
+  add_read_page(edit records, "Ann", "Oak", "K-1 amended", 1)
   records.apply((news_in(records) else panic("the file is reopened")).event())
   records.apply(:put_in_tray(4))
   notice = before_handover(records, Name("Ann"), Name("Pat")) else panic("Kim is waiting")
@@ -74,7 +69,7 @@ test "after a notice that a file goes to another, it's still due, and a missing 
   records.apply(notice.event())
   expect before_handover(records, Name("Ann"), Name("Pat")) is none
   expect not records.has_handed_over(Name("Ann"), Handover { preparer: Name("Kim"), pages: [0, 1] })
-  records.read_page("Oak", "K-1 amended", 1)
+  add_read_page(edit records, "Ann", "Oak", "K-1 amended", 1)
   expect news_in(records) is some(again) and again.missing.size == 1
 }
 

@@ -1,6 +1,7 @@
 // A small practice, for the other tests.
+import ./books { Books, Reading, Scan }
 import ./catalog { Catalog }
-import ./ledger { FormId, Label, Ledger }
+import ./ledger { FormId, Label, Ledger, PageId }
 import ./names { Name, Spellings }
 
 pub const forms_csv = """
@@ -32,4 +33,18 @@ pub fn anns_pages(readings: [(Str, Str, Int)]) -> Ledger {
   }
 
   pages
+}
+
+pub fn a_scan() -> Scan {
+  Scan { source: "a", scanned_at: Moment.epoch(), taken_at: Moment.epoch() }
+}
+
+pub fn add_unread_page(edit records: Books) -> PageId {
+  records.apply(:scanned(a_scan()))
+  records.scans.size - 1
+}
+
+pub fn add_read_page(edit records: Books, client: Str, issuer: Str, form: Str, number: Int) {
+  page = add_unread_page(edit records)
+  records.apply(:identified(page, Reading { client, issuer, form, page: number }))
 }
