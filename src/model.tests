@@ -1,4 +1,5 @@
-// A plain model of one client's file, written from NOTES.md. It shares no code with the program.
+// A plain model of one client's file, written from README.md and NOTES.md. It shares no code with
+// the program.
 
 // These are the rows of `samples.forms_csv`.
 pub table Edition | title: Str    | family: Str | rank: Int | length: Int {

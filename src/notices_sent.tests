@@ -1,4 +1,4 @@
-// How a preparer hears of what happens to a file after its handover.
+// What the running worker sends a preparer when their file changes after its handover.
 import server/scenarios { becomes_true, read_file, remove_file, run_command, start_command }
 import server/scenarios { wait, write_file }
 import ./pickup { take_deliveries }

@@ -1,5 +1,4 @@
-// Drawn seasons of scans, refiles, aliases and waivers, against a plain model of the ticket's
-// rules.
+// Drawn seasons of scans, refiles, aliases and waivers, against a plain model of where pages go.
 import random
 import server/scenarios { read_file, run_command, write_file }
 import ./model { Edition, File, Form, Line, Page, Want }

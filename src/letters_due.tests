@@ -3,9 +3,12 @@ import json
 import random
 import ./books { Books, Event, Reading }
 import ./ledger { FormId, Label }
+import ./letters
 import ./lists
 import ./names { Name }
+import ./owed { Item }
 import ./papers
+import ./practice { Practice }
 import ./samples
 
 // No form implies another, since that may rightly bring a letter.
@@ -19,7 +22,7 @@ fn Client.view(self) -> Practice { Practice { lists: @current, books: @records }
 fn Client.owed(self) -> List<Item> { owed.items(@current.types, @view().checklist(Name("Ann"))) }
 
 fn Client.is_due_a_letter(self) -> Bool {
-  has_unasked_page(@view(), @view().checklist(Name("Ann")))
+  letters.has_unasked_page(@view(), @view().checklist(Name("Ann")))
 }
 
 fn Client.bring(edit self, reading: Reading) {
@@ -43,7 +46,7 @@ fn Client.ask(edit self, edit rng: random.Rng) -> List<Reading> {
     }
   }
 
-  @records.apply(event(@current.types, @view().checklist(Name("Ann"))))
+  @records.apply(letters.event(@current.types, @view().checklist(Name("Ann"))))
   rng.shuffle(edit answer)
   answer
 }

@@ -1,6 +1,10 @@
+// Which notice the books call for, with no worker, including after an older journal's handover.
 import ./books { Books, Handover }
 import ./checklist { Need }
 import ./lists
+import ./names { Name }
+import ./notices { Notice, before_handover, news }
+import ./practice { Practice }
 import ./replay
 import ./samples { add_read_page }
 
