@@ -2,17 +2,10 @@
 # A scan and an edit in the middle of real batches. Run it in an empty folder, with the built program
 # in PROGRAM. CLIENTS sets the size, which has to be at least 3,000.
 set -eu
+. "$(dirname "$0")/../test/helpers.sh"
 clients=${CLIENTS:-5000}
 
-mkdir -p o/scanners/a
-printf 'form,pages\nW-2,1\n' > o/forms.csv
-printf '%s\n' client,preparer,issuer,form $(seq -f 'C%.0f,Pat,Acme,W-2' "$clients") Zoe,Pat,Acme,W-2 \
-  > o/last-year.csv
-
-# scan CLIENT: each page holds its own answer, so the reader is cat.
-scan() {
-  printf '{"client": "%s", "issuer": "Acme", "form": "W-2", "page": 1}\n' "$1" > "o/scanners/a/$1.txt"
-}
+new_office W-2,1,, $(seq -f 'C%.0f,Pat,Acme,W-2' "$clients") Zoe,Pat,Acme,W-2
 
 # during_batch COMMAND...: runs that after five deliveries, over a second before the last. The
 # worker can't get that far meanwhile, since its log is longer than a pipe holds.
@@ -28,12 +21,12 @@ during_batch() {
 
 add_row() { echo "$1" >> o/last-year.csv; }
 
-during_batch scan Zoe
+during_batch scan Zoe Zoe Acme W-2
 test "$(ls o/requests | wc -l)" -eq "$clients"
 test -d o/ready/pat/*-zoe
 
 rm -r o/ready
-for client in $(seq "$clients"); do scan "C$client"; done
+for client in $(seq "$clients"); do scan "C$client" "C$client" Acme W-2; done
 during_batch add_row "C$clients,Pat,Elm,W-2"
 test "$(ls o/ready/pat | wc -l)" -eq $((clients - 1))
 grep -qxF '  - W-2 from Elm' o/requests/*-c"$clients".txt

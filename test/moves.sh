@@ -1,37 +1,16 @@
 #!/bin/sh
 # Refiles, aliases and what follows them, with the built program.
 set -eu
+. "$(dirname "$0")/helpers.sh"
 
-mkdir -p o/scanners/a
-printf 'form,pages,corrects,implies\nW-2,1,,\nW-2c,1,W-2,\n1099-INT,1,,\n' > o/forms.csv
-printf '%s\n' client,preparer,issuer,form 'Ann Lee,Pat,Acme,W-2' Bob,Pat,Acme,W-2 Cy,Pat,Oak,1099-INT \
-  > o/last-year.csv
-
-# scan NAME CLIENT ISSUER FORM: each page holds its own answer, so the reader is cat.
-scan() {
-  printf '{"client": "%s", "issuer": "%s", "form": "%s", "page": 1}\n' "$2" "$3" "$4" > "o/scanners/a/$1.txt"
-}
-
-# ends CODE MESSAGE ARGUMENT...: expects that exit code, that message and no output.
-ends() {
-  wanted=$1 message=$2 code=0
-  shift 2
-  "$PROGRAM" "$@" > output 2> log || code=$?
-  test $code = "$wanted" && test ! -s output && grep -q -e "$message" log || { cat log; exit 1; }
-}
-
-# prints ARGUMENT...: expects success, and the output that's given on standard input.
-prints() {
-  "$PROGRAM" "$@" > output
-  diff - output
-}
-
+new_office 'W-2,1,, W-2c,1,W-2, 1099-INT,1,,' 'Ann Lee,Pat,Acme,W-2' Bob,Pat,Acme,W-2 \
+  Cy,Pat,Oak,1099-INT
 scan 1 'Ann Lee' Acme W-2
 scan 2 'Ann Lee' Acme W-2
 scan 3 'Ann Lee' 'Acme Inc.' W-2c
 scan 4 Cy Oak 1099-INT
 echo a smudge > o/scanners/a/5.txt
-ends 0 -ann-lee run o --reader cat --once --readers 1
+runs -ann-lee --reader cat
 
 prints refile o 000000.txt --client Bob << END
 PAGE        SCANNED AS  PLACE  WHAT
@@ -54,7 +33,7 @@ ends 1 last-year.csv alias o client Bob 'Ann Lee'
 test "$(ls o/unreadable)" = 000003.txt
 
 scan 6 Bob 'ACME INC.' W-2c
-ends 0 cy-notice.txt run o --reader cat --once --readers 1
+runs cy-notice.txt --reader cat
 prints pages o << END
 PAGE        SCANNED AS  PLACE       WHAT
 000000.txt  a/1.txt     form        Bob: page 1 of W-2 from Acme (replaced)

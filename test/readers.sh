@@ -1,20 +1,14 @@
 #!/bin/sh
 # Readers that leave processes behind, with the built program. Each page is a script that reads it.
 set -eu
+. "$(dirname "$0")/helpers.sh"
 
-new_office() {
-  rm -rf o
-  mkdir -p o/scanners/a
-  printf 'form,pages,corrects,implies\nW-2,1,,\n1099-B,2,,\n' > o/forms.csv
-  printf 'client,preparer,issuer,form\nAnn,Pat,Acme,W-2\n' > o/last-year.csv
-}
-
+forms='W-2,1,, 1099-B,2,,'
 answer="echo '{\"client\": \"Ann\", \"issuer\": \"Acme\", \"form\": \"W-2\", \"page\": 1}'"
 
-new_office
+new_office "$forms" Ann,Pat,Acme,W-2
 printf '%s\n' 'sleep 20 2>/dev/null &' "$answer" > o/scanners/a/1.txt
-"$PROGRAM" run o --reader sh --once --tries 1 > output 2> log
-test ! -s output && grep -q ready/pat/0001-ann log || { cat log; exit 1; }
+ends 0 ready/pat/0001-ann run o --reader sh --once --tries 1
 
 # Whatever a reader leaves behind, its page ends up just where it would have without that. There are
 # fewer than ten of these, so that their failures are never taken for an outage.
@@ -31,7 +25,7 @@ END
 
 # ends_as WHAT ENDING [TIMEOUT]: tries that ending after each of the leftovers.
 ends_as() {
-  new_office
+  new_office "$forms" Ann,Pat,Acme,W-2
   count=0
   while read -r leftover; do
     count=$((count + 1))

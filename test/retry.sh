@@ -2,31 +2,10 @@
 # Failed pages that are read again, and a file that's complete again, with the built program.
 # PAGES sets the size of the full tray at the end.
 set -eu
+. "$(dirname "$0")/helpers.sh"
 pages=${PAGES:-500}
 
-mkdir -p o/scanners/a
-printf 'form,pages,corrects,implies\nW-2,1,,\n1099-B,2,,\n' > o/forms.csv
-printf '%s\n' client,preparer,issuer,form Ann,Pat,Acme,W-2 Bob,Sam,Acme,W-2 > o/last-year.csv
-
-# scan NAME CLIENT ISSUER FORM: each page holds its own answer, so a working reader is cat.
-scan() {
-  printf '{"client": "%s", "issuer": "%s", "form": "%s", "page": 1}\n' "$2" "$3" "$4" > "o/scanners/a/$1.txt"
-}
-
-# runs MESSAGE OPTION...: expects the worker to succeed, with that message and no output.
-runs() {
-  message=$1
-  shift
-  "$PROGRAM" run o --once --readers 1 "$@" > output 2> log && test ! -s output &&
-    grep -q "$message" log || { cat log; exit 1; }
-}
-
-# prints ARGUMENT...: expects success, and the output that's given on standard input.
-prints() {
-  "$PROGRAM" "$@" > output
-  diff - output
-}
-
+new_office 'W-2,1,, 1099-B,2,,' Ann,Pat,Acme,W-2 Bob,Sam,Acme,W-2
 scan 1 Ann Acme W-2
 scan 2 Bob Acme W-2
 echo a blank sheet > o/scanners/a/3.txt
