@@ -13,10 +13,6 @@ pub data Label { form: FormId, number: Int }
 // The names in a label that can have an alias. Each is a column of last-year.csv.
 pub type Column = client | issuer
 
-pub fn Label.name(self, column: Column) -> Name {
-  if column is :client { @form.client } else { @form.issuer }
-}
-
 pub fn Label.with_name(self, column: Column, name: Name) -> Label {
   match column {
     :client => Label { ..self, form: FormId { ..@form, client: name } }
