@@ -1,131 +1,184 @@
 # Tax Paper Intake
 
-A worker that turns several scanners' pages into clients' tax files. It has slow helpers read the pages, assembles forms, replaces the corrected ones, and checks them against last year's list. Complete files go to preparers, who get a notice of any later news, and each remaining client gets one letter about what's missing.
+This program sorts the paper that a small accounting practice scans in tax season. It has a helper program read each page, puts the pages together into forms, and checks each client's forms against last year's list. A complete file goes to its preparer with a cover sheet, and every other client gets one letter about what's missing.
+
+## Words used here
+
+- An **office** is the folder that holds one season's lists and paper, and the **worker** is the `run` command, which does the main job there.
+- The **reader** is the helper that you supply. It gives four fields for each page: the client, the issuer, the type of form and the page number.
+- An **edition** is one version of a form, such as a W-2 or its correction, the W-2c. A later edition replaces an earlier one.
+- A **slot** is the place for one page of one edition, such as page 2 of Bo's 1099-B from Oak. A page whose slot is already taken is a **duplicate**.
+- A **stack** is a run of pages that one scanner feeds without a pause. People usually scan a client's paper together, so a stack hints at whose an unread page is.
+- The **tray** is where a page goes if it can't be read or filed, so that a person can look at it.
 
 ## Try it
 
-    stet build
-    cp -R demo/office tmp/office
-    tmp/main wait tmp/office "Ann Lee" Pat
-    tmp/main run tmp/office --reader demo/reader --once --timeout 2s --tries 1
-    tmp/main status tmp/office
-    tmp/main pages tmp/office --only duplicate
-    tmp/main waive tmp/office "Cy Diaz" 1098
-    tmp/main refile tmp/office 000000.txt --tray
-    tmp/main alias tmp/office issuer "Acme Inc." Acme
-    tmp/main retry tmp/office
+Run `stet build`, which writes the program to tmp/main. Then, from the same folder, make an office with its two lists and four scans. Here each scan is a line of text, which demo/reader pretends to read.
 
-Without `--once`, the worker runs until it's stopped, and the other commands work beside it. It's safe to kill, and `run --help` lists its options. A command exits with 1 if it fails, and 2 for a wrong command line.
+```sh
+mkdir -p tmp/office/scanners/front
+cat > tmp/office/forms.csv << END
+form,pages,corrects,implies
+W-2,1,,
+W-2c,1,W-2,
+1099-B,2,,
+END
+cat > tmp/office/last-year.csv << END
+client,preparer,issuer,form
+Ann Lee,Pat,Acme,W-2
+Bo Chan,Sam,Acme,W-2
+Bo Chan,Sam,Oak,1099-B
+END
+echo 'Ann Lee/Acme/W-2/1' > tmp/office/scanners/front/1.txt
+echo 'Ann Lee/Acme/W-2c/1' > tmp/office/scanners/front/2.txt
+echo 'Ann Lee/Acme/W-2c/1' > tmp/office/scanners/front/3.txt
+echo 'Bo Chan/Oak/1099-B/1' > tmp/office/scanners/front/4.txt
+tmp/main run tmp/office --reader demo/reader --readers 1 --once
+```
+```text
+delivered ready/pat/0001-ann-lee
+delivered requests/0002-bo-chan.txt
+```
 
-## The office
+Ann's file is complete, so Pat gets a folder with her corrected W-2 and this cover.
 
-An office is a folder for one season. You write the two lists, and may edit them at any time, even in the middle of a batch of deliveries.
+```sh
+cat tmp/office/ready/pat/0001-ann-lee/cover.txt
+```
+```text
+Tax file of Ann Lee, for Pat
+
+Forms:
+  - W-2c from Acme
+
+Set aside as duplicates:
+  - page 1 of W-2c from Acme (pages/000002.txt)
+```
+
+Bo's file isn't complete, so there's a letter for the practice to send him.
+
+```sh
+cat tmp/office/requests/0002-bo-chan.txt
+```
+```text
+Dear Bo Chan,
+
+To prepare your tax return, we still need:
+  - W-2 from Acme
+  - page 2 of 1099-B from Oak
+
+Please send what you have, and tell us if anything here doesn't apply this year.
+
+Sam
+```
+
+Bo brings both pages, but his W-2 has the name "B. Chan", which isn't on the list.
+
+```sh
+echo 'B. Chan/Acme/W-2/1' > tmp/office/scanners/front/5.txt
+echo 'Bo Chan/Oak/1099-B/2' > tmp/office/scanners/front/6.txt
+tmp/main run tmp/office --reader demo/reader --readers 1 --once
+tmp/main status tmp/office
+```
+```text
+CLIENT   PREPARER  FILE
+Ann Lee  Pat       handed over
+Bo Chan  Sam       missing W-2 from Acme
+B. Chan  -         held: not in last-year.csv
+
+6 pages: 5 in forms, 1 duplicate, 0 unreadable, 0 unread
+```
+
+An alias moves that page to Bo, and the next run hands his file to Sam.
+
+```sh
+tmp/main alias tmp/office client 'B. Chan' 'Bo Chan'
+tmp/main run tmp/office --reader demo/reader --readers 1 --once
+```
+```text
+PAGE        SCANNED AS   PLACE  WHAT
+000004.txt  front/5.txt  form   Bo Chan: page 1 of W-2 from Acme
+delivered ready/sam/0003-bo-chan
+```
+
+To start again, remove tmp/office.
+
+## Running an office
+
+Without `--once`, the worker runs until it's stopped, and the other commands work beside it. It's safe to kill, and `run --help` lists its options. A command exits with 1 if it fails, and with 2 for a wrong command line.
+
+You write the two lists, and you may edit them at any time.
 
 | Path | What it holds |
 |-|-|
-| forms.csv | `form,pages,corrects,implies`. A corrected edition has its own row, as in `W-2c,1,W-2,`. `implies` lists other forms that are then expected, as in `5498-SA; Property tax bill from anyone`. Without "from anyone", they come from the same issuer |
-| last-year.csv | `client,preparer,issuer,form`, with a row for each expected form. An empty issuer means anyone |
-| scanners/NAME/ | Where each scanner puts its pages, one to a file |
-| ready/PREPARER/ | A folder for each complete file, with its pages and a cover sheet, and notices, as in `0004-ann-lee-notice.txt`. Take them away as you like |
-| requests/ | The letters to send. Take these away too |
-| unreadable/ | The tray. `retry` has its failed pages read again, and `refile` files one by hand. A file that you move to a scanner's folder counts as a new page, and its old entry stays |
-| pages/, staging/, journal, lock | The worker's own |
+| forms.csv | It has a row for each edition, with its number of pages and the edition that it corrects. `implies` lists other forms that are then expected, as in `5498-SA; Property tax bill from anyone`. Without "from anyone", they come from the same issuer. |
+| last-year.csv | It has a row for each form that's expected of a client. An empty issuer means anyone. |
+| scanners/NAME/ | Each scanner puts its pages here, one to a file. |
+| ready/PREPARER/ | Each complete file is a folder here, with its pages and its cover. Notices come here too. Take them away as you like. |
+| requests/ | These are the letters to send. Take them away too. |
+| unreadable/ | This is the tray. A file that you move from here to a scanner's folder counts as a new page, and its old entry stays. |
+| pages/, staging/, journal, lock | These are the worker's own. The journal records all that has happened. |
 
-**The reader** is any program that takes a page's path, prints `{"client":"Ann Lee","issuer":"Acme","form":"W-2","page":1}` and exits with 0. What it has printed by then is its answer. Any process that it has started is stopped when it exits or times out, so it has to wait for one that carries its answer: `ocr | tee log` does, but `exec > >(tee log)` doesn't. If it times out or fails, the page is tried again, up to `--tries` in all. Any other answer, or a page that forms.csv doesn't have, goes straight to the tray.
+**The reader** is any program that takes a page's path, prints `{"client":"Ann Lee","issuer":"Acme","form":"W-2","page":1}` and exits with 0. If it times out or fails, the page is tried again, up to `--tries` in all, and then goes to the tray. Any other answer, or a page that forms.csv doesn't have, goes straight to the tray. Whatever the reader has started is stopped when it exits or times out, so it has to wait for a process that carries its answer: `ocr | tee log` does, but `exec > >(tee log)` doesn't.
 
-**If the reader is down,** the worker stops after 10 pages. A page counts if it uses up its tries, and the reader has given no answer to any page, usable or not, since that page's first try. Any answer resets the count, and so does a restart. When the tenth is in the tray, the worker sends nothing more, says so and exits with 1, and the other pages stay unread. Ten bad pages in a row look the same.
+**The oldest page is read first,** unless a preparer is waiting for a file. The worker then reads the pages beside that client's in their stacks, starting with the file that lacks the fewest, and next it tries the top of each unknown stack. `--pause` says how long a gap ends a stack.
 
-**To recover from an outage,** mend the reader, run `retry OFFICE`, and then start the worker if it has stopped. If you start it first, clients may be asked for pages that are in the tray.
+**A cover** lists the file's forms, and any pages that are withdrawn from the last handover. It also lists what the preparer doesn't get: waived forms, the pages that are held for them, duplicates, and the pages in the tray that name this client.
 
-**`retry`** sends back the tray's pages that have no fields, as when the reader timed out, failed or gave an answer that was no use, and lists them as `pages` would. Each is unread again under the same name, its file leaves unreadable/, and the worker reads it with all its tries, even if it's already running. One that fails again returns to the tray, for a later `retry`. Pages that were `put there by hand` stay, so use `refile --tray` to keep a blank sheet out of it. A page whose file is gone stays too.
+**A notice** tells the preparer who has a file of later news, such as a form that's now missing, or that the file is going to another preparer.
 
-**A cover** lists the file's forms, and then the pages that are withdrawn from the last handover, and what the preparer doesn't get: waived forms, the pages that are held for them, duplicates, and the pages in the tray that the reader said were this client's. `status` counts those last, as in `handed over (1 in the tray)`.
+**A letter** lists all that a client's file lacks. It goes out when a page is missing that no letter has asked for, no page is unread, and `--ask-after` has passed since the client's last page.
 
-**A notice** goes to the preparer of the last handover if the file isn't due again, but now lacks a form or has something new for its cover. It lists only what's new. They also get a notice of withdrawn pages if its client has left last-year.csv.
+NOTES.md has the finer rules.
 
-**Before a file goes to another preparer,** the one who has it gets a notice with any withdrawn pages, and `Reassigned:` with who gets it. Once it has gone they hear no more, unless it comes back.
+## The other commands
 
-**When a file is complete again** after a notice of `Now missing:`, it's handed over again, even with the same pages, unless a notice of waivers answers all that was called missing. If it goes to another preparer, the notice to the one who was told has `Complete again:` in place of `Reassigned:`.
+| Command | What it does |
+|-|-|
+| `status OFFICE` | It shows how each client's file stands. |
+| `pages OFFICE [--only PLACE]` | It shows where each page went. |
+| `wait OFFICE CLIENT PREPARER` | It says that a preparer is waiting for a file. |
+| `waive OFFICE CLIENT FORM [--issuer NAME]` | It lets a file go without a missing form. |
+| `refile OFFICE PAGE [--client NAME] [--issuer NAME] [--form TYPE] [--page N]` | It puts right what a page was read as. Name the page as `pages` shows it. Fields that you don't give stay as they are, so a page that has none needs all four. |
+| `refile OFFICE PAGE --tray` | It puts a page in the tray by hand, and drops its fields. |
+| `alias OFFICE client\|issuer OTHER NAME` | It says that the reader's OTHER means NAME, all season. NAME has to be in that column of last-year.csv and OTHER mustn't be, unless they're the same, which undoes the alias. |
+| `retry OFFICE` | It has the worker read the tray's failed pages again. It leaves a page that has fields, was put there by hand or has lost its file. |
 
-**A letter** lists all that a client's file lacks. It goes out when a page is missing that no letter has asked for, no page is unread, and `--ask-after` has passed since the client's last page. For a client with no pages, the wait counts from the worker's start, or with `--once` from when a list was last changed. Either way, an edit of either list starts it over.
+`refile`, `alias` and `retry` list the pages that they moved, and the worker then sends whatever follows. A page that leaves the slot that it was handed over in is **withdrawn**. Its preparer is told what it was and where it's kept now, and gets the file again once that's complete.
 
-**What's read first.** Pages that a scanner feeds without a `--pause` are a stack, and an unread page is taken to belong to the same client as its neighbors. While a preparer is waiting, the worker reads pages beside that client's first, starting with the file that lacks the fewest. Next it tries the top of each unknown stack. Otherwise the oldest page goes first.
+**If the reader is down,** the worker stops with exit code 1 once ten pages have gone to the tray with no answer to any page in between. Ten bad pages in a row look the same. Mend the reader, run `retry`, and only then start the worker, or clients may be asked for pages that are in the tray.
 
-## Putting a reading right
+## Limits
 
-    refile OFFICE PAGE [--client NAME] [--issuer NAME] [--form TYPE] [--page N]
-    refile OFFICE PAGE --tray
-    alias OFFICE client|issuer OTHER NAME
-
-**`refile`** moves one page, named as `pages` shows it. Fields that aren't given stay as they are, so a tray page that has none needs all four. `--tray` drops them all. The page becomes a duplicate if its new slot is taken, and its old slot goes to the earliest-scanned duplicate. It's refused if the page is unknown or unread, its file is gone, a field is lacking, a given client isn't in last-year.csv, or forms.csv has no such page.
-
-**`alias`** says that the reader's OTHER means NAME, all season. It moves the pages that were read as OTHER, unless `refile` has set or dropped that field, and a tray page stays in the tray. Later pages get NAME too, except while OTHER is in that column of last-year.csv. NAME has to be in that column and OTHER mustn't be, unless they're the same, which undoes the alias.
-
-Both list the pages whose place or fields changed, and the worker then sends whatever follows. A page that leaves the slot that it was handed over in is **withdrawn**. The preparer is told what it was and where it's kept now, and gets the file again once that's complete.
+- A correction that can't be read isn't on the cover, so the form that it corrects goes out with no warning. The pages of two corrections of one type, such as two corrected 1099-Bs from one issuer, can be mixed in one form.
+- One form meets every row of last-year.csv that it fits, even if the row is repeated.
+- A file that a preparer is waiting for doesn't wait for a page that a scanner keeps open.
+- An outage is missed if the broken reader exits with 0, or if one late answer comes. Clients may then be asked for pages that are in the tray. Old bad sheets can look like an outage after `retry`, so put them in the tray by hand first, with `refile --tray`.
+- A scanner's folder that's a link is ignored, and a reader that's kept inside the office is refused.
+- A handover stops the worker if one of its pages is missing from pages/. Put the page back under the name in the message, and start the worker again. If the page is lost, put an empty file there, give it to `refile --tray`, and scan the paper again.
+- A handover also stops the worker if a restored journal numbers it like a folder that's still in ready/. Take away the folder that the message names, and start the worker again.
+- A page that was asked for, came and went missing isn't asked for again. `status` still shows that it's missing.
 
 ## What's proved
 
-The proofs are about **the books**: the worker's record of each page, waiver and delivery, as it last read them from the journal. They stop at the decision, so what's written to disk, and when, is only tested. They take the readers' answers, the parsed lists and the matching of names as given.
+The proofs are about what the program decides from its record of the season. They take the reader's answers, the parsed lists and the matching of names as given. A page that's unread or in the tray is in no form, so they don't stop a letter from asking for it, or a file from going out without it.
 
-A page that's unread or in the tray is in no form. So the proofs don't stop a letter from asking for it, or a file from going out without it, even if it's a correction.
+- Each scanned page is in exactly one place: unread, one slot of one form, the duplicate list or the tray. It's filed as the reader said, and after that it moves only as a result of `refile`, `alias` or `retry`.
+- A form has only pages that were filed as that edition, and no edition is handed over once a page of a later one has been filed.
+- A file is handed over only when each expected form is whole or waived. A waiver reaches only the client and the type of form that were named.
+- Each page in a client's forms is handed over with their file, is replaced by a correction, or is listed as held for a waived form.
+- A listed client's handed-over file that lacks a form or has a withdrawn page calls for a notice or a new cover, unless its preparer has heard of that. Here a form from anyone and the same type from a named issuer count as one.
+- No file goes to another preparer until the one who has it has had a notice that names them.
+- A letter asks for no page that's in a form. If a named issuer's form is missing, each page that it lacks calls for a letter, unless one has asked for that page or for the whole form.
 
-**Pages**
-- Each scanned page is in exactly one place: unread, one slot of one form, the duplicate list or the tray. No slot that has a duplicate is empty.
-- A page is first filed under the client, issuer, type and number that its reader gave. It's a duplicate exactly when that slot was taken.
-- Once a page is read, only `refile`, `alias` or `retry` moves it. When a page leaves a slot, the only other page that moves is that slot's earliest-scanned duplicate, which takes it.
-- A page that's refiled, or gets an alias outside the tray, goes to its new slot. It's a duplicate exactly when another page had that. An alias takes no page into or out of the tray.
-- `alias` moves exactly the pages that the reader gave that name, and whose field no refile has set or dropped. It's refused exactly as described above. `refile` is refused if a field is lacking, a given client isn't listed or forms.csv has no such page.
-- `retry` sends back no page that has fields or was put in the tray by hand. A page that it sends back is unread, and no other page moves.
-- A form has only pages that the reader, a refile or an alias filed as that edition, each in its own slot. An edition is left out exactly when a later one has been begun. An edition is a row of forms.csv, so the pages of two different W-2c's from one issuer can still be mixed.
-
-**Files**
-- A file is complete exactly when each form that's on the client's list, begun or implied is whole or waived. It then has the pages of the client's whole, uncorrected forms, and no others.
-- A waiver reaches only the client and the type of form that were named, and no other issuer's form. If it names an issuer, it covers a form from anyone only if the client has begun that issuer's.
-- A waiver ends when an edition of its form becomes whole, and holds again if a move undoes that. While it has ended, no file goes out without that form or a correction of it, unless it's waived again.
-- The worker hands over only a file that's **due**. A complete file is due exactly when one of these holds:
-  - It has never been handed over, or its pages or its preparer have changed since.
-  - A page of the last handover is withdrawn, or a notice has said that one was.
-  - A notice has said that the file goes to another preparer.
-  - The preparer last heard that a form is missing, and there's no new waiver of it to tell them of.
-
-**Covers and notices**
-
-Here, what a preparer has heard means what the books have of the last cover and the notices since.
-
-- Besides the forms, a cover has a line for exactly these: the withdrawn pages, the forms that are waived and absent, the client's pages in any edition of those, their duplicates, and the tray pages that name them and that no page in a form has made up for.
-- When a file is handed over, each page in the client's forms is in it, or a correction of its form is, or the cover lists it as held. A held page isn't handed over.
-- A notice is for the preparer of the last handover, and is never empty.
-- If the file isn't due, a notice has the missing forms that are news, and exactly the cover's lines that the preparer hasn't heard. It calls no form missing that isn't. Each missing form calls for a notice, unless they've heard that it's missing. For that, a form from anyone and the same type from a named issuer count as one.
-- If the file is due to another preparer, or its client has left last-year.csv, a notice has the withdrawn pages that are news. In the first case it also says who gets the file: as complete again if the preparer last heard that a form is missing, and otherwise as reassigned, unless they've heard that already. It has nothing else.
-- No file is handed to another preparer until the one who has it has had a notice that names them.
-- If the file is due to the same preparer, there's no notice.
-- A file with a withdrawn page never counts as handed over, and its notice has that page unless the preparer has heard of it.
-- If a preparer last heard that a form is missing and the file is complete, then the file is due, or calls for a notice of that form's waiver.
-
-**Letters**
-- A letter asks for no page that's in a form, and no page of an edition that's known to be corrected.
-- It asks for nothing that's waived, with one exception. If a form from anyone is missing, it may ask for the rest of one issuer's, even though that issuer's was waived.
-- The worker writes only to a client whose file is incomplete, and only if the letter has a page that no earlier one asked for, by its number or as part of a whole form. The exception above counts as a new request, so it can bring the same letter twice. So can a letter whose pages an older journal doesn't have.
-- If a form is missing from a named issuer, each page that it lacks calls for a letter, unless the books have one that named that page, or asked for the whole form from that issuer or from anyone. For a form from anyone, the same goes for the pages that the letter would list.
-- A client who sends all that a letter asks for has supplied every form that was missing, unless another correction has come meanwhile. What they send may imply a new form.
+Two things are checked as the program runs: the journal's checksums, and that forms.csv still has a slot for every filed page. The proof that no page is left out relies on the second, and on the parser's refusal of two corrections of one edition.
 
 ## What's only tested
 
-- Parsing the lists and following edits to them, matching names, the wording of letters, notices and cover sheets, and copying the right pages into a handed-over folder.
-- That a due file or letter does go out, how long it's held first, and that no letter goes out while a page is unread. Also that the books record just what each letter said, and that sending part of what was asked for brings no other, unless it implies another form.
-- That an edit or a scan counts within a second in the middle of a batch, and that the batch is then finished. slow/batches.sh tries that with 5,000 clients.
-- That a reader's answer counts whatever it leaves running, and that a timeout stops all of that.
-- That a notice does go out, how long it's held, and that the books record just what each cover and notice said. Also that a form that lacks fewer pages isn't news, that half of a later edition is, and that the reader's answer is kept with a page in the tray.
-- That `waive` accepts a form that's missing.
-- That `refile` keeps the fields that aren't given, refuses an unknown or unread page or one whose file is gone, and has the file follow. That `alias` looks in the right column of last-year.csv, changes the right name, moves pages earliest first and reaches those that are read later. What both print.
-- That `retry` sends back every failed page that still has its file, has the files follow, and lists those pages. That the worker reads each once more with all its tries, whether it's running, starting or started later.
-- That a refile, an alias or a retry happens wholly or not at all, through kills, power cuts and a failing disk, and beside a running worker or another command. A delivery that one overtakes is dropped and made afresh. If a refile out of the tray is killed, and the page's file is taken from the tray before any command has finished the move, the worker stops at that page's handover until the file is put in pages/.
-- That no page's file is lost, and each file, notice and letter goes out once, through kills, power cuts and a failing disk. That includes a second handover and a second letter. There's one exception: on a disk where a power cut can leave a moved file under both names, a delivery that's taken away before the next run goes out again.
-- That a damaged, converted or edited journal is refused and left alone, that a torn one is mended, even in its first line, and that restoring a backup of it destroys no scan.
-- That the worker stops at the tenth page of a reader outage, and not for bad pages among good ones.
-- The order of reading, on drawn stacks, against a plain ranking of every page, with several readers, retries and restarts.
-- Drawn seasons against a plain model, with two clients, corrections, waivers, waits, covers, notices and kills over twelve days, and several commands at once. Other drawn seasons have refiles, aliases and withdrawals.
+- Parsing the lists, following edits to them, matching names, running the reader, the order of reading and noticing an outage are only tested.
+- So is most of what `refile`, `alias`, `retry` and `waive` do between the command line and the record.
+- Tests show that a file, a notice or a letter that's due does go out, how long it's held first, how it's worded, that a folder has the right pages, and that the record says just what went out.
+- Simulations show that no page is lost and that each delivery goes out once, through kills, power cuts, a failing disk and several commands at once. There's one exception: if a power cut leaves a delivery both staged and in place, and it's taken away before the next run, it goes out again.
+- Tests show that a damaged journal is refused and left alone, and that restoring an older one destroys no scan.
 
-## What's checked at run time
-
-The journal's checksums, and that forms.csv still has a slot for every filed page. The proof that a file leaves out no page of its forms relies on the second.
+`stet prove` checks the proofs, and `stet test --scripts` runs the tests, including the example above. slow/batches.sh, which tries 5,000 clients, is run by hand.
