@@ -1,5 +1,5 @@
 // What an event does to the books, and what it leaves alone. `Books.apply` claims each of these,
-// where `self` is the books after the event. They hold even if it's refused.
+// where `self` is the books after the event. All but `keeps_names_read` cover a refused one too.
 part of books
 
 // No page is forgotten, and only a scan adds one. A page that has its place stays there until a
